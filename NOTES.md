@@ -1,0 +1,15 @@
+# Notes
+
+## Open questions about the spec
+- **Must closing a slot move as few items as possible?** The spec asks that only of an insertion. Closing does it too, since rehousing the occupants one by one can move an item twice.
+- **What if a slot that's being closed holds a pinned item?** The pin wins. The refusal names the pinned occupants, which have no place open to them.
+- **Is a place that a pinned item holds "open" to the others?** No. A refusal counts a slot's capacity less its pinned occupants.
+
+## Rules that must always hold
+1. Every item sits in exactly one slot, and it's a slot that the item accepts.
+2. No slot holds more than its capacity, even partway through a list of moves that's carried out in order.
+3. A pinned item never moves, and no item is lost or moves without my being told.
+4. An insertion moves as few items as possible.
+5. I'm refused for lack of room only if no arrangement would work, and I'm told a set of items that outnumber the places open to them.
+6. A refusal changes nothing.
+7. Where an item is and what a slot holds always agree.

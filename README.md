@@ -1,0 +1,2 @@
+# slotting
+A collection in which every item occupies one of the slots that it accepts.
