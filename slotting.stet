@@ -2,6 +2,8 @@
 
 pub module
 
+part src/chain
+
 // Items and slots are both keys of the caller's own types.
 pub type Rack<Item: Key + Copy + Owned, Slot: Key + Copy + Owned> {
   bays: Map<Slot, Bay<Item>>,
@@ -13,6 +15,23 @@ type Bay<Item: Key> { capacity: Size, occupants: Set<Item> }
 
 // What the rack knows about one item.
 type Entry<Slot> { slot: Slot, accepted: List<Slot> }
+
+pub data Move<Item, Slot> { item: Item, from: Slot, to: Slot }
+
+// What an insertion did. Make the moves in order, and then the slot has room for the new item.
+pub data Placement<Item, Slot> { moves: List<Move<Item, Slot>>, slot: Slot }
+
+// Says why there's no room. These items can go nowhere but these slots, which have fewer places
+// than there are items.
+pub data Shortage<Item, Slot> { items: List<Item>, slots: List<Slot>, places: Size }
+
+Shortage<Item: Shown, Slot> is Shown {
+  fn text(self) -> Text {
+    places = @places.with_noun("place", "places")
+    names = @items.map(item => "{item}").join(", ")
+    "{places} for {@items.size.with_noun("item", "items")}: {names}"
+  }
+}
 
 // A call that names the wrong item or slot.
 pub type Mistake<Item, Slot> = unknown_slot(Slot) | duplicate_slot(Slot) | duplicate_item(Item)
@@ -35,15 +54,18 @@ pub fn Rack.declare(edit self, slot: Slot, capacity: Size) fails Mistake<Item, S
   @bays[slot] = Bay { capacity, occupants: Set() }
 }
 
-// Puts an item in the first slot that it accepts and that has room, and returns that slot.
-pub fn Rack.insert(edit self, item: Item, accepted: [Slot]) -> Slot? fails Mistake<Item, Slot> {
+// Puts an item in one of the slots that it accepts, moving as few other items as possible. If
+// several of those slots have room, it takes the one that's listed first.
+pub fn Rack.insert(edit self, item: Item, accepted: [Slot]) -> Placement<Item, Slot>
+    fails Shortage<Item, Slot> | Mistake<Item, Slot> {
   if @entries.has(item) { fail :duplicate_item(item) }
   if accepted.first_where(slot => not @bays.has(slot)) is some(slot) { fail :unknown_slot(slot) }
 
-  slot = try accepted.first_where(choice => @has_room(choice))
-  @bays[slot].occupants.add(item)
-  @entries[item] = Entry { slot, accepted: copy accepted }
-  slot
+  placement = @shortest_chain(item, accepted)
+  for move in placement.moves { @shift(move) }
+  @bays[placement.slot].occupants.add(item)
+  @entries[item] = Entry { slot: placement.slot, accepted: copy accepted }
+  placement
 }
 
 // Takes an item out, and returns the slot that it was in. Nothing else moves.
@@ -68,3 +90,9 @@ pub fn Rack.slots(self) -> List<Slot> { @bays.keys() }
 pub fn Rack.items(self) -> List<Item> { @entries.keys() }
 
 fn Rack.has_room(self, slot: Slot) -> Bool { @bays[slot].occupants.size < @bays[slot].capacity }
+
+fn Rack.shift(edit self, move: Move<Item, Slot>) {
+  @bays[move.from].occupants.swap_remove(move.item)
+  @bays[move.to].occupants.add(move.item)
+  @entries[move.item].slot = move.to
+}

@@ -5,10 +5,19 @@ fn rack_of(letters: Str) -> Rack<Text, Char> {
   rack
 }
 
+// Returns a rack like that, with these items inserted in order. Each accepts its own letters.
+fn rack_with(letters: Str, items: [Str]) -> Rack<Text, Char> {
+  var rack = rack_of(letters)
+  for item in items { _ = rack.insert(item, item.char_list()) }
+  rack
+}
+
+fn move(item: Str, from: Char, to: Char) -> Move<Text, Char> { Move { item, from, to } }
+
 test "an item takes the first of its slots that has room" {
   var rack = rack_of("abc")
-  expect rack.insert("one", ['b', 'a']) == 'b'
-  expect rack.insert("two", ['b', 'c', 'a']) == 'c'
+  expect rack.insert("one", ['b', 'a']) == Placement { moves: [], slot: 'b' }
+  expect rack.insert("two", ['b', 'c', 'a']) == Placement { moves: [], slot: 'c' }
   expect rack.slot_of("one") == 'b' and rack.slot_of("three") is none
   expect rack.items_in('c') == ["two"] and rack.items_in('a') == []
   expect rack.slots() == ['a', 'b', 'c'] and rack.items() == ["one", "two"]
@@ -51,4 +60,48 @@ test "a mistake says what was wrong" {
   expect "{Mistake<Text, Char>.unknown_slot('z')}" == "slot z hasn't been declared"
   expect "{Mistake<Text, Char>.duplicate_slot('a')}" == "slot a is already open"
   expect "{Mistake<Text, Char>.duplicate_item("one")}" == "item one is already in the rack"
+}
+
+test "a chain starts at its free end, so that each move finds room" {
+  var rack = rack_with("abc", ["ab", "bc"])
+  placement = rack.insert("a", ['a'])
+  expect placement.moves == [move("bc", 'b', 'c'), move("ab", 'a', 'b')] and placement.slot == 'a'
+  expect rack.items_in('a') == ["a"] and rack.items_in('b') == ["ab"] and rack.slot_of("bc") == 'c'
+}
+
+test "a shorter chain beats a slot that's listed earlier" {
+  var rack = rack_with("abcde", ["ab", "bc", "de"])
+  expect rack.insert("ad", ['a', 'd']) == Placement { moves: [move("de", 'd', 'e')], slot: 'd' }
+}
+
+test "a refusal names just the items that compete, and changes nothing" {
+  var rack = rack_with("abcd", ["ab", "ba", "ca"])
+  before = rack
+  shortage = Shortage<Text, Char> { items: ["a", "ab", "ba"], slots: ['a', 'b'], places: 2 }
+  expect rack.insert("a", ['a']) fails Shortage(found) and found == shortage
+  expect rack == before
+  expect "{shortage}" == "2 places for 3 items: a, ab, ba"
+}
+
+test "an item that accepts nothing has no place" {
+  var rack = rack_of("a")
+  expect rack.insert("none", []) fails Shortage { items: ["none"], slots: [], places: 0 }
+}
+
+test "a slot that's listed twice counts once" {
+  var rack = rack_with("a", ["aaa"])
+  expect rack.insert("aa", ['a', 'a']) fails Shortage {
+    items: ["aa", "aaa"],
+    slots: ['a'],
+    places: 1,
+  }
+}
+
+test "a chain can run through the whole rack" {
+  length = 10_000
+  var rack = Rack<Int, Int>.new()
+  for slot in 0..=length { rack.declare(slot, 1) }
+  for item in 0..length { _ = rack.insert(item, [item, item + 1]) }
+  expect rack.insert(-1, [0]).moves.size == length
+  for item in 0..length { expect rack.slot_of(item) == item + 1 }
 }
