@@ -14,7 +14,7 @@ pub type Rack<Item: Key + Copy + Owned, Slot: Key + Copy + Owned> {
 type Bay<Item: Key> { capacity: Size, occupants: Set<Item> }
 
 // What the rack knows about one item.
-type Entry<Slot> { slot: Slot, accepted: List<Slot> }
+type Entry<Slot> { slot: Slot, accepted: List<Slot>, is_pinned: Bool = false }
 
 pub data Move<Item, Slot> { item: Item, from: Slot, to: Slot }
 
@@ -22,7 +22,7 @@ pub data Move<Item, Slot> { item: Item, from: Slot, to: Slot }
 pub data Placement<Item, Slot> { moves: List<Move<Item, Slot>>, slot: Slot }
 
 // Says why there's no room. These items can go nowhere but these slots, which have fewer places
-// than there are items.
+// than there are items. A place that a pinned item holds isn't counted.
 pub data Shortage<Item, Slot> { items: List<Item>, slots: List<Slot>, places: Size }
 
 Shortage<Item: Shown, Slot> is Shown {
@@ -34,13 +34,18 @@ Shortage<Item: Shown, Slot> is Shown {
 }
 
 // A call that names the wrong item or slot.
-pub type Mistake<Item, Slot> = unknown_slot(Slot) | duplicate_slot(Slot) | duplicate_item(Item)
+pub type Mistake<Item, Slot> =
+  | unknown_slot(Slot)
+  | duplicate_slot(Slot)
+  | unknown_item(Item)
+  | duplicate_item(Item)
 
 Mistake<Item: Shown, Slot: Shown> is Shown {
   fn text(self) -> Text {
     match self {
       :unknown_slot(slot) => "slot {slot} hasn't been declared"
       :duplicate_slot(slot) => "slot {slot} is already open"
+      :unknown_item(item) => "item {item} isn't in the rack"
       :duplicate_item(item) => "item {item} is already in the rack"
     }
   }
@@ -68,11 +73,27 @@ pub fn Rack.insert(edit self, item: Item, accepted: [Slot]) -> Placement<Item, S
   placement
 }
 
-// Takes an item out, and returns the slot that it was in. Nothing else moves.
+// Takes an item out, even if it's pinned, and returns the slot that it was in. Nothing else moves.
 pub fn Rack.remove(edit self, item: Item) -> Slot? {
   entry = try @entries.swap_remove(item)
   @bays[entry.slot].occupants.swap_remove(item)
   entry.slot
+}
+
+// Keeps an item in its slot until it's unpinned or removed.
+pub fn Rack.pin(edit self, item: Item) fails Mistake<Item, Slot> {
+  edit entry = @entries.get(item) else fail :unknown_item(item)
+  entry.is_pinned = true
+}
+
+pub fn Rack.unpin(edit self, item: Item) fails Mistake<Item, Slot> {
+  edit entry = @entries.get(item) else fail :unknown_item(item)
+  entry.is_pinned = false
+}
+
+// Whether the item is in the rack and is pinned.
+pub fn Rack.is_pinned(self, item: Item) -> Bool {
+  @entries.get(item) is some(entry) and entry.is_pinned
 }
 
 // Returns where an item is, or none if it isn't in the rack.

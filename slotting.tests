@@ -53,10 +53,13 @@ test "a mistake changes nothing" {
   expect rack.declare('a', 5) fails :duplicate_slot('a')
   expect rack.insert("one", ['b']) fails :duplicate_item("one")
   expect rack.insert("two", ['b', 'z']) fails :unknown_slot('z')
+  expect rack.pin("two") fails :unknown_item("two")
+  expect rack.unpin("two") fails :unknown_item("two")
   expect rack == before
 }
 
 test "a mistake says what was wrong" {
+  expect "{Mistake<Text, Char>.unknown_item("two")}" == "item two isn't in the rack"
   expect "{Mistake<Text, Char>.unknown_slot('z')}" == "slot z hasn't been declared"
   expect "{Mistake<Text, Char>.duplicate_slot('a')}" == "slot a is already open"
   expect "{Mistake<Text, Char>.duplicate_item("one")}" == "item one is already in the rack"
@@ -104,4 +107,28 @@ test "a chain can run through the whole rack" {
   for item in 0..length { _ = rack.insert(item, [item, item + 1]) }
   expect rack.insert(-1, [0]).moves.size == length
   for item in 0..length { expect rack.slot_of(item) == item + 1 }
+}
+
+test "a chain goes the long way round a pinned item" {
+  var rack = rack_with("abcde", ["ab", "bc", "de"])
+  rack.pin("de")
+  expect rack.insert("da", ['d', 'a']).moves == [move("bc", 'b', 'c'), move("ab", 'a', 'b')]
+  expect rack.slot_of("de") == 'd'
+}
+
+test "a pinned item's place isn't open until it's unpinned" {
+  var rack = rack_with("ab", ["ab"])
+  rack.pin("ab")
+  expect rack.insert("a", ['a']) fails Shortage { items: ["a"], slots: ['a'], places: 0 }
+  rack.unpin("ab")
+  expect rack.insert("a", ['a']).moves == [move("ab", 'a', 'b')]
+}
+
+test "a pin goes when its item is removed" {
+  var rack = rack_with("a", ["a"])
+  rack.pin("a")
+  expect rack.is_pinned("a")
+  expect rack.remove("a") == 'a'
+  _ = rack.insert("a", ['a'])
+  expect not rack.is_pinned("a")
 }

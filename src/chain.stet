@@ -28,7 +28,9 @@ fn Rack.shortest_chain(self, item: Item, accepted: [Slot]) -> Placement<Item, Sl
 // and returns it.
 fn Rack.explore(self, from: Slot, edit reached: Reached<Item, Slot>) -> Slot? {
   for item in @bays[from].occupants {
-    for to in @entries[item].accepted {
+    entry = @entries[item]
+    if entry.is_pinned { continue }
+    for to in entry.accepted {
       if reached.has(to) { continue }
       reached[to] = Move { item, from, to }
       if @has_room(to) { return to }
@@ -53,11 +55,13 @@ fn chain_to<Item: Key + Copy + Owned, Slot: Key + Copy + Owned>(
   Placement { moves, slot }
 }
 
-// The slots are full, and neither their occupants nor the new item can go anywhere else.
+// The slots are full, and neither their unpinned occupants nor the new item can go anywhere else.
 fn Rack.shortage(self, item: Item, take slots: List<Slot>) -> Shortage<Item, Slot> {
   var items: List<Item> = [item]
   for slot in slots {
-    for occupant in @bays[slot].occupants { items.push(occupant) }
+    for occupant in @bays[slot].occupants {
+      if not @is_pinned(occupant) { items.push(occupant) }
+    }
   }
 
   places = items.size - 1
