@@ -1,0 +1,143 @@
+// Compares the rack with a model that's written from the spec and that tries every arrangement. It
+// uses only what the package's users can.
+import random
+import slotting { Move, Rack, Shortage }
+
+type Piece { id: Int, slot: Int, accepted: List<Int>, is_pinned: Bool = false }
+
+// A slot is an index into the capacities.
+type Model { capacities: List<Int>, pieces: List<Piece> = [] }
+
+// The slot of a piece that's waiting to be inserted.
+const outside = -1
+
+fn Piece.choices(self) -> List<Int> {
+  if @is_pinned { [@slot] } else { @accepted }
+}
+
+fn Model.position(self, id: Int) -> Int {
+  @pieces.find_where(piece => piece.id == id) else panic("the model has no item {id}")
+}
+
+fn Model.load(self, slot: Int) -> Int { @pieces.count(piece => piece.slot == slot) }
+
+// Returns the fewest pieces that have to change slots for all of them to fit, or none if they
+// can't. A piece that comes from outside counts as one.
+fn Model.fewest_changes(self) -> Int? {
+  var room = copy @capacities
+  fewest_changes(@pieces, edit room)
+}
+
+fn fewest_changes(pieces: [Piece], edit room: List<Int>) -> Int? {
+  piece = pieces.first() else return 0
+  var totals = List<Int>()
+  for slot in Set.of(piece.choices()) {
+    if room[slot] == 0 { continue }
+    room[slot] -= 1
+    if fewest_changes(pieces[1..], edit room) is some(rest) {
+      totals.push(rest + Int(slot != piece.slot))
+    }
+
+    room[slot] += 1
+  }
+
+  totals.min()
+}
+
+// Makes the moves one at a time, as a person would, and expects each to be possible.
+fn Model.carry_out(edit self, moves: [Move<Int, Int>]) {
+  for move in moves {
+    at = @position(move.item)
+    expect @pieces[at].slot == move.from and @pieces[at].choices().has(move.to)
+    expect @load(move.to) < @capacities[move.to]
+    @pieces[at].slot = move.to
+  }
+}
+
+// Counts the places that are open to the shortage's items, and expects there to be too few.
+fn Model.expect_shortage(self, shortage: Shortage<Int, Int>) {
+  open = Set.of(shortage.items.flat_map(id => @pieces[@position(id)].choices()))
+  places = open.keys().sum(slot => {
+    pinned = @pieces.count(piece => piece.is_pinned and piece.slot == slot)
+    max(@capacities[slot] - pinned, 0)
+  })
+
+  expect Set.of(shortage.items).size == shortage.items.size
+  expect shortage.slots.sorted() == open.keys().sorted()
+  expect shortage.places == places and places < shortage.items.size
+}
+
+fn Model.expect_matches(self, rack: Rack<Int, Int>) {
+  expect rack.items().sorted() == @pieces.map(piece => piece.id).sorted()
+  for piece in @pieces {
+    expect rack.slot_of(piece.id) == piece.slot and piece.accepted.has(piece.slot)
+    expect rack.is_pinned(piece.id) == piece.is_pinned
+  }
+
+  for slot, capacity in @capacities {
+    held = @pieces.filter(piece => piece.slot == slot).map(piece => piece.id)
+    expect rack.items_in(slot).map(items => items.sorted()) == held.sorted()
+    expect rack.capacity_of(slot) == capacity and held.size <= capacity
+  }
+}
+
+// A rack and its model, which take each step together.
+type Pair { rack: Rack<Int, Int>, model: Model, next_id: Int = 0 }
+
+fn Pair.new(capacities: [Size]) -> Pair {
+  var rack = Rack<Int, Int>.new()
+  for slot, capacity in capacities { rack.declare(slot, capacity) }
+  Pair { rack, model: Model { capacities: capacities.map(capacity => Int(capacity)) } }
+}
+
+fn Pair.insert(edit self, accepted: [Int]) {
+  id = @next_id
+  @next_id += 1
+  before = copy @rack
+  var wanted = copy @model
+  wanted.pieces.push(Piece { id, slot: outside, accepted: copy accepted })
+  fewest = wanted.fewest_changes()
+
+  placement = @rack.insert(id, accepted) catch Shortage(shortage) {
+    expect fewest is none and @rack == before and shortage.items.has(id)
+    wanted.expect_shortage(shortage)
+    return
+  }
+
+  expect fewest == placement.moves.size + 1
+  wanted.carry_out(placement.moves + [Move { item: id, from: outside, to: placement.slot }])
+  @model = wanted
+}
+
+fn Pair.remove(edit self, at: Int) {
+  piece = @model.pieces.remove(at)
+  expect @rack.remove(piece.id) == piece.slot
+}
+
+fn Pair.toggle_pin(edit self, at: Int) {
+  edit piece = @model.pieces[at]
+  piece.is_pinned = not piece.is_pinned
+  if piece.is_pinned { @rack.pin(piece.id) } else { @rack.unpin(piece.id) }
+}
+
+// Most items accept two or three slots and most steps insert, which keeps the rack nearly full and
+// makes for long chains.
+fn Pair.take_random_step(edit self, edit rng: random.Rng) {
+  slot_count = @model.capacities.size
+  piece_count = @model.pieces.size
+  match rng.below(10) {
+    0 | 1 if piece_count > 0 => @remove(rng.below(piece_count))
+    2 if piece_count > 0 => @toggle_pin(rng.below(piece_count))
+    3 => @insert(List.filled_by(rng.below(5), _ => rng.below(slot_count)))
+    else => @insert(List.filled_by(2 + rng.below(2), _ => rng.below(slot_count)))
+  }
+
+  @model.expect_matches(@rack)
+}
+
+test "the rack agrees with trying every arrangement" (seed: u32) {
+  var rng = random.new(seed)
+  capacities: [Size; 6] = [0, 1, 1, 1, 2, 3]
+  var pair = Pair(List.filled_by(2 + rng.below(6), _ => capacities[rng.below(6)]))
+  for _ in 0..40 { pair.take_random_step(edit rng) }
+}
