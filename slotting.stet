@@ -2,7 +2,7 @@
 
 pub module
 
-part src/chain
+part src/chain, src/closing
 
 // Items and slots are both keys of the caller's own types.
 pub type Rack<Item: Key + Copy + Owned, Slot: Key + Copy + Owned> {
@@ -53,9 +53,9 @@ Mistake<Item: Shown, Slot: Shown> is Shown {
 
 pub fn Rack.new() -> Rack<Item, Slot> { Rack { bays: Map(), entries: Map() } }
 
-// Adds a slot that can hold this many items.
+// Adds a slot that can hold this many items, or reopens one that's closed.
 pub fn Rack.declare(edit self, slot: Slot, capacity: Size) fails Mistake<Item, Slot> {
-  if @bays.has(slot) { fail :duplicate_slot(slot) }
+  if @bays.get(slot) is some(bay) and bay.capacity > 0 { fail :duplicate_slot(slot) }
   @bays[slot] = Bay { capacity, occupants: Set() }
 }
 
@@ -71,6 +71,18 @@ pub fn Rack.insert(edit self, item: Item, accepted: [Slot]) -> Placement<Item, S
   @bays[placement.slot].occupants.add(item)
   @entries[item] = Entry { slot: placement.slot, accepted: copy accepted }
   placement
+}
+
+// Empties a slot and sets its capacity to 0. It moves as few items as possible, each of them once,
+// and returns the moves in the order to make them.
+pub fn Rack.close(edit self, slot: Slot) -> List<Move<Item, Slot>>
+    fails Shortage<Item, Slot> | Mistake<Item, Slot> {
+  if not @bays.has(slot) { fail :unknown_slot(slot) }
+
+  moves = @plan_closing(slot)
+  for move in moves { @shift(move) }
+  @bays[slot].capacity = 0
+  moves
 }
 
 // Takes an item out, even if it's pinned, and returns the slot that it was in. Nothing else moves.

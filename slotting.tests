@@ -53,6 +53,7 @@ test "a mistake changes nothing" {
   expect rack.declare('a', 5) fails :duplicate_slot('a')
   expect rack.insert("one", ['b']) fails :duplicate_item("one")
   expect rack.insert("two", ['b', 'z']) fails :unknown_slot('z')
+  expect rack.close('z') fails :unknown_slot('z')
   expect rack.pin("two") fails :unknown_item("two")
   expect rack.unpin("two") fails :unknown_item("two")
   expect rack == before
@@ -131,4 +132,46 @@ test "a pin goes when its item is removed" {
   expect rack.remove("a") == 'a'
   _ = rack.insert("a", ['a'])
   expect not rack.is_pinned("a")
+}
+
+test "closing a slot rehouses its occupant along a chain" {
+  var rack = rack_with("abc", ["ab", "bc"])
+  expect rack.close('a') == [move("bc", 'b', 'c'), move("ab", 'a', 'b')]
+  expect rack.items_in('a') == [] and rack.capacity_of('a') == 0
+  expect rack.close('a') == []
+}
+
+// Returns a rack whose slot x holds all of these items, and whose other slots are empty.
+fn crowded_rack(letters: Str, items: [Str]) -> Rack<Text, Char> {
+  var rack = rack_of(letters)
+  rack.declare('x', items.size)
+  for item in items { _ = rack.insert(item, item.char_list()) }
+  rack
+}
+
+test "an occupant leaves a place for a later one that needs it, and isn't moved twice" {
+  var rack = crowded_rack("ab", ["xab", "xa"])
+  expect rack.close('x') == [move("xab", 'x', 'b'), move("xa", 'x', 'a')]
+}
+
+test "a closing that fails on its last occupant moves none of them" {
+  var rack = crowded_rack("ab", ["xb", "xa", "xaa"])
+  before = rack
+  expect rack.close('x') fails Shortage { items: ["xaa", "xa"], slots: ['x', 'a'], places: 1 }
+  expect rack == before
+}
+
+test "a pinned occupant keeps its slot open" {
+  var rack = crowded_rack("ab", ["xa", "xb"])
+  rack.pin("xb")
+  expect rack.close('x') fails Shortage { items: ["xb"], slots: ['x'], places: 0 }
+}
+
+test "items still accept a closed slot, and can use it once it's declared again" {
+  var rack = rack_of("ab")
+  _ = rack.close('a')
+  expect rack.insert("ab", ['a', 'b']).slot == 'b'
+  expect rack.insert("b", ['b']) fails Shortage { places: 1, .. }
+  rack.declare('a', 1)
+  expect rack.insert("b", ['b']).moves == [move("ab", 'b', 'a')]
 }

@@ -109,6 +109,32 @@ fn Pair.insert(edit self, accepted: [Int]) {
   @model = wanted
 }
 
+fn Pair.close(edit self, slot: Int) {
+  before = copy @rack
+  var wanted = copy @model
+  wanted.capacities[slot] = 0
+  fewest = wanted.fewest_changes()
+
+  moves = @rack.close(slot) catch Shortage(shortage) {
+    expect fewest is none and @rack == before
+    wanted.expect_shortage(shortage)
+    return
+  }
+
+  expect fewest == moves.size
+  wanted.carry_out(moves)
+  @model = wanted
+}
+
+fn Pair.reopen(edit self, slot: Int, capacity: Size) {
+  if @model.capacities[slot] > 0 {
+    expect @rack.declare(slot, capacity) fails :duplicate_slot(_)
+  } else {
+    @rack.declare(slot, capacity)
+    @model.capacities[slot] = capacity
+  }
+}
+
 fn Pair.remove(edit self, at: Int) {
   piece = @model.pieces.remove(at)
   expect @rack.remove(piece.id) == piece.slot
@@ -125,10 +151,12 @@ fn Pair.toggle_pin(edit self, at: Int) {
 fn Pair.take_random_step(edit self, edit rng: random.Rng) {
   slot_count = @model.capacities.size
   piece_count = @model.pieces.size
-  match rng.below(10) {
+  match rng.below(14) {
     0 | 1 if piece_count > 0 => @remove(rng.below(piece_count))
     2 if piece_count > 0 => @toggle_pin(rng.below(piece_count))
     3 => @insert(List.filled_by(rng.below(5), _ => rng.below(slot_count)))
+    4 | 5 => @close(rng.below(slot_count))
+    6 | 7 => @reopen(rng.below(slot_count), 1 + rng.below(3))
     else => @insert(List.filled_by(2 + rng.below(2), _ => rng.below(slot_count)))
   }
 
@@ -140,4 +168,25 @@ test "the rack agrees with trying every arrangement" (seed: u32) {
   capacities: [Size; 6] = [0, 1, 1, 1, 2, 3]
   var pair = Pair(List.filled_by(2 + rng.below(6), _ => capacities[rng.below(6)]))
   for _ in 0..40 { pair.take_random_step(edit rng) }
+}
+
+// Random steps seldom close a slot whose occupants all need chains, and get in each other's way.
+test "closing a crowded slot agrees with trying every arrangement" (seed: u32) {
+  var rng = random.new(seed)
+  for _ in 0..20 {
+    crowd = 2 + rng.below(5)
+    slot_count = crowd + 2 + rng.below(6)
+    var pair =
+      Pair(List.filled_by(slot_count, slot => if slot == 0 { crowd } else { 1 + rng.below(5) / 4 }))
+    for slot in 1..slot_count - crowd {
+      pair.insert([slot, rng.below(slot_count), rng.below(slot_count)])
+    }
+
+    for _ in 0..crowd {
+      pair.insert([0, rng.below(slot_count), rng.below(slot_count)])
+    }
+
+    pair.close(0)
+    pair.model.expect_matches(pair.rack)
+  }
 }
