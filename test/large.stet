@@ -1,0 +1,87 @@
+// Runs the package on large racks, and prints how long each job takes.
+import random
+import slotting { Rack, Shortage }
+
+data Unexpected { wanted: Text }
+
+fn insist(fact: Bool, wanted: Str) {
+  if not fact { fail Unexpected { wanted } }
+}
+
+fn timed<E>(job: Str, work: fn() fails E) fails E {
+  start = Clock.monotonic()
+  work()
+  Console.print("{job}: {(Clock.monotonic() - start).ms()} ms")
+}
+
+fn rack_of(slot_count: Int, capacity: Size) -> Rack<Int, Int> {
+  var rack = Rack<Int, Int>.new()
+  for slot in 0..slot_count { rack.declare(slot, capacity) }
+  rack
+}
+
+// Each item accepts five slots at random. With this seed, they all fit.
+fn fill_and_close(slot_count: Int, capacity: Size, item_count: Int, closings: Int) {
+  var rack = rack_of(slot_count, capacity), rng = random.new(1)
+  timed("insert {item_count} items in {slot_count} slots of {capacity}", () => {
+    for item in 0..item_count {
+      _ = rack.insert(item, List.filled_by(5, _ => rng.below(slot_count)))
+    }
+  })
+
+  timed("close {closings} of those slots", () => {
+    for slot in 0..closings { _ = rack.close(slot) }
+  })
+
+  insist(rack.items().size == item_count and rack.items_in(0) == [], "no item to be lost")
+}
+
+fn shift_everything(length: Int) {
+  var rack = rack_of(length + 1, 1)
+  for item in 0..length { _ = rack.insert(item, [item, item + 1]) }
+  timed("insert by a chain of {length} moves", () => {
+    insist(rack.insert(-1, [0]).moves.size == length, "every item to move")
+  })
+
+  timed("refuse an item that competes with all of them", () => {
+    _ = rack.insert(-2, [length]) catch Shortage(shortage) {
+      insist(shortage.items.size == length + 2, "every item to be named")
+      return
+    }
+
+    fail Unexpected { wanted: "a refusal" }
+  })
+
+  _ = rack.remove(-1)
+  timed(
+    "close by the same chain",
+    () => insist(rack.close(length).size == length, "every item to move back"),
+  )
+}
+
+// Every occupant of slot 0 has to go to slot 1, and push one of that slot's items on to slot 2.
+fn crowd_one_slot(size: Size) {
+  var rack = rack_of(3, size)
+  for item in 0..size {
+    _ = rack.insert(item, [0, 1])
+    _ = rack.insert(size + item, [1, 2])
+  }
+
+  var other = copy rack
+  timed("close a slot of {size} into a full one", () => {
+    insist(rack.close(0).size == 2 * size, "two moves for each occupant")
+  })
+
+  timed("insert {size} items into a full slot of {size}", () => {
+    for item in 0..size {
+      insist(other.insert(2 * size + item, [1]).moves.size == 1, "one move")
+    }
+  })
+}
+
+fn main() {
+  fill_and_close(1_000_000, 1, 950_000, 10_000)
+  fill_and_close(1_000, 1_000, 950_000, 40)
+  shift_everything(1_000_000)
+  crowd_one_slot(10_000)
+}
