@@ -2,13 +2,26 @@
 
 pub module
 
-part src/chain, src/closing
+part src/chain, src/closing, src/changes, src/terms
 
 // Items and slots are both keys of the caller's own types.
 pub type Rack<Item: Key + Copy + Owned, Slot: Key + Copy + Owned> {
   bays: Map<Slot, Bay<Item>>,
   entries: Map<Item, Entry<Slot>>,
 }
+  // Every item sits in a slot that it accepts, and no slot is over capacity.
+  claim every _, entry in @entries { entry.accepted.has(entry.slot) }
+  claim every _, bay in @bays { bay.occupants.size <= bay.capacity }
+  // Where an item is and what a slot holds agree.
+  claim every item, entry in @entries {
+    @bays.get(entry.slot) is some(bay) and bay.occupants.has(item)
+  }
+  claim every slot, bay in @bays {
+    every item in bay.occupants { @entries.get(item) is some(entry) and entry.slot == slot }
+  }
+  claim every _, entry in @entries {
+    every slot in entry.accepted { @bays.has(slot) }
+  }
 
 // What the rack knows about one slot.
 type Bay<Item: Key> { capacity: Size, occupants: Set<Item> }
@@ -51,10 +64,22 @@ Mistake<Item: Shown, Slot: Shown> is Shown {
   }
 }
 
-pub fn Rack.new() -> Rack<Item, Slot> { Rack { bays: Map(), entries: Map() } }
+pub fn Rack.new() -> Rack<Item, Slot> {
+  claim result.bays.is_empty() and result.entries.is_empty()
+
+  Rack { bays: Map(), entries: Map() }
+}
 
 // Adds a slot that can hold this many items, or reopens one that's closed.
 pub fn Rack.declare(edit self, slot: Slot, capacity: Size) fails Mistake<Item, Slot> {
+  claim fails == (((old self).capacity_of(slot) else 0) > 0)
+  claim if fails { identical(self, old self) } else { @capacity_of(slot) == capacity }
+  claim every other: Slot {
+    other == slot or @capacity_of(other) == (old self).capacity_of(other)
+  }
+
+  claim identical(@entries, old @entries)
+
   if @bays.get(slot) is some(bay) and bay.capacity > 0 { fail :duplicate_slot(slot) }
   @bays[slot] = Bay { capacity, occupants: Set() }
 }
@@ -63,13 +88,42 @@ pub fn Rack.declare(edit self, slot: Slot, capacity: Size) fails Mistake<Item, S
 // several of those slots have room, it takes the one that's listed first.
 pub fn Rack.insert(edit self, item: Item, accepted: [Slot]) -> Placement<Item, Slot>
     fails Shortage<Item, Slot> | Mistake<Item, Slot> {
+  spec start = old self
+
+  claim fails Mistake(_)
+    == (start.entries.has(item) or accepted.any(slot => not start.bays.has(slot)))
+  claim if fails { identical(self, start) }
+  claim every slot: Slot { @capacity_of(slot) == start.capacity_of(slot) }
+
+  // The item is where the result says, and the others are where its moves take them.
+  claim if succeeds {
+    start.is_workable(result.moves)
+      and @entries.get(item) is some(entry)
+      and entry.slot == result.slot
+      and entry.accepted == accepted
+      and not entry.is_pinned
+  }
+
+  claim if succeeds {
+    every other: Item {
+      other == item
+        or (@has_same_terms(start, other)
+          and @slot_of(other) == start.slot_after(result.moves, other))
+    }
+  }
+
+  claim every other: Item {
+    if start.is_pinned(other) { @slot_of(other) == start.slot_of(other) }
+  }
+
   if @entries.has(item) { fail :duplicate_item(item) }
   if accepted.first_where(slot => not @bays.has(slot)) is some(slot) { fail :unknown_slot(slot) }
 
   placement = @shortest_chain(item, accepted)
-  for move in placement.moves { @shift(move) }
-  @bays[placement.slot].occupants.add(item)
-  @entries[item] = Entry { slot: placement.slot, accepted: copy accepted }
+  @carry_out(placement.moves)
+
+  // allow(slow-guard): it reads the item's own list of slots once.
+  @put(item, Entry { slot: placement.slot, accepted: copy accepted })
   placement
 }
 
@@ -77,16 +131,43 @@ pub fn Rack.insert(edit self, item: Item, accepted: [Slot]) -> Placement<Item, S
 // and returns the moves in the order to make them.
 pub fn Rack.close(edit self, slot: Slot) -> List<Move<Item, Slot>>
     fails Shortage<Item, Slot> | Mistake<Item, Slot> {
+  spec start = old self
+
+  claim fails Mistake(_) == not start.bays.has(slot)
+  claim if fails { identical(self, start) }
+  claim every other: Slot {
+    other == slot or @capacity_of(other) == start.capacity_of(other)
+  }
+
+  claim if succeeds { start.is_workable(result) and @capacity_of(slot) == 0 }
+  claim if succeeds {
+    every item: Item {
+      @has_same_terms(start, item) and @slot_of(item) == start.slot_after(result, item)
+    }
+  }
+
+  claim every item: Item {
+    if start.is_pinned(item) { @slot_of(item) == start.slot_of(item) }
+  }
+
   if not @bays.has(slot) { fail :unknown_slot(slot) }
 
   moves = @plan_closing(slot)
-  for move in moves { @shift(move) }
+  @carry_out(moves)
+  if not @bays[slot].occupants.is_empty() { panic("a plan to close a slot moves every occupant") }
   @bays[slot].capacity = 0
   moves
 }
 
 // Takes an item out, even if it's pinned, and returns the slot that it was in. Nothing else moves.
 pub fn Rack.remove(edit self, item: Item) -> Slot? {
+  claim result == (old self).slot_of(item) and @slot_of(item) is none
+  claim every other: Item {
+    other == item or @entries.get(other) == (old @entries).get(other)
+  }
+
+  claim every slot: Slot { @capacity_of(slot) == (old self).capacity_of(slot) }
+
   entry = try @entries.swap_remove(item)
   @bays[entry.slot].occupants.swap_remove(item)
   entry.slot
@@ -94,11 +175,19 @@ pub fn Rack.remove(edit self, item: Item) -> Slot? {
 
 // Keeps an item in its slot until it's unpinned or removed.
 pub fn Rack.pin(edit self, item: Item) fails Mistake<Item, Slot> {
+  claim fails == not (old @entries).has(item)
+  claim if fails { identical(self, old self) } else { @is_pinned(item) }
+  claim @is_same_but_for_pin(old self, item)
+
   edit entry = @entries.get(item) else fail :unknown_item(item)
   entry.is_pinned = true
 }
 
 pub fn Rack.unpin(edit self, item: Item) fails Mistake<Item, Slot> {
+  claim fails == not (old @entries).has(item)
+  claim if fails { identical(self, old self) } else { not @is_pinned(item) }
+  claim @is_same_but_for_pin(old self, item)
+
   edit entry = @entries.get(item) else fail :unknown_item(item)
   entry.is_pinned = false
 }
@@ -112,7 +201,14 @@ pub fn Rack.is_pinned(self, item: Item) -> Bool {
 pub fn Rack.slot_of(self, item: Item) -> Slot? { @entries.get(item)?.slot }
 
 // Returns what a slot holds, or none if it hasn't been declared.
-pub fn Rack.items_in(self, slot: Slot) -> List<Item>? { (try @bays.get(slot)).occupants.keys() }
+pub fn Rack.items_in(self, slot: Slot) -> List<Item>? {
+  claim (result is none) == (@capacity_of(slot) is none)
+  claim if result is some(items) {
+    items.size == @load(slot) and every item: Item { items.has(item) == (@slot_of(item) == slot) }
+  }
+
+  (try @bays.get(slot)).occupants.keys()
+}
 
 // Returns how many items a slot can hold, or none if it hasn't been declared.
 pub fn Rack.capacity_of(self, slot: Slot) -> Size? { @bays.get(slot)?.capacity }
@@ -123,9 +219,3 @@ pub fn Rack.slots(self) -> List<Slot> { @bays.keys() }
 pub fn Rack.items(self) -> List<Item> { @entries.keys() }
 
 fn Rack.has_room(self, slot: Slot) -> Bool { @bays[slot].occupants.size < @bays[slot].capacity }
-
-fn Rack.shift(edit self, move: Move<Item, Slot>) {
-  @bays[move.from].occupants.swap_remove(move.item)
-  @bays[move.to].occupants.add(move.item)
-  @entries[move.item].slot = move.to
-}

@@ -1,0 +1,52 @@
+part of slotting
+
+// The terms that the claims are written in. None of this is compiled.
+
+pub spec fn Rack.accepts(self, item: Item, slot: Slot) -> Bool {
+  @entries.get(item) is some(entry) and entry.accepted.has(slot)
+}
+
+// How many items a slot holds.
+pub spec fn Rack.load(self, slot: Slot) -> Int { @bays.get(slot)?.occupants.size else 0 }
+
+// Whether an item accepts the same slots and has the same pin in both racks, or is in neither.
+pub spec fn Rack.has_same_terms(self, other: Rack<Item, Slot>, item: Item) -> Bool {
+  match @entries.get(item) {
+    some(entry) => other.entries.get(item) is some(same)
+      and same.accepted == entry.accepted
+      and same.is_pinned == entry.is_pinned
+    none => not other.entries.has(item)
+  }
+}
+
+// Whether the racks differ in nothing but this item's pin.
+pub spec fn Rack.is_same_but_for_pin(self, other: Rack<Item, Slot>, item: Item) -> Bool {
+  identical(@bays, other.bays)
+    and @entries.get(item)?.accepted == other.entries.get(item)?.accepted
+    and @slot_of(item) == other.slot_of(item)
+    and every rest: Item {
+      rest == item or @entries.get(rest) == other.entries.get(rest)
+    }
+}
+
+// Where an item would be after these moves.
+pub spec fn Rack.slot_after(self, moves: [Move<Item, Slot>], item: Item) -> Slot? {
+  last = moves.last() else return @slot_of(item)
+  if last.item == item { last.to } else { @slot_after(moves[..moves.size - 1], item) }
+}
+
+// How many items a slot would hold after these moves.
+pub spec fn Rack.load_after(self, moves: [Move<Item, Slot>], slot: Slot) -> Int {
+  @load(slot) + moves.count(move => move.to == slot) - moves.count(move => move.from == slot)
+}
+
+// Whether the moves can be made in this order. Each takes an unpinned item from where it is by then
+// to a slot that it accepts, and that has room by then.
+pub spec fn Rack.is_workable(self, moves: [Move<Item, Slot>]) -> Bool {
+  every at, move in moves {
+    not @is_pinned(move.item)
+      and @slot_after(moves[..at], move.item) == move.from
+      and @accepts(move.item, move.to)
+      and @load_after(moves[..at], move.to) < (@capacity_of(move.to) else 0)
+  }
+}
