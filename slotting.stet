@@ -2,7 +2,7 @@
 
 pub module
 
-part src/chain, src/closing, src/changes, src/terms
+part src/chain, src/closing, src/changes, src/terms, proofs/chain, proofs/counting
 
 // Items and slots are both keys of the caller's own types.
 pub type Rack<Item: Key + Copy + Owned, Slot: Key + Copy + Owned> {
@@ -114,6 +114,13 @@ pub fn Rack.insert(edit self, item: Item, accepted: [Slot]) -> Placement<Item, S
 
   claim every other: Item {
     if start.is_pinned(other) { @slot_of(other) == start.slot_of(other) }
+  }
+
+  // No other way of making room moves fewer items, and it's only refused if there's no way at all.
+  claim every arrangement: Map<Item, Slot> {
+    if start.makes_room(arrangement, item, accepted) {
+      fails Mistake(_) or (succeeds and result.moves.size <= start.count_moved(arrangement))
+    }
   }
 
   if @entries.has(item) { fail :duplicate_item(item) }

@@ -3,22 +3,76 @@ part of slotting
 // Finds the shortest chain of moves that makes room for a new item, by a breadth-first search over
 // slots. It only reads the rack.
 
-// The slots that a search has reached, in the order it reached them. Each has the move that leads
-// to it, or none if the new item can go there itself.
-type Reached<Item, Slot: Key> = Map<Slot, Move<Item, Slot>?>
+// How a search reached a slot: the number of moves in the chain, and its move into this slot.
+// There's none if the new item can go there itself.
+type Link<Item, Slot> { distance: Size, move: Move<Item, Slot>? }
+
+// The slots that a search has reached, in the order it reached them.
+type Reached<Item, Slot: Key> = Map<Slot, Link<Item, Slot>>
 
 fn Rack.shortest_chain(self, item: Item, accepted: [Slot]) -> Placement<Item, Slot>
     fails Shortage<Item, Slot> {
+  proved require not @entries.has(item), every slot in accepted { @bays.has(slot) }
+  claim if succeeds {
+    @is_chain(result.moves, result.slot) and accepted.has(result.slot)
+  }
+
+  claim every arrangement: Map<Item, Slot> {
+    if @makes_room(arrangement, item, accepted) {
+      succeeds and result.moves.size <= @count_moved(arrangement)
+    }
+  }
+
   if accepted.first_where(slot => @has_room(slot)) is some(slot) {
     return Placement { moves: [], slot }
   }
 
   var reached = Reached<Item, Slot>(), next = 0
-  for slot in accepted { reached[slot] = none }
+  for at, slot in accepted {
+    invariant every start in accepted[..at] { reached.has(start) }
+    invariant every start, link in reached {
+      accepted.has(start) and link.distance == 0 and link.move is none
+    }
+
+    reached[slot] = Link { distance: 0, move: none }
+  }
+
   while next < reached.size {
-    from = reached.key_at(next)
-    if @explore(from, edit reached) is some(free) { return chain_to(free, reached) }
+    invariant 0 <= next <= reached.size
+    invariant @is_tree(reached, accepted)
+    invariant every slot, _ in reached { @is_full(slot) }
+    invariant every i in 0..next { @is_explored(reached.key_at(i), reached) }
+    invariant every j in 0..reached.size {
+      every i in 0..j { reached.value_at(i).distance <= reached.value_at(j).distance }
+    }
+
+    invariant every i in next..reached.size {
+      reached.value_at(i).distance <= reached.value_at(next).distance + 1
+    }
+
+    from = copy reached.key_at(next)
+    if @explore(from, edit reached) is some(free) {
+      prove @is_tree(reached, accepted)
+      prove @is_walled_in(reached, reached[free].distance)
+      prove every arrangement: Map<Item, Slot> {
+        if @makes_room(arrangement, item, accepted) {
+          reached[free].distance <= @count_moved(arrangement)
+        }
+      } by {
+        one_move_per_wall(self, reached, arrangement, item, reached[free].distance)
+      }
+
+      return @chain_to(free, reached)
+    }
+
     next += 1
+  }
+
+  prove @is_walled_in(reached, @entries.size + 1)
+  prove every arrangement: Map<Item, Slot> { not @makes_room(arrangement, item, accepted) } by {
+    if @makes_room(arrangement, item, accepted) {
+      one_move_per_wall(self, reached, arrangement, item, @entries.size + 1)
+    }
   }
 
   fail @shortage(item, reached.keys())
@@ -27,12 +81,38 @@ fn Rack.shortest_chain(self, item: Item, accepted: [Slot]) -> Placement<Item, Sl
 // Reaches the slots that this one's occupants could move to. It stops at the first that has room,
 // and returns it.
 fn Rack.explore(self, from: Slot, edit reached: Reached<Item, Slot>) -> Slot? {
-  for item in @bays[from].occupants {
+  spec known = old reached
+
+  proved require @bays.has(from), known.has(from)
+  proved require every _, link in known { link.distance <= known[from].distance + 1 }
+  claim @is_extended(known, reached, from)
+  claim every slot, _ in reached { known.has(slot) or result == slot or @is_full(slot) }
+  claim if result is some(free) {
+    reached.has(free) and not known.has(free) and not @is_full(free)
+  } else {
+    @is_explored(from, reached)
+  }
+
+  distance = reached[from].distance + 1
+  occupants = @bays[from].occupants
+  for item in occupants {
+    invariant @is_extended(known, reached, from)
+    invariant every slot, _ in reached { known.has(slot) or @is_full(slot) }
+    invariant every done in occupants {
+      _rest.has(done) or @is_pinned(done) or every to in @entries[done].accepted { reached.has(to) }
+    }
+
     entry = @entries[item]
     if entry.is_pinned { continue }
-    for to in entry.accepted {
+    spec earlier = reached
+    for at, to in entry.accepted {
+      invariant @is_extended(known, reached, from)
+      invariant every slot, _ in reached { known.has(slot) or @is_full(slot) }
+      invariant every slot, _ in earlier { reached.has(slot) }
+      invariant every slot in entry.accepted[..at] { reached.has(slot) }
+
       if reached.has(to) { continue }
-      reached[to] = Move { item, from, to }
+      reached[to] = Link { distance, move: Move { item, from, to } }
       if @has_room(to) { return to }
     }
   }
@@ -42,12 +122,21 @@ fn Rack.explore(self, from: Slot, edit reached: Reached<Item, Slot>) -> Slot? {
 
 // Follows the moves back from a slot that has room. That's also the order to make them in, since
 // each one frees the place that the next one needs.
-fn chain_to<Item: Key + Copy + Owned, Slot: Key + Copy + Owned>(
-  free: Slot,
-  reached: Reached<Item, Slot>,
-) -> Placement<Item, Slot> {
+fn Rack.chain_to(self, free: Slot, reached: Reached<Item, Slot>) -> Placement<Item, Slot> {
+  proved require @are_linked(reached), reached.has(free), not @is_full(free)
+  claim @is_chain(result.moves, result.slot) and result.moves.size == reached[free].distance
+  claim reached.get(result.slot) is some(link) and link.move is none
+
   var moves = List<Move<Item, Slot>>(), slot = free
-  while reached[slot] is some(move) {
+  while reached[slot].move is some(move) {
+    invariant reached.has(slot) and moves.size + reached[slot].distance == reached[free].distance
+    invariant @is_chain(moves, slot)
+    invariant every made in moves {
+      reached.has(made.to) and reached[made.to].distance > reached[slot].distance
+    }
+
+    decreases reached[slot].distance
+
     moves.push(move)
     slot = move.from
   }

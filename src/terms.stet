@@ -50,3 +50,32 @@ pub spec fn Rack.is_workable(self, moves: [Move<Item, Slot>]) -> Bool {
       and @load_after(moves[..at], move.to) < (@capacity_of(move.to) else 0)
   }
 }
+
+// Whether the rack's items could be put where this arrangement says: each in a slot that it
+// accepts, the pinned ones where they are now, and no slot over capacity. It may have other items
+// too.
+pub spec fn Rack.allows(self, arrangement: Map<Item, Slot>) -> Bool {
+  (every item, entry in @entries {
+    arrangement.get(item) is some(slot)
+      and entry.accepted.has(slot)
+      and (slot == entry.slot or not entry.is_pinned)
+  })
+    and every slot, bay in @bays {
+      arrangement.keys().count(item => arrangement.get(item) == slot) <= bay.capacity
+    }
+}
+
+// Whether the rack allows the arrangement, and it has this new item in one of these slots.
+pub spec fn Rack.makes_room(
+  self,
+  arrangement: Map<Item, Slot>,
+  item: Item,
+  accepted: [Slot],
+) -> Bool {
+  @allows(arrangement) and arrangement.get(item) is some(slot) and accepted.has(slot)
+}
+
+// How many of the rack's items the arrangement has in another slot.
+pub spec fn Rack.count_moved(self, arrangement: Map<Item, Slot>) -> Int {
+  @entries.keys().count(item => arrangement.get(item) != @slot_of(item))
+}

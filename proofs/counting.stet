@@ -1,0 +1,117 @@
+part of slotting
+
+// Lemmas that count the items in a set of slots.
+
+// A stricter test passes no more items, and fewer if some item passes only the looser one.
+proof fn count_at_most<T: Exact>(xs: [T], strict: fn(T) -> Bool, loose: fn(T) -> Bool) {
+  require every x in xs { loose(x) or not strict(x) }
+  claim xs.count(strict) <= xs.count(loose)
+  claim if any x in xs { loose(x) and not strict(x) } { xs.count(strict) < xs.count(loose) }
+}
+
+proof fn count_either<T: Exact>(
+  xs: [T],
+  first: fn(T) -> Bool,
+  second: fn(T) -> Bool,
+  either: fn(T) -> Bool,
+) {
+  require every x in xs {
+    either(x) == (first(x) or second(x)) and not (first(x) and second(x))
+  }
+
+  claim xs.count(either) == xs.count(first) + xs.count(second)
+}
+
+// A list without repeats, whose items all pass a test, is no longer than the count of those that
+// do.
+proof fn count_at_least<T: Key>(xs: [T], some_of: [T], passes: fn(T) -> Bool) {
+  require some_of.all_distinct(x => x), every x in some_of { xs.has(x) and passes(x) }
+  claim some_of.size <= xs.count(passes)
+
+  pigeonhole(some_of, x => x, xs.filter(passes))
+}
+
+spec fn is_among<Slot: Key>(slot: Slot?, slots: [Slot]) -> Bool {
+  slot is some(it_is) and slots.has(it_is)
+}
+
+// No arrangement puts more items in some full slots than they have now.
+proof fn full_slots_gain_nothing<Item: Key + Copy + Owned, Slot: Key + Copy + Owned>(
+  rack: Rack<Item, Slot>,
+  arrangement: Map<Item, Slot>,
+  slots: [Slot],
+) {
+  require rack.allows(arrangement),
+    every slot in slots { rack.bays.has(slot) and rack.is_full(slot) }
+  decreases slots.size
+  claim arrangement.keys().count(item => is_among(arrangement.get(item), slots))
+    <= arrangement.keys().count(item => is_among(rack.slot_of(item), slots))
+
+  items = arrangement.keys()
+  if slots.is_empty() {
+    count_at_most(
+      items,
+      item => is_among(arrangement.get(item), slots),
+      item => is_among(rack.slot_of(item), slots),
+    )
+    return
+  }
+
+  slot = slots[0]
+  rest = slots[1..]
+  full_slots_gain_nothing(rack, arrangement, rest)
+  prove every other: Slot { slots.has(other) == (other == slot or rest.has(other)) }
+  if rest.has(slot) {
+    count_same(
+      items,
+      item => is_among(arrangement.get(item), slots),
+      item => is_among(arrangement.get(item), rest),
+    )
+    count_same(
+      items,
+      item => is_among(rack.slot_of(item), slots),
+      item => is_among(rack.slot_of(item), rest),
+    )
+  } else {
+    count_at_least(items, rack.bays[slot].occupants.keys(), item => rack.slot_of(item) == slot)
+    count_either(
+      items,
+      item => arrangement.get(item) == slot,
+      item => is_among(arrangement.get(item), rest),
+      item => is_among(arrangement.get(item), slots),
+    )
+    count_either(
+      items,
+      item => rack.slot_of(item) == slot,
+      item => is_among(rack.slot_of(item), rest),
+      item => is_among(rack.slot_of(item), slots),
+    )
+  }
+}
+
+// If a new item goes into some full slots, one of their occupants has to leave them.
+proof fn someone_leaves<Item: Key + Copy + Owned, Slot: Key + Copy + Owned>(
+  rack: Rack<Item, Slot>,
+  arrangement: Map<Item, Slot>,
+  item: Item,
+  slots: [Slot],
+) {
+  require rack.allows(arrangement),
+    every slot in slots { rack.bays.has(slot) and rack.is_full(slot) }
+  require not rack.entries.has(item), is_among(arrangement.get(item), slots)
+  claim any other, entry in rack.entries {
+    slots.has(entry.slot) and not is_among(arrangement.get(other), slots)
+  }
+
+  full_slots_gain_nothing(rack, arrangement, slots)
+  if every other, entry in rack.entries {
+    not slots.has(entry.slot) or is_among(arrangement.get(other), slots)
+  } {
+    prove arrangement.keys().has(item)
+    count_at_most(
+      arrangement.keys(),
+      other => is_among(rack.slot_of(other), slots),
+      other => is_among(arrangement.get(other), slots),
+    )
+  }
+}
