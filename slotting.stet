@@ -2,7 +2,7 @@
 
 pub module
 
-part src/chain, src/closing, src/changes, src/terms, proofs/chain, proofs/counting
+part src/chain, src/closing, src/shortage, src/changes, src/terms, proofs/chain, proofs/counting
 
 // Items and slots are both keys of the caller's own types.
 pub type Rack<Item: Key + Copy + Owned, Slot: Key + Copy + Owned> {
@@ -122,6 +122,8 @@ pub fn Rack.insert(edit self, item: Item, accepted: [Slot]) -> Placement<Item, S
       fails Mistake(_) or (succeeds and result.moves.size <= start.count_moved(arrangement))
     }
   }
+
+  claim if fails Shortage(shortage) { start.explains_refusal(shortage, item, accepted) }
 
   if @entries.has(item) { fail :duplicate_item(item) }
   if accepted.first_where(slot => not @bays.has(slot)) is some(slot) { fail :unknown_slot(slot) }

@@ -22,6 +22,11 @@ proof fn count_either<T: Exact>(
   claim xs.count(either) == xs.count(first) + xs.count(second)
 }
 
+proof fn filter_leaves_the_rest<T: Exact>(xs: [T], kept: fn(T) -> Bool, left: fn(T) -> Bool) {
+  require every x in xs { kept(x) != left(x) }
+  claim xs.filter(kept).size + xs.count(left) == xs.size
+}
+
 // A list without repeats, whose items all pass a test, is no longer than the count of those that
 // do.
 proof fn count_at_least<T: Key>(xs: [T], some_of: [T], passes: fn(T) -> Bool) {

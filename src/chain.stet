@@ -17,6 +17,7 @@ fn Rack.shortest_chain(self, item: Item, accepted: [Slot]) -> Placement<Item, Sl
     @is_chain(result.moves, result.slot) and accepted.has(result.slot)
   }
 
+  claim if fails Shortage(shortage) { @explains_refusal(shortage, item, accepted) }
   claim every arrangement: Map<Item, Slot> {
     if @makes_room(arrangement, item, accepted) {
       succeeds and result.moves.size <= @count_moved(arrangement)
@@ -75,7 +76,14 @@ fn Rack.shortest_chain(self, item: Item, accepted: [Slot]) -> Placement<Item, Sl
     }
   }
 
-  fail @shortage(item, reached.keys())
+  slots = reached.keys()
+  prove every slot in slots { @is_full(slot) and @is_explored(slot, reached) }
+  prove every other, entry in @entries {
+    if slots.has(entry.slot) and not entry.is_pinned { @is_confined(other, slots) }
+  }
+
+  rivals = @confined_to(slots)
+  fail Shortage { items: [item] + rivals, slots, places: rivals.size }
 }
 
 // Reaches the slots that this one's occupants could move to. It stops at the first that has room,
@@ -142,17 +150,4 @@ fn Rack.chain_to(self, free: Slot, reached: Reached<Item, Slot>) -> Placement<It
   }
 
   Placement { moves, slot }
-}
-
-// The slots are full, and neither their unpinned occupants nor the new item can go anywhere else.
-fn Rack.shortage(self, item: Item, take slots: List<Slot>) -> Shortage<Item, Slot> {
-  var items: List<Item> = [item]
-  for slot in slots {
-    for occupant in @bays[slot].occupants {
-      if not @is_pinned(occupant) { items.push(occupant) }
-    }
-  }
-
-  places = items.size - 1
-  Shortage { items, slots, places }
 }

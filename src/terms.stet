@@ -79,3 +79,35 @@ pub spec fn Rack.makes_room(
 pub spec fn Rack.count_moved(self, arrangement: Map<Item, Slot>) -> Int {
   @entries.keys().count(item => arrangement.get(item) != @slot_of(item))
 }
+
+// Whether an unpinned item of the rack accepts only these slots.
+pub spec fn Rack.is_confined(self, item: Item, slots: [Slot]) -> Bool {
+  @entries.get(item) is some(entry)
+    and not entry.is_pinned
+    and every slot in entry.accepted { slots.has(slot) }
+}
+
+// How many of a slot's places aren't held by pinned items.
+pub spec fn Rack.open_places(self, slot: Slot) -> Int {
+  bay = @bays.get(slot) else return 0
+  bay.capacity - bay.occupants.keys().count(item => @is_pinned(item))
+}
+
+// Whether a shortage names nothing twice, and has more items than places.
+pub spec fn Shortage.is_short<Item: Key, Slot: Key>(self) -> Bool {
+  @items.all_distinct(item => item) and @slots.all_distinct(slot => slot) and @places < @items.size
+}
+
+// Whether the shortage is a true reason to refuse this new item.
+pub spec fn Rack.explains_refusal(
+  self,
+  shortage: Shortage<Item, Slot>,
+  item: Item,
+  accepted: [Slot],
+) -> Bool {
+  shortage.is_short()
+    and shortage.places == shortage.slots.sum(slot => @open_places(slot))
+    and shortage.items.has(item)
+    and (every slot in accepted { shortage.slots.has(slot) })
+    and every other in shortage.items { other == item or @is_confined(other, shortage.slots) }
+}
