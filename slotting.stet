@@ -159,6 +159,8 @@ pub fn Rack.close(edit self, slot: Slot) -> List<Move<Item, Slot>>
     if start.is_pinned(item) { @slot_of(item) == start.slot_of(item) }
   }
 
+  claim if fails Shortage(shortage) { start.explains_staying_open(shortage, slot) }
+
   if not @bays.has(slot) { fail :unknown_slot(slot) }
 
   moves = @plan_closing(slot)

@@ -157,7 +157,7 @@ test "an occupant leaves a place for a later one that needs it, and isn't moved 
 test "a closing that fails on its last occupant moves none of them" {
   var rack = crowded_rack("ab", ["xb", "xa", "xaa"])
   before = rack
-  expect rack.close('x') fails Shortage { items: ["xaa", "xa"], slots: ['x', 'a'], places: 1 }
+  expect rack.close('x') fails Shortage { items: ["xa", "xaa"], slots: ['x', 'a'], places: 1 }
   expect rack == before
 }
 

@@ -33,18 +33,26 @@ type Search<Item, Slot: Key> {
   queue: Heap<Candidate> = Heap(),
 }
 
+// Every slot that a search could reach, none of which has room.
+type NoRoom<Slot> { slots: List<Slot> }
+
 fn Rack.plan_closing(self, slot: Slot) -> List<Move<Item, Slot>> fails Shortage<Item, Slot> {
+  claim if fails Shortage(shortage) { @explains_staying_open(shortage, slot) }
+
   occupants = @bays[slot].occupants
   pinned = occupants.keys().filter(item => @is_pinned(item))
   if not pinned.is_empty() { fail Shortage { items: pinned, slots: [slot], places: 0 } }
 
   var draft = Draft { rack: self, closing: slot }
-  for item in occupants { draft.rehouse(item) }
+  for item in occupants {
+    draft.rehouse(item) catch NoRoom(stuck) { fail @shortage_on_closing(slot, stuck.slots) }
+  }
+
   draft.moves()
 }
 
 // Finds the cheapest chain for one occupant of the closing slot, and adds it to the draft.
-fn Draft.rehouse(edit self, item: Item) fails Shortage<Item, Slot> {
+fn Draft.rehouse(edit self, item: Item) fails NoRoom<Slot> {
   var search = Search<Item, Slot> {}
   @offer_routes(item, @closing, 0, edit search)
   while search.queue.pop((a, b) => a < b) is some(candidate) {
@@ -59,12 +67,7 @@ fn Draft.rehouse(edit self, item: Item) fails Shortage<Item, Slot> {
     for occupant in @movable_in(slot) { @offer_routes(occupant, slot, candidate.cost, edit search) }
   }
 
-  rivals = search.routes.keys().flat_map(slot => @movable_in(slot))
-  fail Shortage {
-    items: [item] + rivals,
-    slots: [@closing] + search.routes.keys(),
-    places: rivals.size,
-  }
+  fail NoRoom { slots: search.routes.keys() }
 }
 
 // Extends a route by each move that this item could make, and keeps those that are the best so far.

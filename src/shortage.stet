@@ -2,6 +2,24 @@ part of slotting
 
 // Gathers the items that a refusal names.
 
+// The search for a closing isn't proved, so this counts the items and places from the rack itself.
+fn Rack.shortage_on_closing(self, closing: Slot, reached: [Slot]) -> Shortage<Item, Slot> {
+  claim @explains_staying_open(result, closing)
+
+  slots = Set.of([closing] + reached).keys()
+  if slots.any(slot => not @bays.has(slot)) { panic("a search reaches only declared slots") }
+  items = @confined_to(slots)
+  places = slots.sum(slot => if slot == closing { 0 } else { @count_open_places(slot) })
+  if places >= items.size { panic("a search fails only if there are too few places") }
+  Shortage { items, slots, places }
+}
+
+fn Rack.count_open_places(self, slot: Slot) -> Int {
+  claim result == @open_places(slot)
+
+  @bays[slot].capacity - @bays[slot].occupants.keys().count(item => @is_pinned(item))
+}
+
 // Returns the unpinned items that accept only these slots.
 fn Rack.confined_to(self, slots: [Slot]) -> List<Item> {
   spec is_trap = (every slot in slots { @is_full(slot) }) and every other, entry in @entries {

@@ -111,3 +111,18 @@ pub spec fn Rack.explains_refusal(
     and (every slot in accepted { shortage.slots.has(slot) })
     and every other in shortage.items { other == item or @is_confined(other, shortage.slots) }
 }
+
+// Whether the shortage is a true reason not to close this slot, which counts as having no places. A
+// pinned item in it has nowhere else to go.
+pub spec fn Rack.explains_staying_open(
+  self,
+  shortage: Shortage<Item, Slot>,
+  closing: Slot,
+) -> Bool {
+  shortage.is_short()
+    and shortage.places
+      == shortage.slots.sum(slot => if slot == closing { 0 } else { @open_places(slot) })
+    and every item in shortage.items {
+      @is_confined(item, shortage.slots) or (@is_pinned(item) and @slot_of(item) == closing)
+    }
+}
