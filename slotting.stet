@@ -129,9 +129,8 @@ pub fn Rack.insert(edit self, item: Item, accepted: [Slot]) -> Placement<Item, S
   if accepted.first_where(slot => not @bays.has(slot)) is some(slot) { fail :unknown_slot(slot) }
 
   placement = @shortest_chain(item, accepted)
+  proof chain_is_workable(self, placement.moves, placement.slot)
   @carry_out(placement.moves)
-
-  // allow(slow-guard): it reads the item's own list of slots once.
   @put(item, Entry { slot: placement.slot, accepted: copy accepted })
   placement
 }
@@ -148,7 +147,11 @@ pub fn Rack.close(edit self, slot: Slot) -> List<Move<Item, Slot>>
     other == slot or @capacity_of(other) == start.capacity_of(other)
   }
 
-  claim if succeeds { start.is_workable(result) and @capacity_of(slot) == 0 }
+  claim if succeeds {
+    start.is_workable(result) and result.all_distinct(move => move.item)
+  }
+
+  claim if succeeds { @capacity_of(slot) == 0 }
   claim if succeeds {
     every item: Item {
       @has_same_terms(start, item) and @slot_of(item) == start.slot_after(result, item)
@@ -164,8 +167,8 @@ pub fn Rack.close(edit self, slot: Slot) -> List<Move<Item, Slot>>
   if not @bays.has(slot) { fail :unknown_slot(slot) }
 
   moves = @plan_closing(slot)
+  if not @empties(slot, moves) { panic("a plan to close a slot is workable, and empties it") }
   @carry_out(moves)
-  if not @bays[slot].occupants.is_empty() { panic("a plan to close a slot moves every occupant") }
   @bays[slot].capacity = 0
   moves
 }

@@ -22,6 +22,29 @@ spec fn Rack.is_chain(self, moves: [Move<Item, Slot>], end: Slot) -> Bool {
     and moves.all_distinct(move => move.to)
 }
 
+// Each move of a chain finds room, and the free place ends up at its end.
+proof fn chain_is_workable<Item: Key + Copy + Owned, Slot: Key + Copy + Owned>(
+  rack: Rack<Item, Slot>,
+  moves: [Move<Item, Slot>],
+  end: Slot,
+) {
+  require rack.is_chain(moves, end)
+  decreases moves.size
+  claim rack.is_workable(moves) and rack.load_after(moves, end) < (rack.capacity_of(end) else 0)
+  claim every item: Item {
+    rack.slot_after(moves, item) == rack.slot_of(item) or any move in moves { move.item == item }
+  }
+
+  if moves.last() is some(last) {
+    earlier = moves[..moves.size - 1]
+    chain_is_workable(rack, earlier, last.to)
+    prove every move in earlier { move.item != last.item }
+    prove every at in 0..moves.size { moves[..at] == earlier[..at] }
+    prove moves.count(move => move.to == end) == 0
+    prove moves.count(move => move.from == end) >= 1
+  }
+}
+
 // Whether each link's move is permitted, and comes from a slot that's one move nearer.
 spec fn Rack.are_linked(self, reached: Reached<Item, Slot>) -> Bool {
   every slot, link in reached {

@@ -4,7 +4,7 @@ part of slotting
 
 fn Rack.put(edit self, item: Item, take entry: Entry<Slot>) {
   proved require not @entries.has(item), every slot in entry.accepted { @bays.has(slot) }
-  require entry.accepted.has(entry.slot), @has_room(entry.slot)
+  proved require entry.accepted.has(entry.slot), not @is_full(entry.slot)
 
   @bays[entry.slot].occupants.add(item)
   @entries[item] = entry
@@ -13,7 +13,7 @@ fn Rack.put(edit self, item: Item, take entry: Entry<Slot>) {
 fn Rack.carry_out(edit self, moves: [Move<Item, Slot>]) {
   spec start = old self
 
-  claim start.is_workable(moves)
+  proved require start.is_workable(moves)
   claim every item: Item {
     @has_same_terms(start, item) and @slot_of(item) == start.slot_after(moves, item)
   }
@@ -27,7 +27,6 @@ fn Rack.carry_out(edit self, moves: [Move<Item, Slot>]) {
   }
 
   for at, move in moves {
-    invariant start.is_workable(moves[..at])
     invariant every item: Item {
       @has_same_terms(start, item) and @slot_of(item) == start.slot_after(moves[..at], item)
     }
@@ -41,18 +40,12 @@ fn Rack.carry_out(edit self, moves: [Move<Item, Slot>]) {
         and @load(slot) == start.load_after(moves[..at], slot)
     }
 
-    // allow(slow-guard): it reads the item's own list of slots once.
     @shift(move)
   }
 }
 
-// Every move is checked here as it's made, so no slip in a search can break the rack.
 fn Rack.shift(edit self, move: Move<Item, Slot>) {
-  require @entries.get(move.item) is some(entry)
-    and not entry.is_pinned
-    and entry.slot == move.from
-    and entry.accepted.has(move.to)
-  require @has_room(move.to)
+  proved require @permits(move), not @is_full(move.to)
   claim every item: Item {
     @has_same_terms(old self, item)
       and @slot_of(item) == if item == move.item { some(move.to) } else { (old self).slot_of(item) }

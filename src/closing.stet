@@ -51,6 +51,38 @@ fn Rack.plan_closing(self, slot: Slot) -> List<Move<Item, Slot>> fails Shortage<
   draft.moves()
 }
 
+// Checks a plan before any of it is carried out, so that a slip in the search can't break the rack.
+fn Rack.empties(self, slot: Slot, moves: [Move<Item, Slot>]) -> Bool {
+  claim if result {
+    @is_workable(moves) and moves.all_distinct(move => move.item) and @load_after(moves, slot) == 0
+  }
+
+  var moved = Set<Item>(), gains = Map<Slot, Int>()
+  for at, move in moves {
+    invariant @is_workable(moves[..at]) and moves[..at].all_distinct(made => made.item)
+    invariant every made in moves[..at] { moved.has(made.item) }
+    invariant every item: Item {
+      moved.has(item) or @slot_after(moves[..at], item) == @slot_of(item)
+    }
+
+    invariant every each: Slot {
+      @load_after(moves[..at], each) == @load(each) + (gains.get(each) else 0)
+    }
+
+    entry = @entries[move.item]
+    if entry.is_pinned or entry.slot != move.from or not entry.accepted.has(move.to) {
+      return false
+    }
+
+    if not moved.add(move.item) { return false }
+    gains.get_or_insert(move.to, 0) += 1
+    if @bays[move.to].occupants.size + gains[move.to] > @bays[move.to].capacity { return false }
+    gains.get_or_insert(move.from, 0) -= 1
+  }
+
+  @bays[slot].occupants.size + (gains.get(slot) else 0) == 0
+}
+
 // Finds the cheapest chain for one occupant of the closing slot, and adds it to the draft.
 fn Draft.rehouse(edit self, item: Item) fails NoRoom<Slot> {
   var search = Search<Item, Slot> {}
