@@ -90,6 +90,8 @@ pub fn Rack.insert(edit self, item: Item, accepted: [Slot]) -> Placement<Item, S
     fails Shortage<Item, Slot> | Mistake<Item, Slot> {
   spec start = old self
 
+  claim terminates
+  claim never panics
   claim fails Mistake(_)
     == (start.entries.has(item) or accepted.any(slot => not start.bays.has(slot)))
   claim if fails { identical(self, start) }

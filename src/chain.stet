@@ -41,6 +41,7 @@ fn Rack.shortest_chain(self, item: Item, accepted: [Slot]) -> Placement<Item, Sl
   while next < reached.size {
     invariant 0 <= next <= reached.size
     invariant @is_tree(reached, accepted)
+    invariant every i in 0..reached.size { reached.value_at(i).distance <= i }
     invariant every slot, _ in reached { @is_full(slot) }
     invariant every i in 0..next { @is_explored(reached.key_at(i), reached) }
     invariant every j in 0..reached.size {
@@ -51,6 +52,9 @@ fn Rack.shortest_chain(self, item: Item, accepted: [Slot]) -> Placement<Item, Sl
       reached.value_at(i).distance <= reached.value_at(next).distance + 1
     }
 
+    decreases @bays.size - next
+
+    proof pigeonhole(reached.keys(), slot => slot, @bays.keys())
     from = copy reached.key_at(next)
     if @explore(from, edit reached) is some(free) {
       prove @is_tree(reached, accepted)
@@ -91,7 +95,7 @@ fn Rack.shortest_chain(self, item: Item, accepted: [Slot]) -> Placement<Item, Sl
 fn Rack.explore(self, from: Slot, edit reached: Reached<Item, Slot>) -> Slot? {
   spec known = old reached
 
-  proved require @bays.has(from), known.has(from)
+  proved require @bays.has(from), known.has(from), known[from].distance < known.size
   proved require every _, link in known { link.distance <= known[from].distance + 1 }
   claim @is_extended(known, reached, from)
   claim every slot, _ in reached { known.has(slot) or result == slot or @is_full(slot) }
