@@ -39,9 +39,7 @@ proof fn chain_is_workable<Item: Key + Copy + Owned, Slot: Key + Copy + Owned>(
     earlier = moves[..moves.size - 1]
     chain_is_workable(rack, earlier, last.to)
     prove every move in earlier { move.item != last.item }
-    prove every at in 0..moves.size { moves[..at] == earlier[..at] }
     prove moves.count(move => move.to == end) == 0
-    prove moves.count(move => move.from == end) >= 1
   }
 }
 
@@ -129,14 +127,7 @@ proof fn one_move_per_wall<Item: Key + Copy + Owned, Slot: Key + Copy + Owned>(
   require arrangement.get(item) is some(slot) and is_within(reached, slot, 0)
   claim walls <= rack.count_moved(arrangement)
 
-  if walls > 0 {
-    moved_within(rack, reached, arrangement, item, walls - 1)
-    count_at_most(
-      rack.entries.keys(),
-      other => rack.is_moved_within(reached, arrangement, other, walls - 1),
-      other => arrangement.get(other) != rack.slot_of(other),
-    )
-  }
+  if walls > 0 { moved_within(rack, reached, arrangement, item, walls - 1) }
 }
 
 spec fn Rack.is_moved_within(

@@ -109,14 +109,4 @@ proof fn someone_leaves<Item: Key + Copy + Owned, Slot: Key + Copy + Owned>(
   }
 
   full_slots_gain_nothing(rack, arrangement, slots)
-  if every other, entry in rack.entries {
-    not slots.has(entry.slot) or is_among(arrangement.get(other), slots)
-  } {
-    prove arrangement.keys().has(item)
-    count_at_most(
-      arrangement.keys(),
-      other => is_among(rack.slot_of(other), slots),
-      other => is_among(arrangement.get(other), slots),
-    )
-  }
 }

@@ -142,6 +142,8 @@ fn Rack.chain_to(self, free: Slot, reached: Reached<Item, Slot>) -> Placement<It
   var moves = List<Move<Item, Slot>>(), slot = free
   while reached[slot].move is some(move) {
     invariant reached.has(slot) and moves.size + reached[slot].distance == reached[free].distance
+
+    // The moves so far bring the free place to this slot.
     invariant @is_chain(moves, slot)
     invariant every made in moves {
       reached.has(made.to) and reached[made.to].distance > reached[slot].distance

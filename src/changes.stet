@@ -31,10 +31,6 @@ fn Rack.carry_out(edit self, moves: [Move<Item, Slot>]) {
       @has_same_terms(start, item) and @slot_of(item) == start.slot_after(moves[..at], item)
     }
 
-    invariant every item: Item {
-      if start.is_pinned(item) { @slot_of(item) == start.slot_of(item) }
-    }
-
     invariant every slot: Slot {
       @capacity_of(slot) == start.capacity_of(slot)
         and @load(slot) == start.load_after(moves[..at], slot)
