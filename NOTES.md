@@ -13,3 +13,14 @@
 5. I'm refused for lack of room only if no arrangement would work, and I'm told a set of items that outnumber the places open to them.
 6. A refusal changes nothing.
 7. Where an item is and what a slot holds always agree.
+
+## Other rules
+- A closed slot is one whose capacity is 0, so a slot may be declared closed, and closing it again moves nothing.
+- An item may accept a closed slot, and can be moved there once it reopens. Nothing moves back by itself.
+- An open slot's capacity can't be changed, other than by closing it and declaring it again.
+- An insertion that lists an undeclared slot is a mistake, even if another of its slots has room.
+- A slot that an item lists twice counts once. An item that lists none is refused with a shortage of 0 places.
+- A pinned item can be removed, and its pin goes with it. Pinning or unpinning twice is harmless.
+- A shortage's slots include any closed ones that its items accept.
+- A refused closing names one set of competing items. There may be others, so making room for those may not be enough.
+- `slots()` is in the order they were declared. `items()` and `items_in` promise no order.
