@@ -36,6 +36,17 @@ proof fn count_at_least<T: Key>(xs: [T], some_of: [T], passes: fn(T) -> Bool) {
   pigeonhole(some_of, x => x, xs.filter(passes))
 }
 
+// If a list has no repeats, and the items that pass a test are all in another, they can't outnumber
+// it.
+proof fn count_fits_in<T: Key>(xs: [T], passes: fn(T) -> Bool, others: [T]) {
+  require xs.all_distinct(x => x), every x in xs { not passes(x) or others.has(x) }
+  claim xs.count(passes) <= others.size
+
+  prove xs.filter(passes).all_distinct(x => x)
+
+  pigeonhole(xs.filter(passes), x => x, others)
+}
+
 spec fn is_among<Slot: Key>(slot: Slot?, slots: [Slot]) -> Bool {
   slot is some(it_is) and slots.has(it_is)
 }
@@ -109,4 +120,24 @@ proof fn someone_leaves<Item: Key + Copy + Owned, Slot: Key + Copy + Owned>(
   }
 
   full_slots_gain_nothing(rack, arrangement, slots)
+}
+
+// The claims about the fewest moves would say nothing if `allows` asked too much. It doesn't, since
+// every rack allows the arrangement that it has.
+pub proof fn allows_own_arrangement<Item: Key + Copy + Owned, Slot: Key + Copy + Owned>(
+  rack: Rack<Item, Slot>,
+  arrangement: Map<Item, Slot>,
+) {
+  require every item: Item { arrangement.get(item) == rack.slot_of(item) }
+  claim rack.allows(arrangement)
+
+  prove every slot, bay in rack.bays {
+    arrangement.keys().count(item => arrangement.get(item) == slot) <= bay.capacity
+  } by {
+    prove every item in arrangement.keys() {
+      arrangement.get(item) != slot or bay.occupants.keys().has(item)
+    }
+
+    count_fits_in(arrangement.keys(), item => arrangement.get(item) == slot, bay.occupants.keys())
+  }
 }
