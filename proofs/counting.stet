@@ -42,8 +42,6 @@ proof fn count_fits_in<T: Key>(xs: [T], passes: fn(T) -> Bool, others: [T]) {
   require xs.all_distinct(x => x), every x in xs { not passes(x) or others.has(x) }
   claim xs.count(passes) <= others.size
 
-  prove xs.filter(passes).all_distinct(x => x)
-
   pigeonhole(xs.filter(passes), x => x, others)
 }
 
