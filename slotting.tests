@@ -167,6 +167,21 @@ test "a pinned occupant keeps its slot open" {
   expect rack.close('x') fails Shortage { items: ["xb"], slots: ['x'], places: 0 }
 }
 
+test "a closing goes the long way round a pinned item" {
+  var rack = crowded_rack("abcde", ["ab", "cd", "de", "xac"])
+  rack.pin("ab")
+  expect rack.close('x') == [move("de", 'd', 'e'), move("cd", 'c', 'd'), move("xac", 'x', 'c')]
+}
+
+test "a refused closing doesn't count a pinned item, or its place" {
+  var rack = crowded_rack("abc", ["ac", "xab", "xba"])
+  rack.pin("ac")
+  expect rack.close('x') fails Shortage(shortage)
+    and shortage.items == ["xab", "xba"]
+    and shortage.slots.sorted() == ['a', 'b', 'x']
+    and shortage.places == 1
+}
+
 test "items still accept a closed slot, and can use it once it's declared again" {
   var rack = rack_of("ab")
   _ = rack.close('a')

@@ -170,22 +170,46 @@ test "the rack agrees with trying every arrangement" (seed: u32) {
   for _ in 0..40 { pair.take_random_step(edit rng) }
 }
 
+// Returns a rack whose slot 0 is crowded, and whose other slots are mostly taken.
+fn crowded_pair(edit rng: random.Rng) -> Pair {
+  crowd = 2 + rng.below(5)
+  slot_count = crowd + 2 + rng.below(6)
+  var pair =
+    Pair(List.filled_by(slot_count, slot => if slot == 0 { crowd } else { 1 + rng.below(5) / 4 }))
+  for slot in 1..slot_count - crowd {
+    pair.insert([slot, rng.below(slot_count), rng.below(slot_count)])
+  }
+
+  for _ in 0..crowd {
+    pair.insert([0, rng.below(slot_count), rng.below(slot_count)])
+  }
+
+  pair
+}
+
 // Random steps seldom close a slot whose occupants all need chains, and get in each other's way.
 test "closing a crowded slot agrees with trying every arrangement" (seed: u32) {
   var rng = random.new(seed)
   for _ in 0..20 {
-    crowd = 2 + rng.below(5)
-    slot_count = crowd + 2 + rng.below(6)
-    var pair =
-      Pair(List.filled_by(slot_count, slot => if slot == 0 { crowd } else { 1 + rng.below(5) / 4 }))
-    for slot in 1..slot_count - crowd {
-      pair.insert([slot, rng.below(slot_count), rng.below(slot_count)])
-    }
+    var pair = crowded_pair(edit rng)
+    pair.close(0)
+    pair.model.expect_matches(pair.rack)
+  }
+}
 
-    for _ in 0..crowd {
-      pair.insert([0, rng.below(slot_count), rng.below(slot_count)])
-    }
+// Pins about one in this many of the pieces that are outside a slot.
+fn Pair.pin_some_outside(edit self, slot: Int, one_in: Int, edit rng: random.Rng) {
+  for at in 0..@model.pieces.size {
+    if @model.pieces[at].slot != slot and rng.below(one_in) == 0 { @toggle_pin(at) }
+  }
+}
 
+// A pin inside the slot would end the closing before any search.
+test "closing a crowded slot round pinned items agrees with trying every arrangement" (seed: u32) {
+  var rng = random.new(seed)
+  for _ in 0..20 {
+    var pair = crowded_pair(edit rng)
+    pair.pin_some_outside(0, 3, edit rng)
     pair.close(0)
     pair.model.expect_matches(pair.rack)
   }
