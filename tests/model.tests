@@ -1,12 +1,13 @@
-// Compares the rack with a model that's written from the spec and that tries every arrangement. It
-// uses only what the package's users can.
+// Compares the rack with a model that's written from the spec. It tries every arrangement of a
+// small rack, and solves a large one as a flow. It uses only what the package's users can.
 import random
 import slotting { Move, Rack, Shortage }
+import ./flow { Traveler, fewest_to_leave_home }
 
 type Piece { id: Int, slot: Int, accepted: List<Int>, is_pinned: Bool = false }
 
 // A slot is an index into the capacities.
-type Model { capacities: List<Int>, pieces: List<Piece> = [] }
+type Model { capacities: List<Int>, pieces: List<Piece> = [], is_large: Bool = false }
 
 // The slot of a piece that's waiting to be inserted.
 const outside = -1
@@ -24,8 +25,15 @@ fn Model.load(self, slot: Int) -> Int { @pieces.count(piece => piece.slot == slo
 // Returns the fewest pieces that have to change slots for all of them to fit, or none if they
 // can't. A piece that comes from outside counts as one.
 fn Model.fewest_changes(self) -> Int? {
+  travelers = @pieces.map(piece => Traveler { home: piece.slot, choices: piece.choices() })
+  by_flow = fewest_to_leave_home(@capacities, travelers)
+  if @is_large { return by_flow }
+
+  // The small racks check the flow too.
   var room = copy @capacities
-  fewest_changes(@pieces, edit room)
+  fewest = fewest_changes(@pieces, edit room)
+  expect by_flow == fewest
+  fewest
 }
 
 fn fewest_changes(pieces: [Piece], edit room: List<Int>) -> Int? {
@@ -213,4 +221,47 @@ test "closing a crowded slot round pinned items agrees with trying every arrange
     pair.close(0)
     pair.model.expect_matches(pair.rack)
   }
+}
+
+// Puts a piece straight into a slot that has room, which is quicker than checking an insertion.
+fn Pair.seat(edit self, slot: Int, others: [Int]) {
+  accepted = [slot] + others
+  expect @rack.insert(@next_id, accepted).slot == slot
+  @model.pieces.push(Piece { id: @next_id, slot, accepted })
+  @next_id += 1
+}
+
+// Returns a rack whose slots lie in a row. Slot 0 has 10 to 49 occupants, the next 25 are full, and
+// the last 15 are empty. A piece only accepts slots near its own, so the chains are long, and
+// cross.
+fn row_pair(edit rng: random.Rng) -> Pair {
+  crowd = 10 + rng.below(40)
+  var pair =
+    Pair(List.filled_by(41, slot => if slot == 0 { crowd } else { 1 + rng.below(crowd / 2) }))
+  pair.model.is_large = true
+  for slot in 0..=25 {
+    for _ in 0..pair.model.capacities[slot] {
+      pair.seat(slot, List.filled_by(2 + rng.below(3), _ => max(slot - 2, 1) + rng.below(12)))
+    }
+  }
+
+  pair
+}
+
+test "closing large slots agrees with a least-cost flow" (seed: u32) {
+  var rng = random.new(seed)
+  var pair = row_pair(edit rng)
+  pair.pin_some_outside(0, 10, edit rng)
+  pair.close(0)
+  for _ in 0..3 { pair.insert([1 + rng.below(25)]) }
+
+  slot = 1 + rng.below(25)
+  for at in 0..pair.model.pieces.size {
+    if pair.model.pieces[at].slot == slot and pair.model.pieces[at].is_pinned {
+      pair.toggle_pin(at)
+    }
+  }
+
+  pair.close(slot)
+  pair.model.expect_matches(pair.rack)
 }
