@@ -3,6 +3,7 @@
 pub module
 
 part src/chain, src/closing, src/shortage, src/changes, src/terms, proofs/chain, proofs/counting
+part proofs/shortage
 
 // Items and slots are both keys of the caller's own types.
 pub type Rack<Item: Key + Copy + Owned, Slot: Key + Copy + Owned> {
@@ -162,6 +163,11 @@ pub fn Rack.close(edit self, slot: Slot) -> List<Move<Item, Slot>>
 
   claim every item: Item {
     if start.is_pinned(item) { @slot_of(item) == start.slot_of(item) }
+  }
+
+  // It's only refused if there's no way at all to empty the slot.
+  claim every arrangement: Map<Item, Slot> {
+    if start.vacates(arrangement, slot) { fails Mistake(_) or succeeds }
   }
 
   claim if fails Shortage(shortage) { start.explains_staying_open(shortage, slot) }

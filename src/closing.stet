@@ -38,6 +38,11 @@ type NoRoom<Slot> { slots: List<Slot> }
 
 fn Rack.plan_closing(self, slot: Slot) -> List<Move<Item, Slot>> fails Shortage<Item, Slot> {
   claim if fails Shortage(shortage) { @explains_staying_open(shortage, slot) }
+  claim every arrangement: Map<Item, Slot> { succeeds or not @vacates(arrangement, slot) } by {
+    if fails Shortage(shortage) {
+      shortage_rules_out_closing(self, shortage, slot, arrangement)
+    }
+  }
 
   occupants = @bays[slot].occupants
   pinned = occupants.keys().filter(item => @is_pinned(item))

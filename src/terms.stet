@@ -75,6 +75,11 @@ pub spec fn Rack.makes_room(
   @allows(arrangement) and arrangement.get(item) is some(slot) and accepted.has(slot)
 }
 
+// Whether the rack allows the arrangement, and it has none of the rack's items in this slot.
+pub spec fn Rack.vacates(self, arrangement: Map<Item, Slot>, slot: Slot) -> Bool {
+  @allows(arrangement) and every item, _ in @entries { arrangement.get(item) != slot }
+}
+
 // How many of the rack's items the arrangement has in another slot.
 pub spec fn Rack.count_moved(self, arrangement: Map<Item, Slot>) -> Int {
   @entries.keys().count(item => arrangement.get(item) != @slot_of(item))
