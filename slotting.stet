@@ -2,8 +2,8 @@
 
 pub module
 
-part src/chain, src/closing, src/shortage, src/changes, src/terms, proofs/chain, proofs/counting
-part proofs/shortage
+part src/chain, src/closing, src/search, src/shortage, src/changes, src/terms
+part proofs/chain, proofs/counting, proofs/shortage
 
 // Items and slots are both keys of the caller's own types.
 pub type Rack<Item: Key + Copy + Owned, Slot: Key + Copy + Owned> {

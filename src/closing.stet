@@ -20,19 +20,6 @@ type Draft<Item: Key + Copy + Owned, Slot: Key + Copy + Owned> {
   prices: Map<Slot, Int> = Map(),
 }
 
-// The cheapest known chain to a slot, and that chain's move into it.
-type Route<Item, Slot> { cost: Int, move: Move<Item, Slot> }
-
-// A route that's waiting to be extended. The cheapest comes first, then one that ends the search,
-// and then the one that was found first.
-type Candidate { cost: Int, is_full: Bool, position: Int }
-Candidate is Ordered
-
-type Search<Item, Slot: Key> {
-  routes: Map<Slot, Route<Item, Slot>> = Map(),
-  queue: Heap<Candidate> = Heap(),
-}
-
 // Every slot that a search could reach, none of which has room.
 type NoRoom<Slot> { slots: List<Slot> }
 
@@ -91,20 +78,21 @@ fn Rack.empties(self, slot: Slot, moves: [Move<Item, Slot>]) -> Bool {
 // Finds the cheapest chain for one occupant of the closing slot, and adds it to the draft.
 fn Draft.rehouse(edit self, item: Item) fails NoRoom<Slot> {
   var search = Search<Item, Slot> {}
-  @offer_routes(item, @closing, 0, edit search)
-  while search.queue.pop((a, b) => a < b) is some(candidate) {
-    slot = copy search.routes.key_at(candidate.position)
-    if candidate.cost > search.routes[slot].cost { continue }
-    if not candidate.is_full {
-      @raise_prices(candidate.cost, search.routes)
-      @follow_chain(slot, search.routes)
-      return
-    }
+  free = @find_room(item, edit search) else fail NoRoom { slots: search.routes.keys() }
+  @raise_prices(search.routes[free].cost, search.routes)
+  @follow_chain(free, search.routes)
+}
 
-    for occupant in @movable_in(slot) { @offer_routes(occupant, slot, candidate.cost, edit search) }
+// Settles routes from the cheapest up, and returns the first of their slots that has room.
+fn Draft.find_room(self, item: Item, edit search: Search<Item, Slot>) -> Slot? {
+  @offer_routes(item, @closing, 0, edit search)
+  while search.settle_cheapest() is some(slot) {
+    if not @is_full(slot) { return slot }
+    cost = search.routes[slot].cost
+    for occupant in @movable_in(slot) { @offer_routes(occupant, slot, cost, edit search) }
   }
 
-  fail NoRoom { slots: search.routes.keys() }
+  none
 }
 
 // Extends a route by each move that this item could make, and keeps those that are the best so far.
@@ -121,22 +109,18 @@ fn Draft.offer_routes(
     if to == @closing { continue }
     cost = cost_of_leaving + @cost(entry, to)
     if search.routes.get(to) is some(known) and known.cost <= cost { continue }
-
-    route = Route { cost, move: Move { item, from, to } }
-    position = search.routes.position_or_insert(to, route)
-    search.routes.value_at(position) = route
-    search.queue.push(Candidate { cost, is_full: @is_full(to), position }, (a, b) => a < b)
+    search.offer(to, Route { cost, move: Move { item, from, to } }, @is_full(to))
   }
 }
 
 // Makes every slot that the search passed through as dear to reach as the one that it ended at.
-fn Draft.raise_prices(edit self, final_cost: Int, routes: Map<Slot, Route<Item, Slot>>) {
+fn Draft.raise_prices(edit self, final_cost: Int, routes: Routes<Item, Slot>) {
   for slot, route in routes {
     if route.cost < final_cost { @prices.get_or_insert(slot, 0) += final_cost - route.cost }
   }
 }
 
-fn Draft.follow_chain(edit self, free: Slot, routes: Map<Slot, Route<Item, Slot>>) {
+fn Draft.follow_chain(edit self, free: Slot, routes: Routes<Item, Slot>) {
   @places_taken.increment(free)
   var slot = free
   while slot != @closing {

@@ -1,0 +1,94 @@
+part of slotting
+
+// The routes that a closing's search has found, and the queue that says which to extend next.
+
+// The cheapest known chain to a slot, and that chain's move into it. It's settled once it has been
+// the cheapest of those that were waiting.
+type Route<Item, Slot> { cost: Int, move: Move<Item, Slot>, is_settled: Bool = false }
+
+type Routes<Item, Slot: Key> = Map<Slot, Route<Item, Slot>>
+
+// A route that's waiting to be extended. The cheapest comes first, then one that ends the search,
+// and then the one that was found first.
+type Candidate { cost: Int, is_full: Bool, position: Int }
+Candidate is Ordered
+
+type Search<Item: Key + Copy + Owned, Slot: Key + Copy + Owned> {
+  routes: Routes<Item, Slot> = Map(),
+  queue: Heap<Candidate> = Heap(),
+}
+  claim is_heap(@queue.items(), (a, b) => a < b)
+  // A route that has been bettered leaves its dearer candidate in the queue.
+  claim every candidate in @queue.items() {
+    0 <= candidate.position < @routes.size
+      and @routes.value_at(candidate.position).cost <= candidate.cost
+  }
+  claim every position in 0..@routes.size {
+    @routes.value_at(position).is_settled or any candidate in @queue.items() {
+      candidate.position == position and candidate.cost == @routes.value_at(position).cost
+    }
+  }
+
+spec fn count_settled<Item: Key + Copy + Owned, Slot: Key + Copy + Owned>(
+  routes: Routes<Item, Slot>,
+) -> Int {
+  routes.values().count(route => route.is_settled)
+}
+
+// Records the first route to a slot, or one that's cheaper than the last.
+fn Search.offer(edit self, slot: Slot, take route: Route<Item, Slot>, is_full: Bool) {
+  spec known = old @routes
+
+  proved require if known.get(slot) is some(last) { route.cost < last.cost }
+  claim @routes.get(slot) == old route
+  claim every other: Slot { other == slot or @routes.get(other) == known.get(other) }
+  claim count_settled(@routes)
+    == count_settled(known)
+      + Int((old route).is_settled)
+      - Int(known.get(slot) is some(last) and last.is_settled)
+
+  cost = route.cost
+  position = @routes.position_or_insert(slot, route)
+  @routes.value_at(position) = route
+  @queue.push(Candidate { cost, is_full, position }, (a, b) => a < b)
+}
+
+// Settles the cheapest route that's waiting, and returns its slot.
+fn Search.settle_cheapest(edit self) -> Slot? {
+  spec known = old @routes
+
+  claim terminates
+  claim every other: Slot { result == other or @routes.get(other) == known.get(other) }
+  claim if result is some(slot) {
+    known.get(slot) is some(route)
+      and not route.is_settled
+      and @routes.get(slot) == Route { ..route, is_settled: true }
+      and count_settled(@routes) == count_settled(known) + 1
+      and every _, other in known { other.is_settled or route.cost <= other.cost }
+  } else {
+    every _, route in known { route.is_settled }
+  }
+
+  while @queue.pop((a, b) => a < b) is some(candidate) {
+    invariant identical(@routes, known)
+    invariant is_heap(@queue.items(), (a, b) => a < b)
+    invariant every waiting in @queue.items() {
+      0 <= waiting.position < @routes.size
+        and @routes.value_at(waiting.position).cost <= waiting.cost
+    }
+
+    invariant every position in 0..@routes.size {
+      @routes.value_at(position).is_settled or any waiting in @queue.items() {
+        waiting.position == position and waiting.cost == @routes.value_at(position).cost
+      }
+    }
+
+    decreases @queue.size
+
+    if @routes.value_at(candidate.position).is_settled { continue }
+    @routes.value_at(candidate.position).is_settled = true
+    return @routes.key_at(candidate.position)
+  }
+
+  none
+}
