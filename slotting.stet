@@ -3,7 +3,7 @@
 pub module
 
 part src/chain, src/closing, src/search, src/shortage, src/changes, src/terms
-part proofs/chain, proofs/counting, proofs/shortage
+part proofs/chain, proofs/counting, proofs/draft, proofs/search, proofs/shortage
 
 // Items and slots are both keys of the caller's own types.
 pub type Rack<Item: Key + Copy + Owned, Slot: Key + Copy + Owned> {

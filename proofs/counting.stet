@@ -22,6 +22,14 @@ proof fn count_either<T: Exact>(
   claim xs.count(either) == xs.count(first) + xs.count(second)
 }
 
+// If two tests differ on one item at most, of a list without repeats, so do their counts.
+proof fn count_differs_for<T: Key>(xs: [T], one: T, first: fn(T) -> Bool, second: fn(T) -> Bool) {
+  require xs.all_distinct(x => x), xs.has(one), every x in xs { x == one or first(x) == second(x) }
+  claim xs.count(first) - Int(first(one)) == xs.count(second) - Int(second(one))
+
+  if xs.find(one) is some(at) { count_differs_at(xs, at, first, second) }
+}
+
 proof fn filter_leaves_the_rest<T: Exact>(xs: [T], kept: fn(T) -> Bool, left: fn(T) -> Bool) {
   require every x in xs { kept(x) != left(x) }
   claim xs.filter(kept).size + xs.count(left) == xs.size

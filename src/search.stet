@@ -4,7 +4,12 @@ part of slotting
 
 // The cheapest known chain to a slot, and that chain's move into it. It's settled once it has been
 // the cheapest of those that were waiting.
-type Route<Item, Slot> { cost: Int, move: Move<Item, Slot>, is_settled: Bool = false }
+type Route<Item, Slot> {
+  cost: Int,
+  move: Move<Item, Slot>,
+  length: ProofOnly<Int>,
+  is_settled: Bool = false,
+}
 
 type Routes<Item, Slot: Key> = Map<Slot, Route<Item, Slot>>
 
@@ -35,6 +40,24 @@ spec fn count_settled<Item: Key + Copy + Owned, Slot: Key + Copy + Owned>(
   routes.values().count(route => route.is_settled)
 }
 
+// Whether the routes differ only in that this slot's is settled, and it was the cheapest of those
+// that weren't. With no slot, they were all settled already.
+spec fn is_next_settled<Item: Key + Copy + Owned, Slot: Key + Copy + Owned>(
+  known: Routes<Item, Slot>,
+  routes: Routes<Item, Slot>,
+  settled: Slot?,
+) -> Bool {
+  (every other: Slot { settled == other or routes.get(other) == known.get(other) })
+    and count_settled(routes) == count_settled(known) + Int(settled is not none)
+    and match settled {
+      none => every _, route in known { route.is_settled }
+      some(slot) => known.get(slot) is some(route)
+        and not route.is_settled
+        and routes.get(slot) == Route { ..route, is_settled: true }
+        and every _, other in known { other.is_settled or route.cost <= other.cost }
+    }
+}
+
 // Records the first route to a slot, or one that's cheaper than the last.
 fn Search.offer(edit self, slot: Slot, take route: Route<Item, Slot>, is_full: Bool) {
   spec known = old @routes
@@ -58,16 +81,7 @@ fn Search.settle_cheapest(edit self) -> Slot? {
   spec known = old @routes
 
   claim terminates
-  claim every other: Slot { result == other or @routes.get(other) == known.get(other) }
-  claim if result is some(slot) {
-    known.get(slot) is some(route)
-      and not route.is_settled
-      and @routes.get(slot) == Route { ..route, is_settled: true }
-      and count_settled(@routes) == count_settled(known) + 1
-      and every _, other in known { other.is_settled or route.cost <= other.cost }
-  } else {
-    every _, route in known { route.is_settled }
-  }
+  claim is_next_settled(known, @routes, result)
 
   while @queue.pop((a, b) => a < b) is some(candidate) {
     invariant identical(@routes, known)
