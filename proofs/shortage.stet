@@ -94,3 +94,98 @@ pub proof fn shortage_rules_out_closing<Item: Key + Copy + Owned, Slot: Key + Co
     prove items.count(item => is_among(arrangement.get(item), shortage.slots)) == items.size
   }
 }
+
+// Whether more items are confined to these slots and the closing one than the others have places
+// for.
+spec fn Rack.is_overcrowded(self, closing: Slot, others: [Slot]) -> Bool {
+  others.all_distinct(slot => slot)
+    and @bays.has(closing)
+    and (every slot in others { slot != closing and @bays.has(slot) })
+    and others.sum(slot => @open_places(slot))
+      < @entries.keys().count(item => @is_confined(item, [closing] + others))
+}
+
+// A slot that's full in a draft has an unpinned item for each of its open places.
+proof fn filled_slot_uses_its_places<Item: Key + Copy + Owned, Slot: Key + Copy + Owned>(
+  draft: Draft<Item, Slot>,
+  slot: Slot,
+) {
+  require draft.is_recorded(), draft.is_filled(slot)
+  claim draft.rack.open_places(slot)
+    <= draft.rack.entries.keys().count(item => draft.can_leave(item, slot))
+
+  rack = draft.rack
+  items = rack.entries.keys()
+  pinned = rack.bays[slot].occupants.keys().filter(item => rack.is_pinned(item))
+  count_fits_in(items, item => rack.is_pinned(item) and draft.place(item) == slot, pinned)
+  count_either(
+    items,
+    item => draft.can_leave(item, slot),
+    item => rack.is_pinned(item) and draft.place(item) == slot,
+    item => draft.place(item) == slot,
+  )
+}
+
+spec fn Draft.can_leave_any(self, item: Item, slots: [Slot]) -> Bool {
+  @place(item) is some(slot) and slots.has(slot) and @can_leave(item, slot)
+}
+
+proof fn filled_slots_use_their_places<Item: Key + Copy + Owned, Slot: Key + Copy + Owned>(
+  draft: Draft<Item, Slot>,
+  slots: [Slot],
+) {
+  require draft.is_recorded(),
+    slots.all_distinct(slot => slot),
+    every slot in slots { draft.is_filled(slot) }
+  decreases slots.size
+  claim slots.sum(slot => draft.rack.open_places(slot))
+    <= draft.rack.entries.keys().count(item => draft.can_leave_any(item, slots))
+
+  if slots.last() is some(slot) {
+    rest = slots[..slots.size - 1]
+    filled_slots_use_their_places(draft, rest)
+    filled_slot_uses_its_places(draft, slot)
+    prove not rest.has(slot)
+    prove every other: Slot { slots.has(other) == (other == slot or rest.has(other)) }
+    count_either(
+      draft.rack.entries.keys(),
+      item => draft.can_leave(item, slot),
+      item => draft.can_leave_any(item, rest),
+      item => draft.can_leave_any(item, slots),
+    )
+  }
+}
+
+// If a search finds no room, the slots that it reached are full of items that can't get out of
+// them, and the occupant that it was for is one too many.
+proof fn failed_search_is_overcrowded<Item: Key + Copy + Owned, Slot: Key + Copy + Owned>(
+  draft: Draft<Item, Slot>,
+  routes: Routes<Item, Slot>,
+  occupant: Item,
+) {
+  require draft.is_recorded(),
+    draft.can_leave(occupant, draft.closing),
+    draft.has_searched(routes, occupant, none)
+  require every _, route in routes { route.is_settled }
+  claim draft.rack.is_overcrowded(draft.closing, routes.keys())
+
+  rack = draft.rack
+  reached = routes.keys()
+  slots = [draft.closing] + reached
+  prove every slot in reached { draft.is_explored(routes, slot) }
+  filled_slots_use_their_places(draft, reached)
+  prove every slot: Slot {
+    slots.has(slot) == (slot == draft.closing or routes.has(slot))
+  }
+
+  prove every item: Item {
+    if item == occupant or draft.can_leave_any(item, reached) { rack.is_confined(item, slots) }
+  }
+
+  prove rack.entries.keys().has(occupant) and not draft.can_leave_any(occupant, reached)
+  count_at_most(
+    rack.entries.keys(),
+    item => draft.can_leave_any(item, reached),
+    item => rack.is_confined(item, slots),
+  )
+}

@@ -86,9 +86,14 @@ fn Draft.rehouse(edit self, item: Item) fails NoRoom<Slot> {
   proved require start.is_sound(), start.can_leave(item, start.closing)
   claim @is_sound() and identical(@rack, start.rack) and @closing == start.closing
   claim if succeeds { @has_rehoused(start, item) }
+  claim if fails NoRoom(stuck) { @rack.is_overcrowded(@closing, stuck.slots) }
 
   var search = Search<Item, Slot> {}
-  free = @find_room(item, edit search) else fail NoRoom { slots: search.routes.keys() }
+  free = @find_room(item, edit search) else {
+    proof failed_search_is_overcrowded(self, search.routes, item)
+    fail NoRoom { slots: search.routes.keys() }
+  }
+
   @raise_prices(search.routes[free].cost, search.routes)
   proof prices_favor_routes(start, self, search.routes, item, free)
   @follow_chain(free, search.routes, proof_only(item))

@@ -2,15 +2,20 @@ part of slotting
 
 // Gathers the items that a refusal names.
 
-// The search for a closing isn't proved, so this counts the items and places from the rack itself.
+// Names the items that can go nowhere but the closing slot and those that its search reached.
 fn Rack.shortage_on_closing(self, closing: Slot, reached: [Slot]) -> Shortage<Item, Slot> {
+  proved require @is_overcrowded(closing, reached)
   claim @explains_staying_open(result, closing)
 
-  slots = Set.of([closing] + reached).keys()
-  if slots.any(slot => not @bays.has(slot)) { panic("a search reaches only declared slots") }
+  slots = [closing] + reached
   items = @confined_to(slots)
-  places = slots.sum(slot => if slot == closing { 0 } else { @count_open_places(slot) })
-  if places >= items.size { panic("a search fails only if there are too few places") }
+  places = reached.sum(slot => @count_open_places(slot))
+  proof count_fits_in(@entries.keys(), item => @is_confined(item, slots), items)
+  proof sum_same(
+    reached,
+    slot => @open_places(slot),
+    slot => if slot == closing { 0 } else { @open_places(slot) },
+  )
   Shortage { items, slots, places }
 }
 
@@ -28,6 +33,7 @@ fn Rack.confined_to(self, slots: [Slot]) -> List<Item> {
 
   proved require slots.all_distinct(slot => slot), every slot in slots { @bays.has(slot) }
   claim result.all_distinct(item => item) and every item in result { @is_confined(item, slots) }
+  claim every item: Item { result.has(item) or not @is_confined(item, slots) }
   claim if is_trap { result.size == slots.sum(slot => @open_places(slot)) }
 
   inside = Set.of(slots)
@@ -36,6 +42,10 @@ fn Rack.confined_to(self, slots: [Slot]) -> List<Item> {
     invariant items.all_distinct(item => item)
     invariant every item in items {
       @is_confined(item, slots) and is_among(@slot_of(item), slots[..at])
+    }
+
+    invariant every item: Item {
+      if @is_confined(item, slots) and is_among(@slot_of(item), slots[..at]) { items.has(item) }
     }
 
     invariant if is_trap { items.size == slots[..at].sum(each => @open_places(each)) }
