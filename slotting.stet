@@ -3,7 +3,7 @@
 pub module
 
 part src/chain, src/closing, src/search, src/shortage, src/changes, src/terms
-part proofs/chain, proofs/counting, proofs/draft, proofs/search, proofs/shortage
+part proofs/chain, proofs/counting, proofs/draft, proofs/search, proofs/plan, proofs/shortage
 
 // Items and slots are both keys of the caller's own types.
 pub type Rack<Item: Key + Copy + Owned, Slot: Key + Copy + Owned> {
@@ -175,7 +175,6 @@ pub fn Rack.close(edit self, slot: Slot) -> List<Move<Item, Slot>>
   if not @bays.has(slot) { fail :unknown_slot(slot) }
 
   moves = @plan_closing(slot)
-  if not @empties(slot, moves) { panic("a plan to close a slot is workable, and empties it") }
   @carry_out(moves)
   @bays[slot].capacity = 0
   moves

@@ -190,18 +190,3 @@ test "items still accept a closed slot, and can use it once it's declared again"
   rack.declare('a', 1)
   expect rack.insert("b", ['b']).moves == [move("ab", 'b', 'a')]
 }
-
-test "the check on a closing's plan rejects each kind of bad one" {
-  var rack = rack_with("abcd", ["ab", "bcd"])
-  step_aside = move("bcd", 'b', 'c')
-  leave = move("ab", 'a', 'b')
-  expect rack.empties('a', [step_aside, leave])
-
-  expect not rack.empties('a', [leave, step_aside])
-  expect not rack.empties('a', [step_aside])
-  expect not rack.empties('a', [move("ab", 'a', 'c')])
-  expect not rack.empties('a', [move("bcd", 'a', 'c')])
-  expect not rack.empties('a', [step_aside, move("bcd", 'b', 'd'), leave])
-  rack.pin("bcd")
-  expect not rack.empties('a', [step_aside, leave])
-}

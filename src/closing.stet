@@ -24,6 +24,13 @@ type Draft<Item: Key + Copy + Owned, Slot: Key + Copy + Owned> {
 type NoRoom<Slot> { slots: List<Slot> }
 
 fn Rack.plan_closing(self, slot: Slot) -> List<Move<Item, Slot>> fails Shortage<Item, Slot> {
+  proved require @bays.has(slot)
+  claim if succeeds {
+    @is_workable(result)
+      and result.all_distinct(move => move.item)
+      and @load_after(result, slot) == 0
+  }
+
   claim if fails Shortage(shortage) { @explains_staying_open(shortage, slot) }
   claim every arrangement: Map<Item, Slot> { succeeds or not @vacates(arrangement, slot) } by {
     if fails Shortage(shortage) {
@@ -44,39 +51,10 @@ fn Rack.plan_closing(self, slot: Slot) -> List<Move<Item, Slot>> fails Shortage<
     draft.rehouse(item) catch NoRoom(stuck) { fail @shortage_on_closing(slot, stuck.slots) }
   }
 
-  draft.moves()
-}
-
-// Checks a plan before any of it is carried out, so that a slip in the search can't break the rack.
-fn Rack.empties(self, slot: Slot, moves: [Move<Item, Slot>]) -> Bool {
-  claim if result {
-    @is_workable(moves) and moves.all_distinct(move => move.item) and @load_after(moves, slot) == 0
-  }
-
-  var moved = Set<Item>(), gains = Map<Slot, Int>()
-  for at, move in moves {
-    invariant @is_workable(moves[..at]) and moves[..at].all_distinct(made => made.item)
-    invariant every made in moves[..at] { moved.has(made.item) }
-    invariant every item: Item {
-      moved.has(item) or @slot_after(moves[..at], item) == @slot_of(item)
-    }
-
-    invariant every each: Slot {
-      @load_after(moves[..at], each) == @load(each) + (gains.get(each) else 0)
-    }
-
-    entry = @entries[move.item]
-    if entry.is_pinned or entry.slot != move.from or not entry.accepted.has(move.to) {
-      return false
-    }
-
-    if not moved.add(move.item) { return false }
-    gains.get_or_insert(move.to, 0) += 1
-    if @bays[move.to].occupants.size + gains[move.to] > @bays[move.to].capacity { return false }
-    gains.get_or_insert(move.from, 0) -= 1
-  }
-
-  @bays[slot].occupants.size + (gains.get(slot) else 0) == 0
+  moves = draft.moves()
+  proof plan_is_workable(draft, moves)
+  proof count_range(@entries.keys(), item => draft.place(item) == slot)
+  moves
 }
 
 // Finds the cheapest chain for one occupant of the closing slot, and adds it to the draft.
@@ -297,10 +275,19 @@ fn Draft.send(edit self, move: Move<Item, Slot>) {
 // one, so going by the price of the destination puts every move out of a slot before any move into
 // it.
 fn Draft.moves(self) -> List<Move<Item, Slot>> {
-  @destinations
-    .map((item, to) => Move { item, from: @rack.entries[item].slot, to })
-    .filter(move => move.from != move.to)
-    .sorted_by(move => @price(move.to))
+  proved require @is_recorded()
+  claim @is_listed_by(result) and @is_in_price_order(result)
+
+  sent = @destinations.map((item, to) => Move { item, from: @rack.entries[item].slot, to })
+  prove sent.all_distinct(move => move.item)
+  prove every i in 0..sent.size {
+    sent[i].item == @destinations.key_at(i) and sent[i].to == @destinations.value_at(i)
+  }
+
+  moves = sent.filter(move => move.from != move.to)
+  prove moves.all_distinct(move => move.item)
+  prove @is_listed_by(moves)
+  moves.sorted_by(move => @price(move.to))
 }
 
 fn Draft.price(self, slot: Slot) -> Size { @prices.get(slot) else 0 }
