@@ -3,7 +3,13 @@
 pub module
 
 part src/chain, src/closing, src/search, src/shortage, src/changes, src/terms
-part proofs/chain, proofs/counting, proofs/draft, proofs/search, proofs/plan, proofs/shortage
+part proofs/chain
+part proofs/counting
+part proofs/draft
+part proofs/search
+part proofs/plan
+part proofs/fewest
+part proofs/shortage
 
 // Items and slots are both keys of the caller's own types.
 pub type Rack<Item: Key + Copy + Owned, Slot: Key + Copy + Owned> {
@@ -165,9 +171,12 @@ pub fn Rack.close(edit self, slot: Slot) -> List<Move<Item, Slot>>
     if start.is_pinned(item) { @slot_of(item) == start.slot_of(item) }
   }
 
-  // It's only refused if there's no way at all to empty the slot.
+  // No other way of emptying the slot moves fewer items, and it's only refused if there's none at
+  // all.
   claim every arrangement: Map<Item, Slot> {
-    if start.vacates(arrangement, slot) { fails Mistake(_) or succeeds }
+    if start.vacates(arrangement, slot) {
+      fails Mistake(_) or (succeeds and result.size <= start.count_moved(arrangement))
+    }
   }
 
   claim if fails Shortage(shortage) { start.explains_staying_open(shortage, slot) }

@@ -38,6 +38,10 @@ fn Rack.plan_closing(self, slot: Slot) -> List<Move<Item, Slot>> fails Shortage<
     }
   }
 
+  claim every arrangement: Map<Item, Slot> {
+    if succeeds and @vacates(arrangement, slot) { result.size <= @count_moved(arrangement) }
+  }
+
   occupants = @bays[slot].occupants
   pinned = occupants.keys().filter(item => @is_pinned(item))
   if not pinned.is_empty() { fail Shortage { items: pinned, slots: [slot], places: 0 } }
@@ -54,6 +58,12 @@ fn Rack.plan_closing(self, slot: Slot) -> List<Move<Item, Slot>> fails Shortage<
   moves = draft.moves()
   proof plan_is_workable(draft, moves)
   proof count_range(@entries.keys(), item => draft.place(item) == slot)
+  prove every arrangement: Map<Item, Slot> {
+    if @vacates(arrangement, slot) { moves.size <= @count_moved(arrangement) }
+  } by {
+    if @vacates(arrangement, slot) { plan_is_shortest(draft, moves, arrangement) }
+  }
+
   moves
 }
 
