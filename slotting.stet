@@ -150,6 +150,8 @@ pub fn Rack.close(edit self, slot: Slot) -> List<Move<Item, Slot>>
     fails Shortage<Item, Slot> | Mistake<Item, Slot> {
   spec start = old self
 
+  claim terminates
+  claim never panics
   claim fails Mistake(_) == not start.bays.has(slot)
   claim if fails { identical(self, start) }
   claim every other: Slot {

@@ -9,8 +9,15 @@ fn Rack.shortage_on_closing(self, closing: Slot, reached: [Slot]) -> Shortage<It
 
   slots = [closing] + reached
   items = @confined_to(slots)
-  places = reached.sum(slot => @count_open_places(slot))
   proof count_fits_in(@entries.keys(), item => @is_confined(item, slots), items)
+  var places = 0
+  for at, slot in reached {
+    invariant places == reached[..at].sum(each => @open_places(each))
+
+    prove 0 <= reached[at + 1..].sum(each => @open_places(each))
+    places += @count_open_places(slot)
+  }
+
   proof sum_same(
     reached,
     slot => @open_places(slot),
@@ -20,6 +27,7 @@ fn Rack.shortage_on_closing(self, closing: Slot, reached: [Slot]) -> Shortage<It
 }
 
 fn Rack.count_open_places(self, slot: Slot) -> Int {
+  proved require @bays.has(slot)
   claim result == @open_places(slot)
 
   @bays[slot].capacity - @bays[slot].occupants.keys().count(item => @is_pinned(item))

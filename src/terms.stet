@@ -94,6 +94,8 @@ pub spec fn Rack.is_confined(self, item: Item, slots: [Slot]) -> Bool {
 
 // How many of a slot's places aren't held by pinned items.
 pub spec fn Rack.open_places(self, slot: Slot) -> Int {
+  claim result >= 0
+
   bay = @bays.get(slot) else return 0
   bay.capacity - bay.occupants.keys().count(item => @is_pinned(item))
 }
