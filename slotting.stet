@@ -2,6 +2,8 @@
 
 pub module
 
+must not panic
+
 part src/chain, src/closing, src/search, src/shortage, src/changes, src/terms
 part proofs/chain
 part proofs/counting
