@@ -31,6 +31,20 @@ pub type Rack<Item: Key + Copy + Owned, Slot: Key + Copy + Owned> {
   claim every _, entry in @entries {
     every slot in entry.accepted { @bays.has(slot) }
   }
+  // These also cover a method that's added later. A refusal changes nothing, and a pinned item
+  // stays where it is for as long as it's in the rack.
+  claim every pub method {
+    if fails { identical(self, old self) }
+  }
+  claim every pub method {
+    every item, entry in old @entries {
+      if entry.is_pinned and @entries.has(item) { @slot_of(item) == entry.slot }
+    }
+  }
+  // Only `remove` takes an item out.
+  claim every pub method except [remove] {
+    every item, _ in old @entries { @entries.has(item) }
+  }
 
 // What the rack knows about one slot.
 type Bay<Item: Key> { capacity: Size, occupants: Set<Item> }
@@ -132,6 +146,10 @@ pub fn Rack.insert(edit self, item: Item, accepted: [Slot]) -> Placement<Item, S
     if start.makes_room(arrangement, item, accepted) {
       fails Mistake(_) or (succeeds and result.moves.size <= start.count_moved(arrangement))
     }
+  }
+
+  claim if succeeds and accepted.first_where(slot => not start.is_full(slot)) is some(free) {
+    result.slot == free and result.moves.is_empty()
   }
 
   claim if fails Shortage(shortage) { start.explains_refusal(shortage, item, accepted) }
@@ -248,8 +266,18 @@ pub fn Rack.items_in(self, slot: Slot) -> List<Item>? {
 pub fn Rack.capacity_of(self, slot: Slot) -> Size? { @bays.get(slot)?.capacity }
 
 // Returns every slot, in the order they were declared.
-pub fn Rack.slots(self) -> List<Slot> { @bays.keys() }
+pub fn Rack.slots(self) -> List<Slot> {
+  claim result.all_distinct(slot => slot)
+  claim every slot: Slot { result.has(slot) == (@capacity_of(slot) is not none) }
 
-pub fn Rack.items(self) -> List<Item> { @entries.keys() }
+  @bays.keys()
+}
+
+pub fn Rack.items(self) -> List<Item> {
+  claim result.all_distinct(item => item)
+  claim every item: Item { result.has(item) == (@slot_of(item) is not none) }
+
+  @entries.keys()
+}
 
 fn Rack.has_room(self, slot: Slot) -> Bool { @bays[slot].occupants.size < @bays[slot].capacity }

@@ -2,8 +2,6 @@ part of slotting
 
 // What's known of the search for a chain.
 
-spec fn Rack.is_full(self, slot: Slot) -> Bool { @load(slot) >= (@capacity_of(slot) else 0) }
-
 // Whether the item could make this move now, if there were room.
 spec fn Rack.permits(self, move: Move<Item, Slot>) -> Bool {
   @slot_of(move.item) == move.from and not @is_pinned(move.item) and @accepts(move.item, move.to)

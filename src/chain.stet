@@ -17,6 +17,10 @@ fn Rack.shortest_chain(self, item: Item, accepted: [Slot]) -> Placement<Item, Sl
     @is_chain(result.moves, result.slot) and accepted.has(result.slot)
   }
 
+  claim if accepted.first_where(slot => not @is_full(slot)) is some(free) {
+    succeeds and result.slot == free and result.moves.is_empty()
+  }
+
   claim if fails Shortage(shortage) { @explains_refusal(shortage, item, accepted) }
   claim every arrangement: Map<Item, Slot> {
     if @makes_room(arrangement, item, accepted) {

@@ -9,6 +9,8 @@ pub spec fn Rack.accepts(self, item: Item, slot: Slot) -> Bool {
 // How many items a slot holds.
 pub spec fn Rack.load(self, slot: Slot) -> Int { @bays.get(slot)?.occupants.size else 0 }
 
+pub spec fn Rack.is_full(self, slot: Slot) -> Bool { @load(slot) >= (@capacity_of(slot) else 0) }
+
 // Whether an item accepts the same slots and has the same pin in both racks, or is in neither.
 pub spec fn Rack.has_same_terms(self, other: Rack<Item, Slot>, item: Item) -> Bool {
   match @entries.get(item) {
