@@ -147,3 +147,25 @@ pub proof fn allows_own_arrangement<Item: Key + Copy + Owned, Slot: Key + Copy +
     count_fits_in(arrangement.keys(), item => arrangement.get(item) == slot, bay.occupants.keys())
   }
 }
+
+// Nor does it only allow that one. Any other rack will do, if it has these items on the same terms,
+// with the pinned ones in the same slots, and its slots are no larger.
+pub proof fn allows_any_rearrangement<Item: Key + Copy + Owned, Slot: Key + Copy + Owned>(
+  rack: Rack<Item, Slot>,
+  other: Rack<Item, Slot>,
+  arrangement: Map<Item, Slot>,
+) {
+  require every item: Item { arrangement.get(item) == other.slot_of(item) }
+  require every item in rack.items() {
+    rack.has_same_terms(other, item)
+      and (other.slot_of(item) == rack.slot_of(item) or not rack.is_pinned(item))
+  }
+
+  require every slot in rack.slots() {
+    other.capacity_of(slot) is some(capacity) and capacity <= (rack.capacity_of(slot) else 0)
+  }
+
+  claim rack.allows(arrangement)
+
+  allows_own_arrangement(other, arrangement)
+}
