@@ -90,6 +90,35 @@ spec fn Draft.favors(self, routes: Routes<Item, Slot>) -> Bool {
   every slot, route in routes { not route.is_settled or @is_best(route.move.item, slot) }
 }
 
+// A slot's price only rises if the search explored it, and then no move out of it becomes a saving.
+proof fn rise_keeps_best<Item: Key + Copy + Owned, Slot: Key + Copy + Owned>(
+  draft: Draft<Item, Slot>,
+  routes: Routes<Item, Slot>,
+  final_cost: Int,
+  item: Item,
+  from: Slot,
+) {
+  require draft.is_best(item, from),
+    rise(routes, from, final_cost) == 0 or draft.is_offered(routes, item, from)
+  claim draft.is_best_after_rise(routes, final_cost, item, from)
+}
+
+// Whether an item would cost no less in any other slot, once the prices have risen.
+spec fn Draft.is_best_after_rise(
+  self,
+  routes: Routes<Item, Slot>,
+  final_cost: Int,
+  item: Item,
+  slot: Slot,
+) -> Bool {
+  every other: Slot {
+    if @can_enter(item, other) {
+      @cost_for(item, slot) + rise(routes, slot, final_cost)
+        <= @cost_for(item, other) + rise(routes, other, final_cost)
+    }
+  }
+}
+
 // After the prices rise, no item would rather be anywhere else, and the moves that the search
 // settled on cost nothing extra.
 proof fn prices_favor_routes<Item: Key + Copy + Owned, Slot: Key + Copy + Owned>(
@@ -119,6 +148,26 @@ proof fn prices_favor_routes<Item: Key + Copy + Owned, Slot: Key + Copy + Owned>
     and after.is_filled(free) == before.is_filled(free)
 
   prove every slot: Slot { after.load(slot) == before.load(slot) }
+  prove every other: Item {
+    every slot: Slot {
+      if before.is_best_after_rise(routes, final_cost, other, slot) { after.is_best(other, slot) }
+    }
+  }
+
+  prove every slot: Slot {
+    rise(routes, slot, final_cost) == 0 or before.is_explored(routes, slot)
+  }
+
+  prove every other: Item {
+    if before.place(other) is some(slot) and slot != before.closing {
+      before.is_best_after_rise(routes, final_cost, other, slot)
+    }
+  } by {
+    if before.place(other) is some(slot) and slot != before.closing {
+      rise_keeps_best(before, routes, final_cost, other, slot)
+    }
+  }
+
   prove after.is_cheapest()
 }
 

@@ -117,6 +117,7 @@ proof fn filled_slot_uses_its_places<Item: Key + Copy + Owned, Slot: Key + Copy 
   rack = draft.rack
   items = rack.entries.keys()
   pinned = rack.bays[slot].occupants.keys().filter(item => rack.is_pinned(item))
+  prove items.all_distinct(item => item)
   count_fits_in(items, item => rack.is_pinned(item) and draft.place(item) == slot, pinned)
   count_either(
     items,

@@ -319,6 +319,10 @@ fn Draft.movable_in(self, slot: Slot) -> List<Item> {
 
   var items = @rack.bays[slot].occupants.keys()
   items.retain(item => not @destinations.has(item) and not @rack.is_pinned(item))
+  prove every item: Item {
+    items.has(item) == (@can_leave(item, slot) and not @destinations.has(item))
+  }
+
   if @arrivals.get(slot) is some(arrived) { items.append(arrived.keys()) }
   items
 }

@@ -70,7 +70,20 @@ fn Rack.confined_to(self, slots: [Slot]) -> List<Item> {
     }
 
     prove confined.all_distinct(item => item)
+    prove every item: Item {
+      if @is_confined(item, slots) and @slot_of(item) == slot { confined.has(item) }
+    } by {
+      prove if @slot_of(item) == slot { occupants.has(item) }
+      prove if @is_confined(item, slots) { @is_confined_in(item, inside) }
+    }
+
+    spec earlier = items
+    spec added = confined
     items.append(confined)
+    prove every item: Item { items.has(item) == (earlier.has(item) or added.has(item)) }
+    prove every each: Slot {
+      slots[..at + 1].has(each) == (each == slot or slots[..at].has(each))
+    }
   }
 
   items

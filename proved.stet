@@ -1,0 +1,58 @@
+// A generic function is proved for the types that it's called with, so this file makes every call
+// with each kind of key. It has no "pub module" line, so the package's users can't import it.
+import ./slotting { Rack }
+
+pub data Gear { name: Text, serial: Int }
+pub type Side = left | right
+pub type Socket = head | hand(Side) | pocket(Int)
+
+fn make_every_call<Item: Key + Copy + Owned, Slot: Key + Copy + Owned>(
+  edit rack: Rack<Item, Slot>,
+  item: Item,
+  slots: [Slot],
+  slot: Slot,
+  capacity: Size,
+) {
+  rack.declare(slot, capacity) catch _ {}
+  _ = rack.insert(item, slots) catch _ {}
+  rack.pin(item) catch _ {}
+  rack.unpin(item) catch _ {}
+  _ = rack.close(slot) catch _ {}
+  _ = (rack.is_pinned(item), rack.slot_of(item), rack.items_in(slot), rack.capacity_of(slot))
+  _ = (rack.items(), rack.slots(), rack.remove(item))
+  rack = Rack.new()
+}
+
+pub fn with_numbers(edit rack: Rack<Int, Int>, item: Int, slots: [Int], slot: Int, capacity: Size) {
+  make_every_call(edit rack, item, slots, slot, capacity)
+}
+
+pub fn with_letters(
+  edit rack: Rack<Text, Char>,
+  item: Text,
+  slots: [Char],
+  slot: Char,
+  capacity: Size,
+) {
+  make_every_call(edit rack, item, slots, slot, capacity)
+}
+
+pub fn with_names(
+  edit rack: Rack<Text, Text>,
+  item: Text,
+  slots: [Text],
+  slot: Text,
+  capacity: Size,
+) {
+  make_every_call(edit rack, item, slots, slot, capacity)
+}
+
+pub fn with_gear(
+  edit rack: Rack<Gear, Socket>,
+  item: Gear,
+  slots: [Socket],
+  slot: Socket,
+  capacity: Size,
+) {
+  make_every_call(edit rack, item, slots, slot, capacity)
+}
