@@ -181,7 +181,5 @@ proof fn load_counts_items<Item: Key + Copy + Owned, Slot: Key + Copy + Owned>(
   if rack.bays.get(slot) is some(bay) {
     count_at_least(rack.entries.keys(), bay.occupants.keys(), item => rack.slot_of(item) == slot)
     count_fits_in(rack.entries.keys(), item => rack.slot_of(item) == slot, bay.occupants.keys())
-  } else {
-    count_range(rack.entries.keys(), item => rack.slot_of(item) == slot)
   }
 }

@@ -53,7 +53,6 @@ proof fn load_after_counts_items<Item: Key + Copy + Owned, Slot: Key + Copy + Ow
     earlier = moves[..moves.size - 1]
     load_after_counts_items(rack, earlier, slot)
     single_moves_arrive(rack, earlier)
-    prove rack.slot_after(earlier, last.item) == last.from
     count_differs_for(
       items,
       last.item,
@@ -83,11 +82,6 @@ proof fn plan_fills_as_drafted<Item: Key + Copy + Owned, Slot: Key + Copy + Owne
   single_moves_arrive(rack, moves)
   load_after_counts_items(rack, moves, slot)
   prove every item: Item { rack.slot_after(moves, item) == draft.place(item) }
-  count_same(
-    rack.entries.keys(),
-    item => rack.slot_after(moves, item) == slot,
-    item => draft.place(item) == slot,
-  )
 }
 
 // Every move out of a slot comes before any move into it, so the slot is never fuller than it ends
@@ -107,17 +101,17 @@ proof fn move_finds_room<Item: Key + Copy + Owned, Slot: Key + Copy + Owned>(
   slot = moves[at].to
   later = moves[at..]
   prove draft.can_enter(moves[at].item, slot)
+
+  // An item only leaves an open slot for one with a lower price.
   prove every move in moves {
     move.from != slot or draft.price(move.to) < draft.price(slot)
   } by {
     prove draft.is_best(move.item, move.to)
-    prove move.from != slot or draft.can_enter(move.item, slot)
   }
 
-  prove every move in later { move.from != slot }
+  // From this move on, the slot only gains.
   prove later.count(move => move.from == slot) == 0
   prove later.count(move => move.to == slot) > 0
-  prove draft.rack.load_after(moves[..at], slot) < draft.rack.load_after(moves, slot)
   plan_fills_as_drafted(draft, moves, slot)
 }
 

@@ -58,8 +58,6 @@ proof fn open_places_suffice<Item: Key + Copy + Owned, Slot: Key + Copy + Owned>
     prove every item in placed { not rack.is_pinned(item) and arrangement.get(item) == slot }
     prove every item in pinned { rack.is_pinned(item) and arrangement.get(item) == slot }
     count_at_least(arrangement.keys(), placed + pinned, item => arrangement.get(item) == slot)
-  } else {
-    prove every item in items { arrangement.get(item) != slot }
   }
 }
 
@@ -75,13 +73,11 @@ pub proof fn shortage_rules_out_closing<Item: Key + Copy + Owned, Slot: Key + Co
 
   if rack.vacates(arrangement, closing) {
     items = shortage.items
-    prove every item in items { rack.is_confined(item, shortage.slots) }
     prove every slot in shortage.slots {
       items.count(item => arrangement.get(item) == slot)
         <= if slot == closing { 0 } else { rack.open_places(slot) }
     } by {
       open_places_suffice(rack, arrangement, items, slot)
-      count_range(items, item => arrangement.get(item) == slot)
     }
 
     slots_take_at_most(
@@ -91,7 +87,6 @@ pub proof fn shortage_rules_out_closing<Item: Key + Copy + Owned, Slot: Key + Co
       slot => if slot == closing { 0 } else { rack.open_places(slot) },
     )
     prove every item in items { is_among(arrangement.get(item), shortage.slots) }
-    prove items.count(item => is_among(arrangement.get(item), shortage.slots)) == items.size
   }
 }
 
@@ -146,8 +141,6 @@ proof fn filled_slots_use_their_places<Item: Key + Copy + Owned, Slot: Key + Cop
     rest = slots[..slots.size - 1]
     filled_slots_use_their_places(draft, rest)
     filled_slot_uses_its_places(draft, slot)
-    prove not rest.has(slot)
-    prove every other: Slot { slots.has(other) == (other == slot or rest.has(other)) }
     count_either(
       draft.rack.entries.keys(),
       item => draft.can_leave(item, slot),

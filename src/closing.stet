@@ -290,14 +290,7 @@ fn Draft.moves(self) -> List<Move<Item, Slot>> {
 
   sent = @destinations.map((item, to) => Move { item, from: @rack.entries[item].slot, to })
   prove sent.all_distinct(move => move.item)
-  prove every i in 0..sent.size {
-    sent[i].item == @destinations.key_at(i) and sent[i].to == @destinations.value_at(i)
-  }
-
-  moves = sent.filter(move => move.from != move.to)
-  prove moves.all_distinct(move => move.item)
-  prove @is_listed_by(moves)
-  moves.sorted_by(move => @price(move.to))
+  sent.filter(move => move.from != move.to).sorted_by(move => @price(move.to))
 }
 
 fn Draft.price(self, slot: Slot) -> Size { @prices.get(slot) else 0 }

@@ -7,6 +7,7 @@ part of slotting
 type Route<Item, Slot> {
   cost: Int,
   move: Move<Item, Slot>,
+  // The number of moves in the chain.
   length: ProofOnly<Int>,
   is_settled: Bool = false,
 }
@@ -84,12 +85,7 @@ fn Search.settle_cheapest(edit self) -> Slot? {
   claim is_next_settled(known, @routes, result)
 
   while @queue.pop((a, b) => a < b) is some(candidate) {
-    invariant identical(@routes, known)
     invariant is_heap(@queue.items(), (a, b) => a < b)
-    invariant every waiting in @queue.items() {
-      0 <= waiting.position < @routes.size
-        and @routes.value_at(waiting.position).cost <= waiting.cost
-    }
 
     invariant every position in 0..@routes.size {
       @routes.value_at(position).is_settled or any waiting in @queue.items() {

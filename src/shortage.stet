@@ -14,7 +14,6 @@ fn Rack.shortage_on_closing(self, closing: Slot, reached: [Slot]) -> Shortage<It
   for at, slot in reached {
     invariant places == reached[..at].sum(each => @open_places(each))
 
-    prove 0 <= reached[at + 1..].sum(each => @open_places(each))
     places += @count_open_places(slot)
   }
 
