@@ -9,7 +9,7 @@
 1. Every item sits in exactly one slot, and it's a slot that the item accepts.
 2. No slot holds more than its capacity, even partway through a list of moves that's carried out in order.
 3. A pinned item never moves, and no item is lost or moves without my being told.
-4. An insertion moves as few items as possible.
+4. An insertion or a closing moves as few items as possible.
 5. I'm refused for lack of room only if no arrangement would work, and I'm told a set of items that outnumber the places open to them.
 6. A refusal changes nothing.
 7. Where an item is and what a slot holds always agree.

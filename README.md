@@ -52,16 +52,23 @@ An insertion looks through each item's slots at most once, or twice if it's refu
 | Close a slot of 10,000 whose occupants can only go to another full one | 1.6 s |
 
 ## What's proved
-- Every item sits in one slot, which it accepts, and no slot is over capacity. `slot_of` and `items_in` agree.
-- The moves that a call returns are exactly what it did to the other items, and none is of a pinned item.
-- An insertion's moves can be made in their order: each finds room in a slot that its item accepts.
-- No other way of fitting the new item in, with the pinned items left alone, moves fewer items.
-- An insertion fails with a `Shortage` only if there's no such way, and the items that it names do outnumber the places open to them.
+- Every item sits in one slot, which it accepts, and no slot is over capacity. `slot_of`, `items_in` and `items()` agree.
+- The moves that an insertion or a closing returns are exactly what it did to the other items. No call moves a pinned item, and only `remove` takes an item out.
+- Those moves can be made in their order: each finds room in a slot that its item accepts.
+- No other way of fitting the new item in, or of emptying the slot that's being closed, moves fewer items while leaving the pinned ones alone.
+- An insertion or a closing fails with a `Shortage` only if there's no such way, and the items that it names do outnumber the places open to them.
+- A new item takes the first of its slots that has room, if any has.
 - A call that fails changes nothing.
-- An insertion always ends, and never panics.
+- An insertion or a closing always ends, and no call panics. So nothing is left to a check at run time.
 
-The proofs are checked for Int items in Int slots, and for Text items in Char slots. The terms that they use are in src/terms.stet.
+The terms that the claims use are in src/terms.stet, and the lemmas are in proofs/.
 
-**Checked on every call.** The search that plans a closing isn't proved. Before anything changes, `close` checks that the plan's moves can be made in order, move no item twice and empty the slot, or that its refusal's items outnumber their places. It would panic otherwise.
+**Where the proofs stop.** Stet proves generic code for particular types. proved.stet has every call proved for Int items in Int slots, Text items in Char slots, Text items in Text slots, and record items in slots that are an enum's cases. Other keys run the same code, and to have it proved for yours, put a claim on your own function that makes the call. The proofs say nothing about how long a call takes, or about running out of memory.
 
-**Only tested.** That a closing passes those checks and moves as few items as possible is tested against a model that tries every arrangement (tests/model.tests). The choice among free slots, `items()`, `slots()` and the failures' messages are tested too.
+**Only tested.** Which `Mistake` a call fails with, the failures' messages, the order of `slots()`, and that a `Shortage` lists no slot that's of no use to its items.
+
+## Other checks
+These don't use the claims' terms, so they would notice a claim that says the wrong thing.
+- tests/model.tests compares small racks with a model that tries every arrangement, and racks of a few hundred items with a least-cost flow from Stet's graph library. Both have pinned items.
+- test/fewest_moves.stet compares closings of a thousand occupants, in a rack of some 15,000 items, with that flow.
+- tests/keys.tests checks that a rack does the same with Text, record and enum keys as with numbers.
