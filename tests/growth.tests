@@ -1,0 +1,73 @@
+// Closes large slots in racks of many shapes. A test may only take so many steps, on any machine,
+// and these racks are too large for a closing that does work in proportion to them for each
+// occupant.
+import random
+import slotting { Rack, Shortage }
+
+const crowd = 30_000
+
+// Returns a rack whose slots are in rows, with `crowd` places in each. Row 0 is slot 0, and every
+// other row is cut into slots of a size that's drawn. All but the last row are full. An item
+// accepts the place straight ahead of it, and a few others in its own row and the two beside it. So
+// each occupant of slot 0 has to push one item out of every full row.
+fn rack_in_rows(full_rows: Int, edit rng: random.Rng) -> Rack<Int, Int> {
+  sizes: [Size; 5] = [1, 100, crowd / 10, crowd / 2, crowd]
+  capacities =
+    List.filled_by(full_rows + 1, row => if row == 0 { crowd } else { sizes[rng.below(5)] })
+  var rack = Rack<Int, Int>.new()
+  for row, capacity in capacities {
+    for place in 0..crowd by capacity { rack.declare(slot_at(capacities, row, place), capacity) }
+  }
+
+  extras = rng.below(3)
+  for row in 0..full_rows {
+    for place in 0..crowd {
+      var accepted = List.filled_by(
+        extras,
+        _ => slot_at(capacities, max(row - 1 + rng.below(3), 0), rng.below(crowd)),
+      )
+      accepted.push(slot_at(capacities, row + 1, place))
+      _ = rack.insert(row * crowd + place, [slot_at(capacities, row, place)] + accepted)
+    }
+  }
+
+  rack
+}
+
+// A slot is numbered by its first place.
+fn slot_at(capacities: [Size], row: Int, place: Int) -> Int {
+  row * crowd + place - place % capacities[row]
+}
+
+test "a large closing is quick, whatever the sizes of the slots in its way" {
+  var rng = random.new(each(0..8))
+  full_rows = 2 + rng.below(3)
+  var rack = rack_in_rows(full_rows, edit rng)
+  expect rack.close(0).size == full_rows * crowd
+}
+
+test "so is a refusal that only the last occupant brings about" {
+  var rng = random.new(each(8..12))
+  full_rows = 2 + rng.below(3)
+  var rack = rack_in_rows(full_rows, edit rng)
+  _ = rack.insert(-1, [full_rows * crowd])
+  expect rack.close(0) fails Shortage(shortage) and shortage.items.size == shortage.places + 1
+}
+
+test "so is a closing whose occupants all accept the same small, full slots" {
+  count = 1_500
+  overflow = count + 1
+  var rack = Rack<Int, Int>.new()
+  rack.declare(0, count)
+  rack.declare(overflow, count)
+  for slot in 1..=count {
+    rack.declare(slot, 1)
+    _ = rack.insert(-slot, [slot, overflow])
+  }
+
+  for item in 0..count {
+    _ = rack.insert(item, List.filled_by(count + 1, slot => slot))
+  }
+
+  expect rack.close(0).size == 2 * count
+}
