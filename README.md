@@ -42,14 +42,14 @@ Items and slots can be of any type that can be a Map's key. A call can fail in t
 - A `Mistake` means that the call named an unknown item or slot, or added one twice.
 
 ## Speed
-An insertion looks through each item's slots at most once, or twice if it's refused, and stops at the first free place. Closing a slot makes one search for each occupant. A search reads through the full slots on its way, so very large full slots are the slow case. test/large.stet measures these, with Int keys:
+An insertion looks through each item's slots at most once, or twice if it's refused, and stops at the first free place. But it may read all of each full slot on its way, so many insertions into a very large full slot are slow. Closing a slot makes a search for each occupant, and rehouses many together when those searches keep reading the same slots. test/large.stet measures these, with Int keys:
 
 | Job | Time |
 |-|-|
 | Insert 950,000 items, which accept five slots each, in a million slots | 1.2 s |
 | Insert one item by a chain of a million moves | 0.3 s |
 | Insert 10,000 items in a full slot of 10,000 | 0.3 s |
-| Close a slot of 10,000 whose occupants can only go to another full one | 1.6 s |
+| Close a slot of a million whose occupants can only go to another full one | 1.2 s |
 
 ## What's proved
 - Every item sits in one slot, which it accepts, and no slot is over capacity. `slot_of`, `items_in` and `items()` agree.
@@ -71,4 +71,5 @@ The terms that the claims use are in src/terms.stet, and the lemmas are in proof
 These don't use the claims' terms, so they would notice a claim that says the wrong thing.
 - tests/model.tests compares small racks with a model that tries every arrangement, and racks of a few hundred items with a least-cost flow from Stet's graph library. Both have pinned items.
 - test/fewest_moves.stet compares closings of a thousand occupants, in a rack of some 15,000 items, with that flow.
+- tests/growth.tests checks that closings of up to 30,000 occupants stay quick, in racks of many shapes.
 - tests/keys.tests checks that a rack does the same with Text, record and enum keys as with numbers.

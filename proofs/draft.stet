@@ -65,19 +65,47 @@ spec fn Draft.is_cheapest(self) -> Bool {
   }
 }
 
-// What holds between one occupant's chain and the next.
+// What holds between one chain and the next.
 spec fn Draft.is_sound(self) -> Bool {
-  @is_recorded()
+  @rack.bays.has(@closing)
+    and @is_recorded()
     and @is_counted()
     and @is_cheapest()
     and every slot, _ in @prices { @is_filled(slot) }
 }
 
-// Whether the closing slot has the items that it had in an earlier draft, but for this one.
-spec fn Draft.has_rehoused(self, earlier: Draft<Item, Slot>, item: Item?) -> Bool {
-  every other: Item {
-    (@place(other) == @closing) == (item != other and earlier.place(other) == @closing)
+// Whether this is a later draft of the same closing, which has put no item back in that slot.
+spec fn Draft.follows_from(self, earlier: Draft<Item, Slot>) -> Bool {
+  identical(@rack, earlier.rack)
+    and @closing == earlier.closing
+    and every item: Item { @place(item) != @closing or earlier.place(item) == @closing }
+}
+
+// Whether a move is allowed, and takes its item to where it costs least.
+spec fn Draft.is_favored(self, move: Move<Item, Slot>) -> Bool {
+  @can_enter(move.item, move.to) and @is_best(move.item, move.to)
+}
+
+// Whether each layer's moves are favored ones out of its slot.
+spec fn Draft.are_favored(self, layers: Layers<Item, Slot>) -> Bool {
+  every slot, layer in layers {
+    every move in layer.untried { move.from == slot and @is_favored(move) }
   }
+}
+
+spec fn Draft.end_of(self, chain: [Move<Item, Slot>]) -> Slot { chain.last()?.to else @closing }
+
+// Whether these favored moves lead on from the closing slot, and never leave a slot twice.
+spec fn Draft.is_chain(self, moves: [Move<Item, Slot>]) -> Bool {
+  moves.all_distinct(move => move.from) and every at, move in moves {
+    @can_leave(move.item, move.from)
+      and @is_favored(move)
+      and move.from == if at == 0 { @closing } else { moves[at - 1].to }
+  }
+}
+
+spec fn Draft.leads_to_room(self, moves: [Move<Item, Slot>]) -> Bool {
+  @is_chain(moves) and not moves.is_empty() and not @is_filled(@end_of(moves))
 }
 
 // How much a slot's price goes up, after a search that ended at this cost.
@@ -125,13 +153,13 @@ proof fn prices_favor_routes<Item: Key + Copy + Owned, Slot: Key + Copy + Owned>
   before: Draft<Item, Slot>,
   after: Draft<Item, Slot>,
   routes: Routes<Item, Slot>,
-  item: Item,
+  occupants: [Item],
   free: Slot,
 ) {
   spec final_cost = cost_to(routes, free)
 
   require before.is_sound(),
-    before.has_searched(routes, item, free),
+    before.has_searched(routes, occupants, free),
     are_split_at(routes, final_cost)
   require identical(after, Draft { ..before, prices: after.prices })
   require every slot: Slot {

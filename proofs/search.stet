@@ -1,6 +1,6 @@
 part of slotting
 
-// What's known of the search for one occupant's chain, which is Dijkstra's.
+// What's known of the search for a closing's cheapest chain, which is Dijkstra's.
 
 // What it costs to reach a slot. Every chain starts from the closing slot, which has no route.
 spec fn cost_to<Item: Key, Slot: Key>(routes: Routes<Item, Slot>, slot: Slot) -> Int {
@@ -56,9 +56,11 @@ spec fn are_split_at<Item: Key, Slot: Key>(routes: Routes<Item, Slot>, cost: Int
   }
 }
 
-// Whether every chain starts with this item.
-spec fn Draft.start_with(self, routes: Routes<Item, Slot>, item: Item) -> Bool {
-  every _, route in routes { route.move.from != @closing or route.move.item == item }
+// Whether every chain starts with one of these items.
+spec fn Draft.start_with(self, routes: Routes<Item, Slot>, occupants: [Item]) -> Bool {
+  every _, route in routes {
+    route.move.from != @closing or occupants.has(route.move.item)
+  }
 }
 
 // Whether the search has a route that's as cheap as each move that this item could make.
@@ -114,13 +116,18 @@ spec fn Draft.are_extended(
     and every slot, route in routes { known.get(slot) == route or route.move.from == from }
 }
 
-// Whether a search for this occupant's chain has tried every move from the slots that it has
+// Whether a search for these occupants' chains has tried every move from the slots that it has
 // settled, apart from the last one.
-spec fn Draft.has_searched(self, routes: Routes<Item, Slot>, item: Item, last: Slot?) -> Bool {
+spec fn Draft.has_searched(
+  self,
+  routes: Routes<Item, Slot>,
+  occupants: [Item],
+  last: Slot?,
+) -> Bool {
   @are_linked(routes)
     and @are_costed(routes)
-    and @start_with(routes, item)
-    and @is_offered(routes, item, @closing)
+    and @start_with(routes, occupants)
+    and (every item in occupants { @is_offered(routes, item, @closing) })
     and every slot, route in routes {
       if route.is_settled and last != slot { @is_explored(routes, slot) }
     }
@@ -196,14 +203,15 @@ proof fn settling_keeps_search<Item: Key + Copy + Owned, Slot: Key + Copy + Owne
   draft: Draft<Item, Slot>,
   known: Routes<Item, Slot>,
   routes: Routes<Item, Slot>,
-  item: Item,
+  occupants: [Item],
   settled: Slot?,
   cost_so_far: Int,
 ) {
-  require draft.has_searched(known, item, none),
+  require draft.has_searched(known, occupants, none),
     are_split_at(known, cost_so_far),
     is_next_settled(known, routes, settled)
-  claim draft.has_searched(routes, item, settled) and count_settled(routes) <= draft.rack.bays.size
+  claim draft.has_searched(routes, occupants, settled)
+    and count_settled(routes) <= draft.rack.bays.size
   claim if settled is some(slot) {
     draft.are_ready(routes, slot) and draft.rack.bays.has(slot) and slot != draft.closing
   }
@@ -231,13 +239,13 @@ proof fn exploring_keeps_search<Item: Key + Copy + Owned, Slot: Key + Copy + Own
   draft: Draft<Item, Slot>,
   known: Routes<Item, Slot>,
   routes: Routes<Item, Slot>,
-  item: Item,
+  occupants: [Item],
   from: Slot,
 ) {
-  require draft.has_searched(known, item, from),
+  require draft.has_searched(known, occupants, from),
     draft.are_extended(known, routes, from),
     draft.is_explored(routes, from)
-  claim draft.has_searched(routes, item, none)
+  claim draft.has_searched(routes, occupants, none)
 
   offers_stay_made(draft, known, routes)
 }

@@ -159,7 +159,7 @@ proof fn failed_search_is_overcrowded<Item: Key + Copy + Owned, Slot: Key + Copy
 ) {
   require draft.is_recorded(),
     draft.can_leave(occupant, draft.closing),
-    draft.has_searched(routes, occupant, none)
+    draft.has_searched(routes, [occupant], none)
   require every _, route in routes { route.is_settled }
   claim draft.rack.is_overcrowded(draft.closing, routes.keys())
 

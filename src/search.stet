@@ -8,20 +8,22 @@ type Route<Item, Slot> {
   cost: Int,
   move: Move<Item, Slot>,
   // The number of moves in the chain.
-  length: ProofOnly<Int>,
+  length: Int,
   is_settled: Bool = false,
 }
 
 type Routes<Item, Slot: Key> = Map<Slot, Route<Item, Slot>>
 
 // A route that's waiting to be extended. The cheapest comes first, then one that ends the search,
-// and then the one that was found first.
-type Candidate { cost: Int, is_full: Bool, position: Int }
+// then the shortest, and then the one that was found first.
+type Candidate { cost: Int, is_full: Bool, length: Int, position: Int }
 Candidate is Ordered
 
 type Search<Item: Key + Copy + Owned, Slot: Key + Copy + Owned> {
   routes: Routes<Item, Slot> = Map(),
   queue: Heap<Candidate> = Heap(),
+  // How many occupants and moves the search has looked at.
+  effort: Int = 0,
 }
   claim is_heap(@queue.items(), (a, b) => a < b)
   // A route that has been bettered leaves its dearer candidate in the queue.
@@ -59,6 +61,8 @@ spec fn is_next_settled<Item: Key + Copy + Owned, Slot: Key + Copy + Owned>(
     }
 }
 
+fn Search.add_effort(edit self, more: Size) { @effort = @effort.saturating_add(more) }
+
 // Records the first route to a slot, or one that's cheaper than the last.
 fn Search.offer(edit self, slot: Slot, take route: Route<Item, Slot>, is_full: Bool) {
   spec known = old @routes
@@ -72,9 +76,10 @@ fn Search.offer(edit self, slot: Slot, take route: Route<Item, Slot>, is_full: B
       - Int(known.get(slot) is some(last) and last.is_settled)
 
   cost = route.cost
+  length = route.length
   position = @routes.position_or_insert(slot, route)
   @routes.value_at(position) = route
-  @queue.push(Candidate { cost, is_full, position }, (a, b) => a < b)
+  @queue.push(Candidate { cost, is_full, length, position }, (a, b) => a < b)
 }
 
 // Settles the cheapest route that's waiting, and returns its slot.

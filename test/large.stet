@@ -59,22 +59,30 @@ fn shift_everything(length: Int) {
   )
 }
 
-// Every occupant of slot 0 has to go to slot 1, and push one of that slot's items on to slot 2.
-fn crowd_one_slot(size: Size) {
+// Returns a rack in which slots 0 and 1 are full. An item that goes to slot 1 has to push one of
+// that slot's items on to slot 2.
+fn crowded_rack(size: Size) -> Rack<Int, Int> {
   var rack = rack_of(3, size)
   for item in 0..size {
     _ = rack.insert(item, [0, 1])
     _ = rack.insert(size + item, [1, 2])
   }
 
-  var other = copy rack
+  rack
+}
+
+fn close_into_full_slot(size: Size) {
+  var rack = crowded_rack(size)
   timed("close a slot of {size} into a full one", () => {
     insist(rack.close(0).size == 2 * size, "two moves for each occupant")
   })
+}
 
+fn insert_into_full_slot(size: Size) {
+  var rack = crowded_rack(size)
   timed("insert {size} items into a full slot of {size}", () => {
     for item in 0..size {
-      insist(other.insert(2 * size + item, [1]).moves.size == 1, "one move")
+      insist(rack.insert(2 * size + item, [1]).moves.size == 1, "one move")
     }
   })
 }
@@ -83,5 +91,6 @@ fn main() {
   fill_and_close(1_000_000, 1, 950_000, 10_000)
   fill_and_close(1_000, 1_000, 950_000, 40)
   shift_everything(1_000_000)
-  crowd_one_slot(10_000)
+  close_into_full_slot(1_000_000)
+  insert_into_full_slot(10_000)
 }

@@ -71,3 +71,45 @@ test "so is a closing whose occupants all accept the same small, full slots" {
 
   expect rack.close(0).size == 2 * count
 }
+
+// Adds a lane of full slots that ends in an empty one. It starts at this slot, and each of its
+// items can only move one slot along.
+fn add_lane(edit rack: Rack<Int, Int>, start: Int, length: Int, width: Size) {
+  for slot in start..=start + length { rack.declare(slot, width) }
+  for slot in start..start + length {
+    for place in 0..width { _ = rack.insert(slot * width + place, [slot, slot + 1]) }
+  }
+}
+
+// Two occupants share each lane, so that the second finds the pinned slot as cheap as its lane.
+test "so is a closing whose occupants all accept a large slot that's full of pinned items" {
+  var rack = Rack<Int, Int>.new()
+  rack.declare(0, crowd)
+  rack.declare(1, 10 * crowd)
+  for item in 0..10 * crowd {
+    _ = rack.insert(-crowd - item, [1])
+    rack.pin(-crowd - item)
+  }
+
+  for item in 0..crowd {
+    lane = 2 + 3 * (item / 2)
+    if item % 2 == 0 { add_lane(edit rack, lane, 2, 2) }
+    _ = rack.insert(-item, [0, 1, lane])
+  }
+
+  expect rack.close(0).size == 3 * crowd
+}
+
+// Here it's searching for all of the occupants together that would repeat work.
+test "so is a closing whose occupants have separate chains of every length" {
+  count = 800
+  var rack = Rack<Int, Int>.new()
+  rack.declare(0, count)
+  for length in 0..count {
+    lane = 1 + count * length
+    add_lane(edit rack, lane, length, 1)
+    _ = rack.insert(-length, [0, lane])
+  }
+
+  expect rack.close(0).size == count * (count + 1) / 2
+}
