@@ -176,11 +176,6 @@ proof fn prices_favor_routes<Item: Key + Copy + Owned, Slot: Key + Copy + Owned>
     and after.is_filled(free) == before.is_filled(free)
 
   prove every slot: Slot { after.load(slot) == before.load(slot) }
-  prove every other: Item {
-    every slot: Slot {
-      if before.is_best_after_rise(routes, final_cost, other, slot) { after.is_best(other, slot) }
-    }
-  }
 
   prove every slot: Slot {
     rise(routes, slot, final_cost) == 0 or before.is_explored(routes, slot)

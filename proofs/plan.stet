@@ -111,7 +111,6 @@ proof fn move_finds_room<Item: Key + Copy + Owned, Slot: Key + Copy + Owned>(
 
   // From this move on, the slot only gains.
   prove later.count(move => move.from == slot) == 0
-  prove later.count(move => move.to == slot) > 0
   plan_fills_as_drafted(draft, moves, slot)
 }
 

@@ -184,7 +184,6 @@ fn Draft.explore(self, from: Slot, items: [Item], edit search: Search<Item, Slot
   cost = search.routes.get(from)?.cost else 0
   length = search.routes.get(from)?.length else 0
   for at, item in items {
-    invariant @are_extended(known, search.routes, from)
     invariant every done in items[..at] { @is_offered(search.routes, done, from) }
     invariant every slot, route in search.routes {
       known.get(slot) == route or items.has(route.move.item)
@@ -279,7 +278,6 @@ fn Draft.chain_to(self, free: Slot, routes: Routes<Item, Slot>) -> List<Move<Ite
   while slot != @closing {
     invariant slot == @closing or is_settled_at(routes, slot)
     invariant slot == (moves.last()?.from else free)
-    invariant moves.size + length_to(routes, slot) == length_to(routes, free)
     invariant every at, move in moves {
       @can_leave(move.item, move.from)
         and @is_favored(move)

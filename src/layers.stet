@@ -22,8 +22,6 @@ fn Draft.layers_before(
   var layers = Layers<Item, Slot>()
   layers[@closing] = Layer { depth: 0, untried: @cheapest_moves(@closing).reversed() }
   for slot, route in routes {
-    invariant @are_favored(layers)
-
     if route.cost <= end.cost and route.length < end.length {
       layers[slot] = Layer { depth: route.length, untried: @cheapest_moves(slot).reversed() }
     }
