@@ -72,4 +72,4 @@ These don't use the claims' terms, so they would notice a claim that says the wr
 - tests/model.tests compares small racks with a model that tries every arrangement, and racks of a few hundred items with a least-cost flow from Stet's graph library. Both have pinned items.
 - test/fewest_moves.stet compares closings of a thousand occupants, in a rack of some 15,000 items, with that flow.
 - tests/growth.tests checks that closings of up to 30,000 occupants stay quick, in racks of many shapes.
-- tests/keys.tests checks that a rack does the same with Text, record and enum keys as with numbers.
+- tests/keys.tests checks that a rack does the same with Text, record, enum and optional keys as with numbers.

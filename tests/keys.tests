@@ -108,4 +108,8 @@ test "a rack does the same with any kind of key" (seed: u32) {
     :pocket(1 << 32),
   ]
   expect history(seed, gear, sockets) == with_numbers
+
+  // A key that's none mustn't be taken for an item or a slot that's missing.
+  optionals: List<Int?> = List.filled_by(item_count, n => if n == 0 { none } else { some(n) })
+  expect history(seed, optionals, optionals[..slot_count]) == with_numbers
 }
