@@ -65,7 +65,7 @@ The terms that the claims use are in src/terms.stet, and the lemmas are in proof
 
 **Where the proofs stop.** Stet proves generic code for particular types. proved.stet has every call proved for Int items in Int slots, Text items in Char slots, Text items in Text slots, and record items in slots that are an enum's cases. Other keys run the same code. To have a rule proved for yours, claim it on your own function that makes the call. The proofs say nothing about how long a call takes, or about running out of memory.
 
-**Only tested.** Which `Mistake` a call fails with, the failures' messages, the order of `slots()`, and that a `Shortage` lists no slot that's of no use to its items.
+**Only tested.** Which `Mistake` a call fails with, the failures' messages, the order of `slots()`, and that a `Shortage` leaves out the items and slots that have no part in it.
 
 ## Other checks
 These don't use the claims' terms, so they would notice a claim that says the wrong thing.
