@@ -1,28 +1,30 @@
 # Notes
 
 ## Open questions about the spec
-- **Must closing a slot move as few items as possible?** The spec asks that only of an insertion. Closing does it too, since rehousing the occupants one by one can move an item twice.
-- **What if a slot that's being closed holds a pinned item?** The pin wins. The refusal names the pinned occupants, which have no place open to them.
-- **Is a place that a pinned item holds "open" to the others?** No. A refusal counts a slot's capacity less its pinned occupants.
-- **Should an open slot be able to grow?** It can't: its capacity only changes by closing it and declaring it again. So a slot that holds a pinned item, or one with nowhere else to go, can't be enlarged until that item is unpinned or removed. The alternative is a call that resizes a slot.
-- **Must insertions stay quick when a full slot is very large?** One insertion may read the whole slot, so 100,000 insertions into a full slot of 100,000 take about 45 s. The alternative is to index each slot's occupants by the other slots that they accept, which would cost every rack memory and slow every move.
+- **Who is a bystander, in a refused revision?** I take it to be an item whose absence wouldn't ease the shortage. So a shortage names every unpinned item that can go nowhere but its slots, and may be short of several places. The alternative is to name only one item more than there are places, which would hide how many have to go.
 
 ## Rules that must always hold
 1. Every item sits in exactly one slot, and it's a slot that the item accepts.
-2. No slot holds more than its capacity, even partway through a list of moves that's carried out in order.
-3. A pinned item never moves, and no item is lost or moves without my being told.
-4. An insertion or a closing moves as few items as possible.
-5. I'm refused for lack of room only if no arrangement would work, and I'm told a set of items that outnumber the places open to them.
-6. A refusal changes nothing.
+2. No slot holds more than its capacity, even partway through a list of moves that's carried out in order. A slot that a revision shrinks may stay above its new capacity until its surplus has left, but nothing moves into it until it's below that.
+3. A pinned item never moves, and no item is lost or moves without my being told. A revision takes out only its departures.
+4. An insertion, a closing or a revision moves as few items as possible. Arrivals and departures don't count as moves.
+5. I'm refused for lack of room only if no arrangement would work, and I'm told a set of items that outnumber the places open to them. It never has a departure or a bystander in it.
+6. A refusal changes nothing, so a revision happens whole or not at all.
 7. Where an item is and what a slot holds always agree.
+8. A preview changes nothing, and gives exactly the answer or failure that making the revision would.
+9. A revision never leaves an arrival in a slot while one that it lists earlier has a free place. If no slot has a surplus, and the arrivals all fit by taking in turn the first of their slots that has room, that's the answer.
 
 ## Other rules
 - A closed slot is one whose capacity is 0, so a slot may be declared closed, and closing it again moves nothing.
+- Only a revision resizes an open slot. Declaring one again is a mistake.
 - An item may accept a closed slot, and can be moved there once it reopens. Nothing moves back by itself.
-- An insertion that lists an undeclared slot is a mistake, even if another of its slots has room.
+- An insertion or an arrival that lists an undeclared slot is a mistake, even if another of its slots has room.
 - A slot that an item lists twice counts once. An item that lists none is refused with a shortage of 0 places.
-- A pinned item can be removed, and its pin goes with it. Pinning or unpinning twice is harmless.
+- A pinned item can be removed or depart, and its pin goes with it. Pinning or unpinning twice is harmless.
+- If a closing or a revision would leave a slot more pinned items than its capacity, the shortage names just those items and that slot, with that capacity as its places. That comes before any other shortage.
 - A shortage's slots include any closed ones that its items accept.
-- A refused closing names one set of competing items. There may be others, so making room for those may not be enough.
-- When several plans move equally few items, nothing promises which one an insertion or a closing returns.
-- `slots()` is in the order they were declared. `items()` and `items_in` promise no order.
+- A refused closing or revision names one set of competing items. There may be others, so making room for those may not be enough.
+- A revision with several mistakes fails with the first, going through its departures, then its capacities, and then its arrivals.
+- When several plans move equally few items, nothing else promises which one a call returns.
+- `slots()` is in the order they were declared, and resizing a slot doesn't change that. `items()` and `items_in` promise no order.
+- A revision with 100,000 arrivals or displaced items takes seconds at most, even when the slots in its way are large and full.
