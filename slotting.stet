@@ -4,7 +4,7 @@ pub module
 
 must not panic
 
-part src/chain, src/closing, src/search, src/layers, src/shortage, src/changes, src/terms
+part src/chain, src/goal, src/draft, src/search, src/layers, src/shortage, src/changes, src/terms
 part proofs/chain
 part proofs/counting
 part proofs/draft

@@ -30,14 +30,14 @@ proof fn filled_slots_earn_most<Item: Key + Copy + Owned, Slot: Key + Copy + Own
   arrangement: Map<Item, Slot>,
   slots: [Slot],
 ) {
-  require draft.rack.allows(arrangement),
+  require draft.goal.rack.allows(arrangement),
     slots.all_distinct(slot => slot),
     every slot in slots { draft.is_filled(slot) }
   decreases slots.size
-  claim draft.rack.entries.keys().sum(item => draft.price_among(arrangement.get(item), slots))
-    <= draft.rack.entries.keys().sum(item => draft.price_among(draft.place(item), slots))
+  claim draft.goal.rack.entries.keys().sum(item => draft.price_among(arrangement.get(item), slots))
+    <= draft.goal.rack.entries.keys().sum(item => draft.price_among(draft.place(item), slots))
 
-  items = draft.rack.entries.keys()
+  items = draft.goal.rack.entries.keys()
   if slots.last() is some(slot) {
     rest = slots[..slots.size - 1]
     filled_slots_earn_most(draft, arrangement, rest)
@@ -76,21 +76,22 @@ proof fn filled_slots_earn_most<Item: Key + Copy + Owned, Slot: Key + Copy + Own
 
 // What an item costs in a slot, written so that a total can be split into moves and prices.
 spec fn Draft.outlay(self, item: Item, slot: Slot?) -> Int {
-  Int(slot != @rack.slot_of(item)) + @price_among(slot, @prices.keys())
+  Int(slot != @goal.rack.slot_of(item)) + @price_among(slot, @prices.keys())
 }
 
 proof fn plan_is_shortest<Item: Key + Copy + Owned, Slot: Key + Copy + Owned>(
   draft: Draft<Item, Slot>,
   moves: [Move<Item, Slot>],
+  closing: Slot,
   arrangement: Map<Item, Slot>,
 ) {
   require draft.is_sound(),
     draft.is_listed_by(moves),
-    every item: Item { draft.place(item) != draft.closing }
-  require draft.rack.vacates(arrangement, draft.closing)
-  claim moves.size <= draft.rack.count_moved(arrangement)
+    every item: Item { draft.place(item) != closing }
+  require draft.goal.rack.vacates(arrangement, closing)
+  claim moves.size <= draft.goal.rack.count_moved(arrangement)
 
-  rack = draft.rack
+  rack = draft.goal.rack
   items = rack.entries.keys()
   priced = draft.prices.keys()
   prove every slot: Slot { draft.price_among(slot, priced) == draft.price(slot) }

@@ -6,12 +6,14 @@ part of slotting
 spec fn Draft.is_listed_by(self, moves: [Move<Item, Slot>]) -> Bool {
   moves.all_distinct(move => move.item)
     and (every move in moves {
-      @rack.slot_of(move.item) == move.from
-        and @destinations.get(move.item) == move.to
+      @goal.rack.slot_of(move.item) == move.from
+        and @place(move.item) == move.to
         and move.from != move.to
     })
-    and every item, to in @destinations {
-      @rack.slot_of(item) == to or any move in moves { move.item == item }
+    and every item: Item {
+      if @goal.rack.slot_of(item) is some(from) and @place(item) is some(to) {
+        from == to or any move in moves { move.item == item }
+      }
     }
 }
 
@@ -76,9 +78,9 @@ proof fn plan_fills_as_drafted<Item: Key + Copy + Owned, Slot: Key + Copy + Owne
   slot: Slot,
 ) {
   require draft.is_listed_by(moves)
-  claim draft.rack.load_after(moves, slot) == draft.load(slot)
+  claim draft.goal.rack.load_after(moves, slot) == draft.load(slot)
 
-  rack = draft.rack
+  rack = draft.goal.rack
   single_moves_arrive(rack, moves)
   load_after_counts_items(rack, moves, slot)
   prove every item: Item { rack.slot_after(moves, item) == draft.place(item) }
@@ -95,8 +97,8 @@ proof fn move_finds_room<Item: Key + Copy + Owned, Slot: Key + Copy + Owned>(
     draft.is_listed_by(moves),
     draft.is_in_price_order(moves),
     0 <= at < moves.size
-  claim draft.rack.load_after(moves[..at], moves[at].to)
-    < (draft.rack.capacity_of(moves[at].to) else 0)
+  claim draft.goal.rack.load_after(moves[..at], moves[at].to)
+    < (draft.goal.rack.capacity_of(moves[at].to) else 0)
 
   slot = moves[at].to
   later = moves[at..]
@@ -117,13 +119,14 @@ proof fn move_finds_room<Item: Key + Copy + Owned, Slot: Key + Copy + Owned>(
 proof fn plan_is_workable<Item: Key + Copy + Owned, Slot: Key + Copy + Owned>(
   draft: Draft<Item, Slot>,
   moves: [Move<Item, Slot>],
+  closing: Slot,
 ) {
   require draft.is_sound(), draft.is_listed_by(moves), draft.is_in_price_order(moves)
-  claim draft.rack.is_workable(moves)
-    and draft.rack.load_after(moves, draft.closing) == draft.load(draft.closing)
+  claim draft.goal.rack.is_workable(moves)
+    and draft.goal.rack.load_after(moves, closing) == draft.load(closing)
 
-  rack = draft.rack
-  plan_fills_as_drafted(draft, moves, draft.closing)
+  rack = draft.goal.rack
+  plan_fills_as_drafted(draft, moves, closing)
   prove every at in 0..moves.size {
     rack.slot_after(moves[..at], moves[at].item) == moves[at].from
   } by {

@@ -106,10 +106,10 @@ proof fn filled_slot_uses_its_places<Item: Key + Copy + Owned, Slot: Key + Copy 
   slot: Slot,
 ) {
   require draft.is_recorded(), draft.is_filled(slot)
-  claim draft.rack.open_places(slot)
-    <= draft.rack.entries.keys().count(item => draft.can_leave(item, slot))
+  claim draft.goal.rack.open_places(slot)
+    <= draft.goal.rack.entries.keys().count(item => draft.can_leave(item, slot))
 
-  rack = draft.rack
+  rack = draft.goal.rack
   items = rack.entries.keys()
   pinned = rack.bays[slot].occupants.keys().filter(item => rack.is_pinned(item))
   prove items.all_distinct(item => item)
@@ -134,15 +134,15 @@ proof fn filled_slots_use_their_places<Item: Key + Copy + Owned, Slot: Key + Cop
     slots.all_distinct(slot => slot),
     every slot in slots { draft.is_filled(slot) }
   decreases slots.size
-  claim slots.sum(slot => draft.rack.open_places(slot))
-    <= draft.rack.entries.keys().count(item => draft.can_leave_any(item, slots))
+  claim slots.sum(slot => draft.goal.rack.open_places(slot))
+    <= draft.goal.rack.entries.keys().count(item => draft.can_leave_any(item, slots))
 
   if slots.last() is some(slot) {
     rest = slots[..slots.size - 1]
     filled_slots_use_their_places(draft, rest)
     filled_slot_uses_its_places(draft, slot)
     count_either(
-      draft.rack.entries.keys(),
+      draft.goal.rack.entries.keys(),
       item => draft.can_leave(item, slot),
       item => draft.can_leave_any(item, rest),
       item => draft.can_leave_any(item, slots),
@@ -155,22 +155,21 @@ proof fn filled_slots_use_their_places<Item: Key + Copy + Owned, Slot: Key + Cop
 proof fn failed_search_is_overcrowded<Item: Key + Copy + Owned, Slot: Key + Copy + Owned>(
   draft: Draft<Item, Slot>,
   routes: Routes<Item, Slot>,
+  closing: Slot,
   occupant: Item,
 ) {
   require draft.is_recorded(),
-    draft.can_leave(occupant, draft.closing),
+    draft.can_leave(occupant, closing),
     draft.has_searched(routes, [occupant], none)
   require every _, route in routes { route.is_settled }
-  claim draft.rack.is_overcrowded(draft.closing, routes.keys())
+  claim draft.goal.rack.is_overcrowded(closing, routes.keys())
 
-  rack = draft.rack
+  rack = draft.goal.rack
   reached = routes.keys()
-  slots = [draft.closing] + reached
+  slots = [closing] + reached
   prove every slot in reached { draft.is_explored(routes, slot) }
   filled_slots_use_their_places(draft, reached)
-  prove every slot: Slot {
-    slots.has(slot) == (slot == draft.closing or routes.has(slot))
-  }
+  prove every slot: Slot { slots.has(slot) == (slot == closing or routes.has(slot)) }
 
   prove every item: Item {
     if item == occupant or draft.can_leave_any(item, reached) { rack.is_confined(item, slots) }

@@ -1,13 +1,13 @@
 part of slotting
 
-// The routes that a closing's search has found, and the queue that says which to extend next.
+// The routes that a draft's search has found, and the queue that says which to extend next.
 
-// The cheapest known chain to a slot, and that chain's move into it. It's settled once it has been
+// The cheapest known chain to a slot, and that chain's step into it. It's settled once it has been
 // the cheapest of those that were waiting.
 type Route<Item, Slot> {
   cost: Int,
-  move: Move<Item, Slot>,
-  // The number of moves in the chain.
+  step: Step<Item, Slot>,
+  // The number of steps in the chain.
   length: Int,
   is_settled: Bool = false,
 }
@@ -22,7 +22,7 @@ Candidate is Ordered
 type Search<Item: Key + Copy + Owned, Slot: Key + Copy + Owned> {
   routes: Routes<Item, Slot> = Map(),
   queue: Heap<Candidate> = Heap(),
-  // How many occupants and moves the search has looked at.
+  // How many occupants and steps the search has looked at.
   effort: Int = 0,
 }
   claim is_heap(@queue.items(), (a, b) => a < b)
