@@ -57,6 +57,17 @@ pub data Move<Item, Slot> { item: Item, from: Slot, to: Slot }
 // What an insertion did. Make the moves in order, and then the slot has room for the new item.
 pub data Placement<Item, Slot> { moves: List<Move<Item, Slot>>, slot: Slot }
 
+// Changes that are made together, or not at all.
+pub data Revision<Slot> {
+  // Slots to resize, close, reopen or declare.
+  capacities: List<Capacity<Slot>> = [],
+}
+
+pub data Capacity<Slot> { slot: Slot, capacity: Size }
+
+// How to carry out a revision. Make the moves in order.
+pub data Plan<Item, Slot> { moves: List<Move<Item, Slot>> }
+
 // Says why there's no room. These items can go nowhere but these slots, which have fewer places
 // than there are items. A place that a pinned item holds isn't counted.
 pub data Shortage<Item, Slot> { items: List<Item>, slots: List<Slot>, places: Size }
@@ -75,6 +86,7 @@ pub type Mistake<Item, Slot> =
   | duplicate_slot(Slot)
   | unknown_item(Item)
   | duplicate_item(Item)
+  | repeated_capacity(Slot)
 
 Mistake<Item: Shown, Slot: Shown> is Shown {
   fn text(self) -> Text {
@@ -83,6 +95,7 @@ Mistake<Item: Shown, Slot: Shown> is Shown {
       :duplicate_slot(slot) => "slot {slot} is already open"
       :unknown_item(item) => "item {item} isn't in the rack"
       :duplicate_item(item) => "item {item} is already in the rack"
+      :repeated_capacity(slot) => "slot {slot} is given a capacity twice"
     }
   }
 }
@@ -205,10 +218,29 @@ pub fn Rack.close(edit self, slot: Slot) -> List<Move<Item, Slot>>
 
   if not @bays.has(slot) { fail :unknown_slot(slot) }
 
-  moves = @plan_closing(slot)
-  @carry_out(moves)
-  @bays[slot].capacity = 0
-  moves
+  @revise(Revision { capacities: [Capacity { slot, capacity: 0 }] }).moves
+}
+
+// Makes all of a revision's changes, or none of them. It moves as few items as possible, each of
+// them once.
+pub fn Rack.revise(edit self, revision: Revision<Slot>) -> Plan<Item, Slot>
+    fails Shortage<Item, Slot> | Mistake<Item, Slot> {
+  plan = @preview(revision)
+
+  // A slot that shrinks keeps room for its surplus until that has left.
+  for change in revision.capacities {
+    @resize(change.slot, max(change.capacity, @count_in(change.slot)))
+  }
+
+  @carry_out(plan.moves)
+  for change in revision.capacities { @resize(change.slot, change.capacity) }
+  plan
+}
+
+// Returns what `revise` would, or fails as it would, and changes nothing.
+pub fn Rack.preview(self, revision: Revision<Slot>) -> Plan<Item, Slot>
+    fails Shortage<Item, Slot> | Mistake<Item, Slot> {
+  @goal_of(revision).plan()
 }
 
 // Takes an item out, even if it's pinned, and returns the slot that it was in. Nothing else moves.
@@ -279,5 +311,7 @@ pub fn Rack.items(self) -> List<Item> {
 
   @entries.keys()
 }
+
+fn Rack.count_in(self, slot: Slot) -> Size { @bays.get(slot)?.occupants.size else 0 }
 
 fn Rack.has_room(self, slot: Slot) -> Bool { @bays[slot].occupants.size < @bays[slot].capacity }

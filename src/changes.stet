@@ -1,6 +1,13 @@
 part of slotting
 
-// The changes that an insertion or a closing is made of.
+// The changes that an insertion or a revision is made of.
+
+// Sets a slot's capacity, and declares the slot if it's new.
+fn Rack.resize(edit self, slot: Slot, capacity: Size) {
+  proved require @load(slot) <= capacity
+
+  @bays.get_or_insert(slot, Bay { capacity, occupants: Set() }).capacity = capacity
+}
 
 fn Rack.put(edit self, item: Item, take entry: Entry<Slot>) {
   proved require not @entries.has(item), every slot in entry.accepted { @bays.has(slot) }

@@ -36,47 +36,21 @@ type NoRoom<Slot> { slots: List<Slot> }
 // costs a few times its search, so neither way can waste much more time than the other takes.
 const effort_ratio = 8
 
-fn Rack.plan_closing(self, slot: Slot) -> List<Move<Item, Slot>> fails Shortage<Item, Slot> {
-  proved require @bays.has(slot)
-  claim if succeeds {
-    @is_workable(result)
-      and result.all_distinct(move => move.item)
-      and @load_after(result, slot) == 0
+// Lifts out as many items as a slot has no room for, and returns them. Any will do, since a chain
+// can send one back, and push another out instead.
+fn Draft.lift_surplus(edit self, slot: Slot) -> List<Item> fails Shortage<Item, Slot> {
+  capacity = @goal.capacity(slot)
+  surplus = @count_in(slot) - capacity
+  if surplus <= 0 { return [] }
+
+  var movable = @movable_in(slot)
+  if movable.size < surplus {
+    fail Shortage { items: @goal.pinned_in(slot), slots: [slot], places: capacity }
   }
 
-  claim if fails Shortage(shortage) { @explains_staying_open(shortage, slot) }
-  claim every arrangement: Map<Item, Slot> { succeeds or not @vacates(arrangement, slot) } by {
-    if fails Shortage(shortage) {
-      shortage_rules_out_closing(self, shortage, slot, arrangement)
-    }
-  }
-
-  claim every arrangement: Map<Item, Slot> {
-    if succeeds and @vacates(arrangement, slot) { result.size <= @count_moved(arrangement) }
-  }
-
-  occupants = @bays[slot].occupants
-  pinned = occupants.keys().filter(item => @is_pinned(item))
-  if not pinned.is_empty() { fail Shortage { items: pinned, slots: [slot], places: 0 } }
-
-  goal = Goal { rack: self, capacities: Map.of_pairs([(slot, Size(0))]) }
-  var draft = Draft { goal }
-  waiting = occupants.keys()
-  for item in waiting { draft.lift(item, slot) }
-  draft.house_all(waiting) catch NoRoom(stuck) {
-    fail @shortage_on_closing(slot, stuck.slots.filter(other => other != slot))
-  }
-
-  moves = draft.moves()
-  proof plan_is_workable(draft, moves, slot)
-  proof count_range(@entries.keys(), item => draft.place(item) == slot)
-  prove every arrangement: Map<Item, Slot> {
-    if @vacates(arrangement, slot) { moves.size <= @count_moved(arrangement) }
-  } by {
-    if @vacates(arrangement, slot) { plan_is_shortest(draft, moves, slot, arrangement) }
-  }
-
-  moves
+  movable.truncate(surplus)
+  for item in movable { @lift(item, slot) }
+  movable
 }
 
 // Takes an item out of the slot that the rack has it in.
@@ -182,8 +156,13 @@ fn Draft.find_room(self, waiting: [Item], edit search: Search<Item, Slot>) -> Sl
 
     spec known = search.routes
     spec cost_so_far = known[slot].cost
-    @explore(slot, @movable_in(slot), edit search)
-    search.add_effort(@occupants_to_read(slot))
+
+    // All the searches for a closed slot's items reach it, so they mustn't read it.
+    if @goal.capacity(slot) > 0 {
+      search.add_effort(@goal.rack.count_in(slot))
+      @explore(slot, @movable_in(slot), edit search)
+    }
+
     proof exploring_keeps_search(self, known, search.routes, waiting, slot)
   }
 }
@@ -394,23 +373,18 @@ fn Draft.cost(self, entry: Entry<Slot>, slot: Slot) -> Int {
   Int(slot != entry.slot) + @price(slot)
 }
 
-fn Draft.is_full(self, slot: Slot) -> Bool {
-  @goal.rack.bays[slot].occupants.size + (@places_taken.get(slot) else 0) >= @goal.capacity(slot)
+fn Draft.count_in(self, slot: Slot) -> Int {
+  @goal.rack.count_in(slot) + (@places_taken.get(slot) else 0)
 }
 
-// How many of a slot's occupants `movable_in` has to look at. A slot that's being closed has kept
-// none, though all of their searches reach it.
-fn Draft.occupants_to_read(self, slot: Slot) -> Size {
-  if @goal.capacity(slot) == 0 { 0 } else { @goal.rack.bays[slot].occupants.size }
-}
+fn Draft.is_full(self, slot: Slot) -> Bool { @count_in(slot) >= @goal.capacity(slot) }
 
 // Returns the unpinned items that the draft has in a slot.
 fn Draft.movable_in(self, slot: Slot) -> List<Item> {
-  proved require @is_recorded(), @is_counted(), @goal.rack.bays.has(slot)
+  proved require @is_recorded(), @is_counted()
   claim every item: Item { result.has(item) == @can_leave(item, slot) }
 
-  if @goal.capacity(slot) == 0 { return [] }
-  var items = @goal.rack.bays[slot].occupants.keys()
+  var items = @goal.rack.items_in(slot) else []
   items.retain(item => not @destinations.has(item) and not @goal.rack.is_pinned(item))
   prove every item: Item {
     items.has(item) == (@can_leave(item, slot) and not @destinations.has(item))

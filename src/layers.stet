@@ -19,14 +19,13 @@ fn Draft.layers_before(
   end: Route<Item, Slot>,
   routes: Routes<Item, Slot>,
 ) -> Layers<Item, Slot> {
-  proved require @is_sound(), every slot, _ in routes { @goal.rack.bays.has(slot) }
-  proved require every item in waiting { @can_leave(item, none) }
+  proved require @is_sound(), every item in waiting { @can_leave(item, none) }
   claim @are_favored(result)
 
   var layers = Layers<Item, Slot>()
   layers[none] = Layer { depth: 0, untried: @cheapest_steps(waiting, none).reversed() }
   for slot, route in routes {
-    if route.cost <= end.cost and route.length < end.length {
+    if route.cost <= end.cost and route.length < end.length and @goal.capacity(slot) > 0 {
       untried = @cheapest_steps(@movable_in(slot), slot).reversed()
       layers[some(slot)] = Layer { depth: route.length, untried }
     }

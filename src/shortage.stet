@@ -2,34 +2,16 @@ part of slotting
 
 // Gathers the items that a refusal names.
 
-// Names the items that can go nowhere but the closing slot and those that its search reached.
-fn Rack.shortage_on_closing(self, closing: Slot, reached: [Slot]) -> Shortage<Item, Slot> {
-  proved require @is_overcrowded(closing, reached)
-  claim @explains_staying_open(result, closing)
-
-  slots = [closing] + reached
-  items = @confined_to(slots)
-  proof count_fits_in(@entries.keys(), item => @is_confined(item, slots), items)
+// Names the items that can go nowhere but the slots that a search reached.
+fn Goal.shortage_in(self, slots: [Slot]) -> Shortage<Item, Slot> {
+  items = @rack.confined_to(slots.filter(slot => @rack.bays.has(slot)))
   var places = 0
-  for at, slot in reached {
-    invariant places == reached[..at].sum(each => @open_places(each))
-
-    places += @count_open_places(slot)
-  }
-
-  proof sum_same(
-    reached,
-    slot => @open_places(slot),
-    slot => if slot == closing { 0 } else { @open_places(slot) },
-  )
+  for slot in slots { places += @capacity(slot) - @pinned_in(slot).size }
   Shortage { items, slots, places }
 }
 
-fn Rack.count_open_places(self, slot: Slot) -> Int {
-  proved require @bays.has(slot)
-  claim result == @open_places(slot)
-
-  @bays[slot].capacity - @bays[slot].occupants.keys().count(item => @is_pinned(item))
+fn Goal.pinned_in(self, slot: Slot) -> List<Item> {
+  (@rack.items_in(slot) else []).filter(item => @rack.is_pinned(item))
 }
 
 // Returns the unpinned items that accept only these slots.

@@ -1,7 +1,7 @@
 // Compares the rack with a model that's written from the spec. It tries every arrangement of a
 // small rack, and solves a large one as a flow. It uses only what the package's users can.
 import random
-import slotting { Move, Rack, Shortage }
+import slotting { Capacity, Move, Rack, Revision, Shortage }
 import ./flow { Traveler, fewest_to_leave_home }
 
 type Piece { id: Int, slot: Int, accepted: List<Int>, is_pinned: Bool = false }
@@ -62,17 +62,43 @@ fn Model.carry_out(edit self, moves: [Move<Int, Int>]) {
   }
 }
 
+fn Model.pinned_in(self, slot: Int) -> List<Int> {
+  @pieces.filter(piece => piece.is_pinned and piece.slot == slot).map(piece => piece.id)
+}
+
+fn Model.open_places(self, slot: Int) -> Int { @capacities[slot] - @pinned_in(slot).size }
+
 // Counts the places that are open to the shortage's items, and expects there to be too few.
 fn Model.expect_shortage(self, shortage: Shortage<Int, Int>) {
-  open = Set.of(shortage.items.flat_map(id => @pieces[@position(id)].choices()))
-  places = open.keys().sum(slot => {
-    pinned = @pieces.count(piece => piece.is_pinned and piece.slot == slot)
-    max(@capacities[slot] - pinned, 0)
-  })
+  if @pieces.any(piece => piece.is_pinned and @open_places(piece.slot) < 0) {
+    expect shortage.slots is [slot]
+      and shortage.items.sorted() == @pinned_in(slot).sorted()
+      and shortage.places == @capacities[slot]
+      and shortage.places < shortage.items.size
+    return
+  }
 
+  open = Set.of(shortage.items.flat_map(id => @pieces[@position(id)].choices()))
+  places = open.keys().sum(slot => @open_places(slot))
   expect Set.of(shortage.items).size == shortage.items.size
   expect shortage.slots.sorted() == open.keys().sorted()
   expect shortage.places == places and places < shortage.items.size
+  if not @is_large { @expect_no_bystander(shortage) }
+}
+
+// An item has a part in a shortage if it could be one that's left out, while the others take all of
+// the places.
+fn Model.expect_no_bystander(self, shortage: Shortage<Int, Int>) {
+  left_out = @capacities.size
+  var room = List.filled_by(left_out, slot => @open_places(slot))
+  room.push(shortage.items.size - shortage.places - 1)
+  for absent in shortage.items {
+    others = shortage.items
+      .filter(id => id != absent)
+      .map(id => Traveler { home: outside, choices: @pieces[@position(id)].choices() + [left_out] })
+
+    expect fewest_to_leave_home(room, others) is not none
+  }
 }
 
 fn Model.expect_matches(self, rack: Rack<Int, Int>) {
@@ -134,6 +160,42 @@ fn Pair.close(edit self, slot: Int) {
   @model = wanted
 }
 
+fn Pair.revise(edit self, revision: Revision<Int>) {
+  before = copy @rack
+  var wanted = copy @model
+  for change in revision.capacities {
+    if change.slot == wanted.capacities.size { wanted.capacities.push(0) }
+    wanted.capacities[change.slot] = change.capacity
+  }
+
+  fewest = wanted.fewest_changes()
+  plan = @rack.revise(revision) catch Shortage(shortage) {
+    expect fewest is none and @rack == before
+    expect before.preview(revision) fails Shortage(previewed) and previewed == shortage
+    wanted.expect_shortage(shortage)
+    return
+  }
+
+  expect before.preview(revision) == plan
+  expect fewest == plan.moves.size
+  wanted.carry_out(plan.moves)
+  @model = wanted
+}
+
+// Returns a revision that has no mistakes. It may declare a slot, if there are few.
+fn Pair.random_revision(self, edit rng: random.Rng) -> Revision<Int> {
+  slot_count = @model.capacities.size + Int(@model.capacities.size < 7 and rng.below(4) == 0)
+  var revision = Revision<Int> {}
+  for slot in 0..slot_count {
+    if slot == @model.capacities.size or rng.below(3) == 0 {
+      revision.capacities.push(Capacity { slot, capacity: rng.below(4) })
+    }
+  }
+
+  rng.shuffle(edit revision.capacities)
+  revision
+}
+
 fn Pair.reopen(edit self, slot: Int, capacity: Size) {
   if @model.capacities[slot] > 0 {
     expect @rack.declare(slot, capacity) fails :duplicate_slot(_)
@@ -176,6 +238,16 @@ test "the rack agrees with trying every arrangement" (seed: u32) {
   capacities: [Size; 6] = [0, 1, 1, 1, 2, 3]
   var pair = Pair(List.filled_by(2 + rng.below(6), _ => capacities[rng.below(6)]))
   for _ in 0..40 { pair.take_random_step(edit rng) }
+}
+
+test "revisions agree with trying every arrangement" (seed: u32) {
+  var rng = random.new(seed)
+  var pair = Pair(List.filled_by(2 + rng.below(4), _ => Size(rng.below(4))))
+  for _ in 0..20 {
+    pair.take_random_step(edit rng)
+    pair.revise(pair.random_revision(edit rng))
+    pair.model.expect_matches(pair.rack)
+  }
 }
 
 // Returns a rack whose slot 0 is crowded, and whose other slots are mostly taken.

@@ -1,0 +1,110 @@
+// Examples of revisions. tests/model.tests tries random ones.
+import slotting { Capacity, Mistake, Move, Plan, Rack, Revision, Shortage }
+
+type Bays = Rack<Text, Char>
+
+// Returns a rack with these slots, in which each item has taken the first of its slots with room.
+fn rack_with(slots: [(Char, Size)], items: [(Str, Str)]) -> Bays {
+  var rack = Bays.new()
+  for (slot, capacity) in slots { rack.declare(slot, capacity) }
+  for (item, accepted) in items { expect rack.insert(item, accepted.char_list()).moves == [] }
+  rack
+}
+
+fn set(slot: Char, capacity: Size) -> Capacity<Char> { Capacity { slot, capacity } }
+
+fn move(item: Str, from: Char, to: Char) -> Move<Text, Char> { Move { item, from, to } }
+
+// Makes a revision, and expects its preview to have given the same answer.
+fn revise(edit rack: Bays, revision: Revision<Char>) -> Plan<Text, Char> {
+  previewed = rack.preview(revision)
+  expect rack.revise(revision) == previewed
+  previewed
+}
+
+// Returns the shortage that refuses a revision, with its items sorted.
+fn shortage_of(rack: Bays, revision: Revision<Char>) -> Shortage<Text, Char> {
+  var revised = rack
+  _ = revised.revise(revision) catch Shortage(shortage) {
+    expect rack.preview(revision) fails Shortage(previewed) and previewed == shortage
+    expect revised == rack
+    return Shortage { ..shortage, items: shortage.items.sorted() }
+  }
+
+  panic("the revision wasn't refused")
+}
+
+fn expect_mistake(rack: Bays, revision: Revision<Char>, message: Str) {
+  var revised = rack
+  expect rack.preview(revision) fails Mistake(mistake) and "{mistake}" == message
+  expect revised.revise(revision) fails Mistake(mistake) and "{mistake}" == message
+  expect revised == rack
+}
+
+test "an item moves once, though two slots close" {
+  var rack = rack_with([('a', 1), ('b', 1), ('c', 1)], [("x", "abc")])
+  expect revise(edit rack, Revision { capacities: [set('a', 0), set('b', 0)] }).moves
+    == [move("x", 'a', 'c')]
+  expect rack.slot_of("x") == 'c' and rack.capacity_of('a') == 0 and rack.capacity_of('b') == 0
+}
+
+test "an empty revision changes nothing" {
+  before = rack_with([('a', 1), ('b', 1), ('c', 1)], [("x", "abc")])
+  var rack = copy before
+  expect revise(edit rack, Revision {}).moves == [] and rack == before
+}
+
+fn shrinking_rack() -> Bays {
+  rack_with(
+    [('a', 3), ('b', 1), ('c', 1), ('d', 1)],
+    [("x", "a"), ("y", "ab"), ("z", "ac"), ("w", "bd")],
+  )
+}
+
+test "a slot that shrinks gives up the item that's cheapest to rehouse" {
+  var rack = shrinking_rack()
+  expect revise(edit rack, Revision { capacities: [set('a', 2)] }).moves == [move("z", 'a', 'c')]
+}
+
+test "a slot that shrinks further pushes an item along a chain" {
+  var rack = shrinking_rack()
+  moves = revise(edit rack, Revision { capacities: [set('a', 1)] }).moves
+  expect moves.size == 3 and moves.has(move("z", 'a', 'c'))
+  expect moves.filter(each => each.item != "z") == [move("w", 'b', 'd'), move("y", 'a', 'b')]
+}
+
+test "a refusal doesn't name the items that could leave" {
+  expect shortage_of(shrinking_rack(), Revision { capacities: [set('a', 0)] })
+    == Shortage { items: ["x"], slots: ['a'], places: 0 }
+}
+
+test "a slot that grows or reopens makes room for another's surplus" {
+  var rack = rack_with([('a', 2), ('b', 1), ('c', 0)], [("x", "ab"), ("y", "ac"), ("z", "b")])
+  plan = revise(edit rack, Revision { capacities: [set('a', 0), set('b', 2), set('c', 1)] })
+  expect plan.moves.sorted_by(each => each.to) == [move("x", 'a', 'b'), move("y", 'a', 'c')]
+}
+
+test "new slots are declared in the order listed, and the others keep theirs" {
+  var rack = rack_with([('a', 1), ('b', 0)], [("x", "a")])
+  _ = revise(edit rack, Revision {
+    capacities: [set('z', 0), set('b', 1), set('c', 2), set('a', 1)],
+  })
+
+  expect rack.slots() == ['a', 'b', 'z', 'c']
+  expect rack.slots().map(slot => rack.capacity_of(slot)) == [1, 1, 0, 2]
+}
+
+test "too many pinned items are named, whatever other shortage there is" {
+  var rack = rack_with([('a', 1), ('b', 3)], [("w", "a"), ("x", "b"), ("y", "b"), ("z", "b")])
+  rack.pin("x")
+  rack.pin("z")
+  expect shortage_of(rack, Revision { capacities: [set('a', 0), set('b', 1)] })
+    == Shortage { items: ["x", "z"], slots: ['b'], places: 1 }
+}
+
+test "a slot can't be given two capacities" {
+  rack = rack_with([('a', 1)], [("x", "a")])
+  message = "slot a is given a capacity twice"
+  expect_mistake(rack, Revision { capacities: [set('a', 2), set('a', 3)] }, message)
+  expect_mistake(rack, Revision { capacities: [set('a', 0), set('a', 0)] }, message)
+}
