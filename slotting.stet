@@ -41,8 +41,8 @@ pub type Rack<Item: Key + Copy + Owned, Slot: Key + Copy + Owned> {
       if entry.is_pinned and @entries.has(item) { @slot_of(item) == entry.slot }
     }
   }
-  // Only `remove` takes an item out.
-  claim every pub method except [remove] {
+  // Only `remove` and a revision take an item out.
+  claim every pub method except [remove, revise] {
     every item, _ in old @entries { @entries.has(item) }
   }
 
@@ -58,14 +58,16 @@ pub data Move<Item, Slot> { item: Item, from: Slot, to: Slot }
 pub data Placement<Item, Slot> { moves: List<Move<Item, Slot>>, slot: Slot }
 
 // Changes that are made together, or not at all.
-pub data Revision<Slot> {
+pub data Revision<Item, Slot> {
+  // Items to take out, pinned or not.
+  departures: List<Item> = [],
   // Slots to resize, close, reopen or declare.
   capacities: List<Capacity<Slot>> = [],
 }
 
 pub data Capacity<Slot> { slot: Slot, capacity: Size }
 
-// How to carry out a revision. Make the moves in order.
+// How to carry out a revision. Take out its departures, and then make the moves in order.
 pub data Plan<Item, Slot> { moves: List<Move<Item, Slot>> }
 
 // Says why there's no room. These items can go nowhere but these slots, which have fewer places
@@ -86,6 +88,7 @@ pub type Mistake<Item, Slot> =
   | duplicate_slot(Slot)
   | unknown_item(Item)
   | duplicate_item(Item)
+  | repeated_departure(Item)
   | repeated_capacity(Slot)
 
 Mistake<Item: Shown, Slot: Shown> is Shown {
@@ -95,6 +98,7 @@ Mistake<Item: Shown, Slot: Shown> is Shown {
       :duplicate_slot(slot) => "slot {slot} is already open"
       :unknown_item(item) => "item {item} isn't in the rack"
       :duplicate_item(item) => "item {item} is already in the rack"
+      :repeated_departure(item) => "item {item} is listed twice as a departure"
       :repeated_capacity(slot) => "slot {slot} is given a capacity twice"
     }
   }
@@ -223,9 +227,10 @@ pub fn Rack.close(edit self, slot: Slot) -> List<Move<Item, Slot>>
 
 // Makes all of a revision's changes, or none of them. It moves as few items as possible, each of
 // them once.
-pub fn Rack.revise(edit self, revision: Revision<Slot>) -> Plan<Item, Slot>
+pub fn Rack.revise(edit self, revision: Revision<Item, Slot>) -> Plan<Item, Slot>
     fails Shortage<Item, Slot> | Mistake<Item, Slot> {
   plan = @preview(revision)
+  for item in revision.departures { _ = @remove(item) }
 
   // A slot that shrinks keeps room for its surplus until that has left.
   for change in revision.capacities {
@@ -238,7 +243,7 @@ pub fn Rack.revise(edit self, revision: Revision<Slot>) -> Plan<Item, Slot>
 }
 
 // Returns what `revise` would, or fails as it would, and changes nothing.
-pub fn Rack.preview(self, revision: Revision<Slot>) -> Plan<Item, Slot>
+pub fn Rack.preview(self, revision: Revision<Item, Slot>) -> Plan<Item, Slot>
     fails Shortage<Item, Slot> | Mistake<Item, Slot> {
   @goal_of(revision).plan()
 }

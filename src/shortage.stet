@@ -5,13 +5,15 @@ part of slotting
 // Names the items that can go nowhere but the slots that a search reached.
 fn Goal.shortage_in(self, slots: [Slot]) -> Shortage<Item, Slot> {
   items = @rack.confined_to(slots.filter(slot => @rack.bays.has(slot)))
+    .filter(item => not @departures.has(item))
   var places = 0
   for slot in slots { places += @capacity(slot) - @pinned_in(slot).size }
   Shortage { items, slots, places }
 }
 
+// Returns the pinned items that a slot keeps.
 fn Goal.pinned_in(self, slot: Slot) -> List<Item> {
-  (@rack.items_in(slot) else []).filter(item => @rack.is_pinned(item))
+  (@rack.items_in(slot) else []).filter(item => @rack.is_pinned(item) and not @departures.has(item))
 }
 
 // Returns the unpinned items that accept only these slots.

@@ -160,9 +160,10 @@ fn Pair.close(edit self, slot: Int) {
   @model = wanted
 }
 
-fn Pair.revise(edit self, revision: Revision<Int>) {
+fn Pair.revise(edit self, revision: Revision<Int, Int>) {
   before = copy @rack
   var wanted = copy @model
+  wanted.pieces.retain(piece => not revision.departures.has(piece.id))
   for change in revision.capacities {
     if change.slot == wanted.capacities.size { wanted.capacities.push(0) }
     wanted.capacities[change.slot] = change.capacity
@@ -183,9 +184,9 @@ fn Pair.revise(edit self, revision: Revision<Int>) {
 }
 
 // Returns a revision that has no mistakes. It may declare a slot, if there are few.
-fn Pair.random_revision(self, edit rng: random.Rng) -> Revision<Int> {
+fn Pair.random_revision(self, edit rng: random.Rng) -> Revision<Int, Int> {
   slot_count = @model.capacities.size + Int(@model.capacities.size < 7 and rng.below(4) == 0)
-  var revision = Revision<Int> {}
+  var revision = Revision<Int, Int> {}
   for slot in 0..slot_count {
     if slot == @model.capacities.size or rng.below(3) == 0 {
       revision.capacities.push(Capacity { slot, capacity: rng.below(4) })
@@ -193,6 +194,10 @@ fn Pair.random_revision(self, edit rng: random.Rng) -> Revision<Int> {
   }
 
   rng.shuffle(edit revision.capacities)
+  for piece in @model.pieces {
+    if rng.below(8) == 0 { revision.departures.push(piece.id) }
+  }
+
   revision
 }
 

@@ -16,14 +16,14 @@ fn set(slot: Char, capacity: Size) -> Capacity<Char> { Capacity { slot, capacity
 fn move(item: Str, from: Char, to: Char) -> Move<Text, Char> { Move { item, from, to } }
 
 // Makes a revision, and expects its preview to have given the same answer.
-fn revise(edit rack: Bays, revision: Revision<Char>) -> Plan<Text, Char> {
+fn revise(edit rack: Bays, revision: Revision<Text, Char>) -> Plan<Text, Char> {
   previewed = rack.preview(revision)
   expect rack.revise(revision) == previewed
   previewed
 }
 
 // Returns the shortage that refuses a revision, with its items sorted.
-fn shortage_of(rack: Bays, revision: Revision<Char>) -> Shortage<Text, Char> {
+fn shortage_of(rack: Bays, revision: Revision<Text, Char>) -> Shortage<Text, Char> {
   var revised = rack
   _ = revised.revise(revision) catch Shortage(shortage) {
     expect rack.preview(revision) fails Shortage(previewed) and previewed == shortage
@@ -34,7 +34,7 @@ fn shortage_of(rack: Bays, revision: Revision<Char>) -> Shortage<Text, Char> {
   panic("the revision wasn't refused")
 }
 
-fn expect_mistake(rack: Bays, revision: Revision<Char>, message: Str) {
+fn expect_mistake(rack: Bays, revision: Revision<Text, Char>, message: Str) {
   var revised = rack
   expect rack.preview(revision) fails Mistake(mistake) and "{mistake}" == message
   expect revised.revise(revision) fails Mistake(mistake) and "{mistake}" == message
@@ -100,6 +100,32 @@ test "too many pinned items are named, whatever other shortage there is" {
   rack.pin("z")
   expect shortage_of(rack, Revision { capacities: [set('a', 0), set('b', 1)] })
     == Shortage { items: ["x", "z"], slots: ['b'], places: 1 }
+}
+
+test "a departure makes room for a surplus, even if it's pinned" {
+  var rack = rack_with([('a', 1), ('b', 1)], [("x", "ab"), ("y", "b")])
+  rack.pin("y")
+  expect revise(edit rack, Revision { departures: ["y"], capacities: [set('a', 0)] }).moves
+    == [move("x", 'a', 'b')]
+  expect rack.items() == ["x"] and not rack.is_pinned("y")
+}
+
+test "a refusal doesn't name a departure, or count its pin" {
+  var rack = rack_with([('a', 4)], [("w", "a"), ("x", "a"), ("y", "a"), ("z", "a")])
+  rack.pin("w")
+  expect shortage_of(rack, Revision { departures: ["w", "x"], capacities: [set('a', 1)] })
+    == Shortage { items: ["y", "z"], slots: ['a'], places: 1 }
+
+  rack.pin("y")
+  expect shortage_of(rack, Revision { departures: ["w"], capacities: [set('a', 0)] })
+    == Shortage { items: ["y"], slots: ['a'], places: 0 }
+}
+
+test "a departure has to be in the rack, and listed once" {
+  rack = rack_with([('a', 1)], [("x", "a")])
+  expect_mistake(rack, Revision { departures: ["ghost"] }, "item ghost isn't in the rack")
+  expect_mistake(rack, Revision { departures: ["x", "ghost"] }, "item ghost isn't in the rack")
+  expect_mistake(rack, Revision { departures: ["x", "x"] }, "item x is listed twice as a departure")
 }
 
 test "a slot can't be given two capacities" {
