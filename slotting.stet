@@ -63,12 +63,16 @@ pub data Revision<Item, Slot> {
   departures: List<Item> = [],
   // Slots to resize, close, reopen or declare.
   capacities: List<Capacity<Slot>> = [],
+  // New items, which may accept slots that this revision declares.
+  arrivals: List<Arrival<Item, Slot>> = [],
 }
 
 pub data Capacity<Slot> { slot: Slot, capacity: Size }
+pub data Arrival<Item, Slot> { item: Item, accepted: List<Slot> }
 
-// How to carry out a revision. Take out its departures, and then make the moves in order.
-pub data Plan<Item, Slot> { moves: List<Move<Item, Slot>> }
+// How to carry out a revision. Take out its departures, make the moves in order, and then put each
+// arrival in the slot that's at the same position in `slots`.
+pub data Plan<Item, Slot> { moves: List<Move<Item, Slot>>, slots: List<Slot> }
 
 // Says why there's no room. These items can go nowhere but these slots, which have fewer places
 // than there are items. A place that a pinned item holds isn't counted.
@@ -90,6 +94,7 @@ pub type Mistake<Item, Slot> =
   | duplicate_item(Item)
   | repeated_departure(Item)
   | repeated_capacity(Slot)
+  | repeated_arrival(Item)
 
 Mistake<Item: Shown, Slot: Shown> is Shown {
   fn text(self) -> Text {
@@ -100,6 +105,7 @@ Mistake<Item: Shown, Slot: Shown> is Shown {
       :duplicate_item(item) => "item {item} is already in the rack"
       :repeated_departure(item) => "item {item} is listed twice as a departure"
       :repeated_capacity(slot) => "slot {slot} is given a capacity twice"
+      :repeated_arrival(item) => "item {item} is listed twice as an arrival"
     }
   }
 }
@@ -239,6 +245,10 @@ pub fn Rack.revise(edit self, revision: Revision<Item, Slot>) -> Plan<Item, Slot
 
   @carry_out(plan.moves)
   for change in revision.capacities { @resize(change.slot, change.capacity) }
+  for at, arrival in revision.arrivals {
+    @put(arrival.item, Entry { slot: plan.slots[at], accepted: arrival.accepted })
+  }
+
   plan
 }
 

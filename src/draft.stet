@@ -2,12 +2,12 @@ part of slotting
 
 // Plans the fewest moves that reach a goal. It only reads the rack.
 //
-// The items that a slot has no room for are lifted out of it, and wait for a place. Taking the
-// shortest chain for each in turn isn't enough, since one may take the place that a later one
-// needs, and then be moved again. So the chains are followed in a draft, where moving an item that
-// has already moved costs nothing, and sending it home saves a move. This is the Hungarian method:
-// each slot has a price, which keeps every step's cost from being negative, so that Dijkstra's
-// search can stop at the first slot that has room.
+// The items that a slot has no room for are lifted out of it, and wait for a place, as the arrivals
+// do. Taking the shortest chain for each in turn isn't enough, since one may take the place that a
+// later one needs, and then be moved again. So the chains are followed in a draft, where moving an
+// item that has already moved costs nothing, and sending it home saves a move. This is the
+// Hungarian method: each slot has a price, which keeps every step's cost from being negative, so
+// that Dijkstra's search can stop at the first slot that has room.
 //
 // Those searches may read the same slots again and again. So now and then there's a round, in which
 // one search sets prices for all of the items that are still waiting, and layers.stet finds many
@@ -57,6 +57,21 @@ fn Draft.lift_surplus(edit self, slot: Slot) -> List<Item> fails Shortage<Item, 
 fn Draft.lift(edit self, item: Item, from: Slot) {
   @destinations[item] = none
   @places_taken.get_or_insert(from, 0) -= 1
+}
+
+// Puts each arrival in turn in the first of its slots that has room, and returns those left
+// waiting.
+fn Draft.seat_arrivals(edit self) -> List<Item> {
+  var waiting = List<Item>()
+  for item, accepted in @goal.arrivals {
+    if accepted.first_where(slot => not @is_full(slot)) is some(to) {
+      @follow([Step { item, from: none, to }])
+    } else {
+      waiting.push(item)
+    }
+  }
+
+  waiting
 }
 
 // Finds a place for each of these items.
@@ -214,20 +229,20 @@ fn Draft.offer_routes(
   claim @are_extended(known, search.routes, from) and @is_offered(search.routes, item, from)
   claim every slot, route in search.routes { known.get(slot) == route or route.step.item == item }
 
-  entry = @goal.rack.entries[item]
-  search.add_effort(entry.accepted.size)
-  cost_of_leaving = if from is some(slot) { cost_so_far - @cost(entry, slot) } else { 0 }
-  for at, to in entry.accepted {
+  choices = @goal.choices(item)
+  search.add_effort(choices.accepted.size)
+  cost_of_leaving = if from is some(slot) { cost_so_far - @cost(choices, slot) } else { 0 }
+  for at, to in choices.accepted {
     invariant @are_extended(known, search.routes, from)
     invariant every slot, route in search.routes {
       known.get(slot) == route or route.step.item == item
     }
 
-    invariant every done in entry.accepted[..at] {
+    invariant every done in choices.accepted[..at] {
       search.routes.get(done) is some(route) and route.cost <= @cost_by(known, item, from, done)
     }
 
-    cost = cost_of_leaving + @cost(entry, to)
+    cost = cost_of_leaving + @cost(choices, to)
     if search.routes.get(to) is some(last) and last.cost <= cost { continue }
 
     spec earlier = search.routes
@@ -368,9 +383,10 @@ fn Draft.slot_of(self, item: Item) -> Slot? {
 
 fn Draft.price(self, slot: Slot) -> Size { @prices.get(slot) else 0 }
 
-// What it costs for an item to end up in a slot: one move unless it's there now, plus the price.
-fn Draft.cost(self, entry: Entry<Slot>, slot: Slot) -> Int {
-  Int(slot != entry.slot) + @price(slot)
+// What it costs for an item to end up in a slot: one move unless it's there now, plus the price. An
+// arrival pays that move wherever it goes, so it sways no choice.
+fn Draft.cost(self, choices: Choices<Slot>, slot: Slot) -> Int {
+  Int(choices.home != slot) + @price(slot)
 }
 
 fn Draft.count_in(self, slot: Slot) -> Int {

@@ -43,12 +43,12 @@ fn Draft.cheapest_steps(self, items: [Item], from: Slot?) -> List<Step<Item, Slo
   for item in items {
     invariant every step in steps { step.from == from and @is_favored(step) }
 
-    entry = @goal.rack.entries[item]
-    least = entry.accepted.map(to => @cost(entry, to)).min()
-    for to in entry.accepted {
+    choices = @goal.choices(item)
+    least = choices.accepted.map(to => @cost(choices, to)).min()
+    for to in choices.accepted {
       invariant every step in steps { step.from == from and @is_favored(step) }
 
-      if from != to and @cost(entry, to) == least { steps.push(Step { item, from, to }) }
+      if from != to and @cost(choices, to) == least { steps.push(Step { item, from, to }) }
     }
   }
 

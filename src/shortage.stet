@@ -4,8 +4,10 @@ part of slotting
 
 // Names the items that can go nowhere but the slots that a search reached.
 fn Goal.shortage_in(self, slots: [Slot]) -> Shortage<Item, Slot> {
-  items = @rack.confined_to(slots.filter(slot => @rack.bays.has(slot)))
-    .filter(item => not @departures.has(item))
+  inside = Set.of(slots)
+  var items = @rack.confined_to(slots.filter(slot => @rack.bays.has(slot)))
+  items.retain(item => not @departures.has(item))
+  items.append(@arrivals.keys().filter(item => @arrivals[item].all(slot => inside.has(slot))))
   var places = 0
   for slot in slots { places += @capacity(slot) - @pinned_in(slot).size }
   Shortage { items, slots, places }

@@ -1,7 +1,7 @@
 // Compares the rack with a model that's written from the spec. It tries every arrangement of a
 // small rack, and solves a large one as a flow. It uses only what the package's users can.
 import random
-import slotting { Capacity, Move, Rack, Revision, Shortage }
+import slotting { Arrival, Capacity, Move, Rack, Revision, Shortage }
 import ./flow { Traveler, fewest_to_leave_home }
 
 type Piece { id: Int, slot: Int, accepted: List<Int>, is_pinned: Bool = false }
@@ -50,6 +50,21 @@ fn fewest_changes(pieces: [Piece], edit room: List<Int>) -> Int? {
   }
 
   totals.min()
+}
+
+// Returns where the pieces from outside go, if no slot has a surplus and each in turn finds room.
+fn Model.first_fits(self) -> List<Int>? {
+  var room = List.filled_by(@capacities.size, slot => @capacities[slot] - @load(slot))
+  if room.any(places => places < 0) { return none }
+
+  var slots = List<Int>()
+  for piece in @pieces.filter(piece => piece.slot == outside) {
+    slot = try piece.accepted.first_where(slot => room[slot] > 0)
+    room[slot] -= 1
+    slots.push(slot)
+  }
+
+  slots
 }
 
 // Makes the moves one at a time, as a person would, and expects each to be possible.
@@ -169,6 +184,11 @@ fn Pair.revise(edit self, revision: Revision<Int, Int>) {
     wanted.capacities[change.slot] = change.capacity
   }
 
+  for arrival in revision.arrivals {
+    wanted.pieces.push(Piece { id: arrival.item, slot: outside, accepted: arrival.accepted })
+  }
+
+  @next_id += revision.arrivals.size
   fewest = wanted.fewest_changes()
   plan = @rack.revise(revision) catch Shortage(shortage) {
     expect fewest is none and @rack == before
@@ -178,8 +198,15 @@ fn Pair.revise(edit self, revision: Revision<Int, Int>) {
   }
 
   expect before.preview(revision) == plan
-  expect fewest == plan.moves.size
+  expect fewest == plan.moves.size + revision.arrivals.size
+  if wanted.first_fits() is some(slots) { expect plan.moves == [] and plan.slots == slots }
+
   wanted.carry_out(plan.moves)
+  expect plan.slots.size == revision.arrivals.size
+  for at, arrival in revision.arrivals {
+    wanted.carry_out([Move { item: arrival.item, from: outside, to: plan.slots[at] }])
+  }
+
   @model = wanted
 }
 
@@ -196,6 +223,12 @@ fn Pair.random_revision(self, edit rng: random.Rng) -> Revision<Int, Int> {
   rng.shuffle(edit revision.capacities)
   for piece in @model.pieces {
     if rng.below(8) == 0 { revision.departures.push(piece.id) }
+  }
+
+  for at in 0..rng.below(4) {
+    count = if rng.below(30) == 0 { 0 } else { 1 + rng.below(4) }
+    accepted = List.filled_by(count, _ => rng.below(slot_count))
+    revision.arrivals.push(Arrival { item: @next_id + at, accepted })
   }
 
   revision

@@ -1,5 +1,5 @@
 // Examples of revisions. tests/model.tests tries random ones.
-import slotting { Capacity, Mistake, Move, Plan, Rack, Revision, Shortage }
+import slotting { Arrival, Capacity, Mistake, Move, Plan, Rack, Revision, Shortage }
 
 type Bays = Rack<Text, Char>
 
@@ -12,6 +12,10 @@ fn rack_with(slots: [(Char, Size)], items: [(Str, Str)]) -> Bays {
 }
 
 fn set(slot: Char, capacity: Size) -> Capacity<Char> { Capacity { slot, capacity } }
+
+fn arrival(item: Str, accepted: Str) -> Arrival<Text, Char> {
+  Arrival { item, accepted: accepted.char_list() }
+}
 
 fn move(item: Str, from: Char, to: Char) -> Move<Text, Char> { Move { item, from, to } }
 
@@ -51,7 +55,7 @@ test "an item moves once, though two slots close" {
 test "an empty revision changes nothing" {
   before = rack_with([('a', 1), ('b', 1), ('c', 1)], [("x", "abc")])
   var rack = copy before
-  expect revise(edit rack, Revision {}).moves == [] and rack == before
+  expect revise(edit rack, Revision {}) == Plan { moves: [], slots: [] } and rack == before
 }
 
 fn shrinking_rack() -> Bays {
@@ -133,4 +137,91 @@ test "a slot can't be given two capacities" {
   message = "slot a is given a capacity twice"
   expect_mistake(rack, Revision { capacities: [set('a', 2), set('a', 3)] }, message)
   expect_mistake(rack, Revision { capacities: [set('a', 0), set('a', 0)] }, message)
+}
+
+test "arrivals take the first of their slots with room, unless a later one needs it" {
+  empty = rack_with([('a', 1), ('b', 1), ('c', 1)], [])
+  var rack = copy empty
+  expect revise(edit rack, Revision { arrivals: [arrival("x", "ab"), arrival("y", "ab")] })
+    == Plan { moves: [], slots: ['a', 'b'] }
+
+  rack = empty
+  expect revise(edit rack, Revision { arrivals: [arrival("x", "abc"), arrival("y", "a")] })
+    == Plan { moves: [], slots: ['b', 'a'] }
+  expect rack.slot_of("x") == 'b' and rack.slot_of("y") == 'a' and not rack.is_pinned("x")
+}
+
+test "nothing moves into a shrinking slot until it's below its new capacity" {
+  var rack =
+    rack_with([('a', 2), ('b', 1), ('c', 1), ('d', 1)], [("x", "ac"), ("y", "ad"), ("z", "ba")])
+  plan = revise(edit rack, Revision { capacities: [set('a', 1)], arrivals: [arrival("n", "b")] })
+  expect plan.moves.size == 3 and plan.moves[2] == move("z", 'b', 'a') and plan.slots == ['b']
+  expect plan.moves.has(move("x", 'a', 'c')) and plan.moves.has(move("y", 'a', 'd'))
+}
+
+test "a slot can grow and shrink around its pinned items" {
+  var rack = rack_with([('a', 1), ('b', 1)], [("x", "ab")])
+  rack.pin("x")
+  expect revise(edit rack, Revision { capacities: [set('a', 2)], arrivals: [arrival("y", "a")] })
+    == Plan { moves: [], slots: ['a'] }
+  expect rack.is_pinned("x")
+
+  rack.pin("y")
+  expect shortage_of(rack, Revision { capacities: [set('a', 1)] })
+    == Shortage { items: ["x", "y"], slots: ['a'], places: 1 }
+  expect revise(edit rack, Revision { departures: ["y"], capacities: [set('a', 1)] }).moves == []
+  expect rack.items() == ["x"] and rack.capacity_of('a') == 1
+}
+
+test "a delivery that doesn't fit leaves no part of its revision behind" {
+  var rack = rack_with([('a', 2)], [("x", "a"), ("old", "a")])
+  var revision = Revision {
+    departures: ["old"],
+    capacities: [set('n', 1)],
+    arrivals: [arrival("p", "n"), arrival("q", "a"), arrival("r", "a")],
+  }
+
+  expect shortage_of(rack, revision) == Shortage { items: ["q", "r", "x"], slots: ['a'], places: 2 }
+
+  _ = revision.arrivals.pop()
+  expect revise(edit rack, revision) == Plan { moves: [], slots: ['n', 'a'] }
+  expect rack.slots() == ['a', 'n'] and rack.items().sorted() == ["p", "q", "x"]
+}
+
+test "a refusal counts a slot that its revision would declare" {
+  rack = rack_with([('a', 1)], [("x", "a")])
+  arrivals: List<Arrival<Text, Char>> = [arrival("p", "na"), arrival("q", "nn")]
+  expect shortage_of(rack, Revision { capacities: [set('n', 1)], arrivals })
+    == Shortage { items: ["p", "q", "x"], slots: ['n', 'a'], places: 2 }
+}
+
+test "an arrival that accepts nothing has no place" {
+  expect shortage_of(rack_with([('a', 1)], []), Revision { arrivals: [arrival("x", "")] })
+    == Shortage { items: ["x"], slots: [], places: 0 }
+}
+
+test "an arrival has to be new, listed once, and accept only declared slots" {
+  rack = rack_with([('a', 1)], [("x", "a")])
+  expect_mistake(
+    rack,
+    Revision { departures: ["x"], arrivals: [arrival("x", "a")] },
+    "item x is already in the rack",
+  )
+  expect_mistake(
+    rack,
+    Revision { arrivals: [arrival("y", "a"), arrival("y", "a")] },
+    "item y is listed twice as an arrival",
+  )
+  expect_mistake(
+    rack,
+    Revision { capacities: [set('a', 2)], arrivals: [arrival("y", "az")] },
+    "slot z hasn't been declared",
+  )
+}
+
+test "a mistake comes before a shortage of places for pinned items" {
+  var rack = rack_with([('a', 1)], [("x", "a")])
+  rack.pin("x")
+  revision = Revision { capacities: [set('a', 0)], arrivals: [arrival("y", "z")] }
+  expect_mistake(rack, revision, "slot z hasn't been declared")
 }
