@@ -63,8 +63,8 @@ fn Draft.lift(edit self, item: Item, from: Slot) {
 // waiting.
 fn Draft.seat_arrivals(edit self) -> List<Item> {
   var waiting = List<Item>()
-  for item, accepted in @goal.arrivals {
-    if accepted.first_where(slot => not @is_full(slot)) is some(to) {
+  for item in @goal.arrivals.keys() {
+    if @first_with_room(item) is some(to) {
       @follow([Step { item, from: none, to }])
     } else {
       waiting.push(item)
@@ -112,7 +112,7 @@ fn Draft.house(edit self, item: Item) -> Int fails NoRoom<Slot> {
   free = @find_room([item], edit search) else fail NoRoom { slots: search.routes.keys() }
   @raise_prices(search.routes[free].cost, search.routes)
   proof prices_favor_routes(start, self, search.routes, [item], free)
-  @follow(@chain_to(free, search.routes))
+  @follow(@cut_short(@chain_to(free, search.routes)))
   search.effort
 }
 
@@ -135,7 +135,7 @@ fn Draft.house_many(edit self, waiting: [Item]) -> Int {
     invariant @is_sound() and @follows_from(start) and @are_favored(layers)
     decreases @load(none)
 
-    @follow(chain)
+    @follow(@cut_short(chain))
   }
 
   search.effort
@@ -305,6 +305,26 @@ fn Draft.chain_to(self, free: Slot, routes: Routes<Item, Slot>) -> List<Step<Ite
   }
 
   steps.reversed()
+}
+
+// Ends a chain early if one of its arrivals accepts a slot that has room, and in the first such
+// slot. A slot that's full stays full, so no arrival is left with a free place that it would
+// prefer.
+fn Draft.cut_short(self, take chain: List<Step<Item, Slot>>) -> List<Step<Item, Slot>> {
+  for at in 0..chain.size {
+    if @first_with_room(chain[at].item) is some(to) {
+      chain.truncate(at + 1)
+      chain[at].to = to
+      break
+    }
+  }
+
+  chain
+}
+
+// Returns none unless the item is an arrival, and one of its slots has room.
+fn Draft.first_with_room(self, item: Item) -> Slot? {
+  (try @goal.arrivals.get(item)).first_where(slot => not @is_full(slot))
 }
 
 // Takes the steps of a chain that leads from a waiting item to a slot that has room.

@@ -207,6 +207,11 @@ fn Pair.revise(edit self, revision: Revision<Int, Int>) {
     wanted.carry_out([Move { item: arrival.item, from: outside, to: plan.slots[at] }])
   }
 
+  for at, arrival in revision.arrivals {
+    preferred = arrival.accepted.split_where(slot => slot == plan.slots[at])[0]
+    for slot in preferred { expect wanted.load(slot) == wanted.capacities[slot] }
+  }
+
   @model = wanted
 }
 

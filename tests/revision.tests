@@ -151,6 +151,13 @@ test "arrivals take the first of their slots with room, unless a later one needs
   expect rack.slot_of("x") == 'b' and rack.slot_of("y") == 'a' and not rack.is_pinned("x")
 }
 
+// The search finds c before b, by way of an item that would have to move.
+test "an arrival that's pushed out goes to the first of its other slots with room" {
+  var rack = rack_with([('a', 2), ('b', 1), ('c', 1)], [("w", "ac")])
+  expect revise(edit rack, Revision { arrivals: [arrival("x", "abc"), arrival("y", "a")] })
+    == Plan { moves: [], slots: ['b', 'a'] }
+}
+
 test "nothing moves into a shrinking slot until it's below its new capacity" {
   var rack =
     rack_with([('a', 2), ('b', 1), ('c', 1), ('d', 1)], [("x", "ac"), ("y", "ad"), ("z", "ba")])
