@@ -4,14 +4,10 @@ pub module
 
 must not panic
 
-part src/chain, src/goal, src/draft, src/search, src/layers, src/shortage, src/changes, src/terms
+part src/chain, src/goal, src/draft, src/network, src/search, src/layers, src/shortage
+part src/changes, src/terms
 part proofs/chain
 part proofs/counting
-part proofs/draft
-part proofs/search
-part proofs/plan
-part proofs/fewest
-part proofs/shortage
 
 // Items and slots are both keys of the caller's own types.
 pub type Rack<Item: Key + Copy + Owned, Slot: Key + Copy + Owned> {

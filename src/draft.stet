@@ -1,431 +1,144 @@
 part of slotting
 
-// Plans the fewest moves that reach a goal. It only reads the rack.
+// Works out the fewest moves that reach a goal. It only reads the rack, and only as far as it has
+// to: a slot's occupants join the network when the slot has a surplus, or a search finds it full.
 //
-// The items that a slot has no room for are lifted out of it, and wait for a place, as the arrivals
-// do. Taking the shortest chain for each in turn isn't enough, since one may take the place that a
-// later one needs, and then be moved again. So the chains are followed in a draft, where moving an
-// item that has already moved costs nothing, and sending it home saves a move. This is the
-// Hungarian method: each slot has a price, which keeps every step's cost from being negative, so
-// that Dijkstra's search can stop at the first slot that has room.
-//
-// Those searches may read the same slots again and again. So now and then there's a round, in which
-// one search sets prices for all of the items that are still waiting, and layers.stet finds many
-// chains at those prices.
+// Each waiting piece has a search of its own, but those may pass through the same nodes again and
+// again. So now and then there's a round, in which one search sets prices for all of the pieces
+// that are still waiting, and layers.stet finds many chains at those prices.
 
-// How a planned arrangement differs from the rack. Every unpinned item that has a place is where
-// its `cost` is lowest, and a slot that has room has no price.
 type Draft<Item: Key + Copy + Owned, Slot: Key + Copy + Owned> {
   goal: read Goal<Item, Slot>,
-  // It's none for an item that has been lifted out of its slot.
-  destinations: Map<Item, Slot?> = Map(),
-  // The same entries as `destinations`, by slot.
-  incoming: Map<Slot, Set<Item>> = Map(),
-  places_taken: Map<Slot, Int> = Map(),
-  prices: Map<Slot, Size> = Map(),
+  // An item's position here is its piece's number, and a slot's is its node's.
+  items: Set<Item> = Set(),
+  slots: Set<Slot> = Set(),
+  network: Network = Network {},
 }
 
-// A move in a draft. An item that's waiting for a place comes from no slot.
-type Step<Item, Slot> { item: Item, from: Slot?, to: Slot }
+// Every node that a search could reach, none of which has room.
+type NoRoom { nodes: List<Int> }
 
-// Every slot that a search could reach, none of which has room.
-type NoRoom<Slot> { slots: List<Slot> }
+// Single searches get at least this much effort for each waiting piece before there's a round.
+const effort_per_piece = 8
 
-// A round can house thousands of items, or read the whole rack to house one. So before the
-// next, single searches get this many times the effort that the last round's search took. A round
-// costs a few times its search, so neither way can waste much more time than the other takes.
-const effort_ratio = 8
-
-// Lifts out as many items as a slot has no room for, and returns them. Any will do, since a chain
-// can send one back, and push another out instead.
-fn Draft.lift_surplus(edit self, slot: Slot) -> List<Item> fails Shortage<Item, Slot> {
-  capacity = @goal.capacity(slot)
-  surplus = @count_in(slot) - capacity
-  if surplus <= 0 { return [] }
-
-  var movable = @movable_in(slot)
-  if movable.size < surplus {
-    fail Shortage { items: @goal.pinned_in(slot), slots: [slot], places: capacity }
-  }
-
-  movable.truncate(surplus)
-  for item in movable { @lift(item, slot) }
-  movable
+// Returns a slot's node, which it adds if the slot is new to the draft.
+fn Draft.node_for(edit self, slot: Slot) -> Int {
+  if @slots.position(slot) is some(node) { return node }
+  @slots.add(slot)
+  @network.add_node(@goal.capacity(slot) - @goal.kept_in(slot))
+  @slots.size - 1
 }
 
-// Takes an item out of the slot that the rack has it in.
-fn Draft.lift(edit self, item: Item, from: Slot) {
-  @destinations[item] = none
-  @places_taken.get_or_insert(from, 0) -= 1
+fn Draft.add_item(edit self, item: Item, home: Int, accepted: [Slot]) {
+  var choices = List<Int>()
+  choices.reserve(accepted.size)
+  for slot in accepted { choices.push(@node_for(slot)) }
+  @items.add(item)
+  @network.add_piece(home, choices)
 }
 
-// Puts each arrival in turn in the first of its slots that has room, and returns those left
-// waiting.
-fn Draft.seat_arrivals(edit self) -> List<Item> {
-  var waiting = List<Item>()
-  for item in @goal.arrivals.keys() {
-    if @first_with_room(item) is some(to) {
-      @follow([Step { item, from: none, to }])
-    } else {
-      waiting.push(item)
+// Makes a piece of each of a node's occupants that may move.
+fn Draft.read_node(edit self, node: Int) {
+  if @network.is_read[node] { return }
+  goal = @goal
+  if goal.rack.bays.get(@slots.key_at(node)) is some(bay) {
+    for item in bay.occupants {
+      entry = goal.rack.entries[item]
+      if not entry.is_pinned and not goal.departures.has(item) {
+        @add_item(item, node, entry.accepted)
+      }
     }
   }
 
-  waiting
+  @network.is_read[node] = true
 }
 
-// Finds a place for each of these items.
-fn Draft.house_all(edit self, waiting: [Item]) fails NoRoom<Slot> {
-  spec start = old self
-
-  proved require start.is_sound(), every item in waiting { start.can_leave(item, none) }
-  claim @is_sound() and @follows_from(start)
-  claim if succeeds {
-    every item in waiting { @place(item) is not none }
+// Leaves waiting as many of a slot's occupants as it has no room for.
+fn Draft.lift_surplus(edit self, slot: Slot) fails Shortage<Item, Slot> {
+  if @goal.kept_in(slot) <= @goal.capacity(slot) { return }
+  node = @node_for(slot)
+  @read_node(node)
+  if @network.capacities[node] < 0 {
+    fail Shortage { items: @goal.pinned_in(slot), slots: [slot], places: @goal.capacity(slot) }
   }
+}
 
-  var effort = 0, round_effort = 0
-  for at, item in waiting {
-    invariant @is_sound() and @follows_from(start)
-    invariant every done in waiting[..at] { @place(done) is not none }
+// Puts an arrival in the first of its slots that has room, or else leaves it waiting.
+fn Draft.seat(edit self, item: Item, accepted: [Slot]) {
+  piece = @items.size
+  @add_item(item, nowhere, accepted)
+  if @network.first_with_room(piece) is some(to) {
+    @network.follow([Step { piece, from: nowhere, to }])
+  }
+}
 
+// Finds a place for every piece that's waiting.
+fn Draft.house_all(edit self) fails NoRoom {
+  waiting = @all_pieces().filter(piece => @network.is_waiting(piece))
+  var search = Search {}, round_effort = 0
+  for piece in waiting {
     // A round may have housed it already.
-    if @slot_of(item) is not none { continue }
-    effort = effort.saturating_add(@house(item))
-    if effort / effort_ratio > max(round_effort, waiting.size) {
-      round_effort = @house_many(waiting.filter(other => @slot_of(other) is none))
-      effort = 0
+    if not @network.is_waiting(piece) { continue }
+    @house(piece, edit search)
+
+    // A round can house thousands of pieces, or read the whole network to house one. So single
+    // searches get as much effort as the last round took, and neither way can waste much more time
+    // than the other takes.
+    if search.effort > max(round_effort, effort_per_piece * waiting.size) {
+      search.effort = 0
+      @house_many(waiting.filter(other => @network.is_waiting(other)), edit search)
+      round_effort = replace(edit search.effort, 0)
     }
   }
 }
 
-// Adds the cheapest chain for one waiting item to the draft, and returns the effort that its search
-// took.
-fn Draft.house(edit self, item: Item) -> Int fails NoRoom<Slot> {
-  spec start = old self
-
-  proved require start.is_sound(), start.can_leave(item, none)
-  claim @is_sound() and @follows_from(start)
-  claim if succeeds { @place(item) is not none }
-
-  var search = Search<Item, Slot> {}
-  free = @find_room([item], edit search) else fail NoRoom { slots: search.routes.keys() }
-  @raise_prices(search.routes[free].cost, search.routes)
-  proof prices_favor_routes(start, self, search.routes, [item], free)
-  @follow(@cut_short(@chain_to(free, search.routes)))
-  search.effort
+// Follows the cheapest chain for one waiting piece.
+fn Draft.house(edit self, piece: Int, edit search: Search) fails NoRoom {
+  free = @find_room([piece], edit search) else fail NoRoom { nodes: search.reached }
+  @network.raise_prices(search, free)
+  @network.follow(@network.cut_short(search.chain_to(free)))
 }
 
-// Makes one search for all of these waiting items, and adds the chains that its prices favor to the
-// draft. Returns the effort that the search took. If it finds no room, the refusal is left to the
-// next item's own search.
-fn Draft.house_many(edit self, waiting: [Item]) -> Int {
-  spec start = old self
-
-  proved require start.is_sound(), every item in waiting { start.can_leave(item, none) }
-  claim @is_sound() and @follows_from(start)
-
-  var search = Search<Item, Slot> {}
-  free = @find_room(waiting, edit search) else return search.effort
-  @raise_prices(search.routes[free].cost, search.routes)
-  proof prices_favor_routes(start, self, search.routes, waiting, free)
-
-  var layers = @layers_before(waiting, search.routes[free], search.routes)
-  while @next_chain(edit layers) is some(chain) {
-    invariant @is_sound() and @follows_from(start) and @are_favored(layers)
-    decreases @load(none)
-
-    @follow(@cut_short(chain))
-  }
-
-  search.effort
+// Makes one search for all of these waiting pieces, and follows the chains that its prices favor.
+// If it finds no room, the refusal is left to the next piece's own search.
+fn Draft.house_many(edit self, take waiting: List<Int>, edit search: Search) {
+  free = @find_room(waiting, edit search) else return
+  @network.raise_prices(search, free)
+  search.effort = search.effort.saturating_add(@network.house_in_layers(waiting))
 }
 
-// Settles these waiting items' routes from the cheapest up, and returns the first of their slots
+// Settles these waiting pieces' routes from the cheapest up, and returns the first of their nodes
 // that has room.
-fn Draft.find_room(self, waiting: [Item], edit search: Search<Item, Slot>) -> Slot? {
-  proved require @is_sound(), search.routes.is_empty()
-  proved require every item in waiting { @can_leave(item, none) }
-  claim terminates
-  claim @has_searched(search.routes, waiting, result)
-  claim if result is some(free) {
-    is_settled_at(search.routes, free)
-      and not @is_filled(free)
-      and are_split_at(search.routes, cost_to(search.routes, free))
-  } else {
-    every _, route in search.routes { route.is_settled }
-  }
-
-  @explore(none, waiting, edit search)
-  spec var cost_so_far = 0
+fn Draft.find_room(edit self, waiting: [Int], edit search: Search) -> Int? {
+  search.restart()
+  search.routes.grow_to(@slots.size, none)
+  for piece in waiting { @network.offer_routes(piece, nowhere, edit search) }
   loop {
-    invariant @has_searched(search.routes, waiting, none)
-      and are_split_at(search.routes, cost_so_far)
-    decreases @goal.rack.bays.size - count_settled(search.routes)
+    node = try search.settle_cheapest()
+    if @network.has_room(node) { return node }
 
-    spec unsettled = search.routes
-    settled = search.settle_cheapest()
-    proof settling_keeps_search(self, unsettled, search.routes, waiting, settled, cost_so_far)
-    slot = try settled
-    if not @is_full(slot) { return slot }
-
-    spec known = search.routes
-    spec cost_so_far = known[slot].cost
-
-    // All the searches for a closed slot's items reach it, so they mustn't read it.
-    if @goal.capacity(slot) > 0 {
-      search.add_effort(@goal.rack.count_in(slot))
-      @explore(slot, @movable_in(slot), edit search)
-    }
-
-    proof exploring_keeps_search(self, known, search.routes, waiting, slot)
+    @read_node(node)
+    search.routes.grow_to(@slots.size, none)
+    for piece in @network.held[node] { @network.offer_routes(piece, node, edit search) }
   }
 }
 
-// Offers every step that these items could take out of a settled slot, or out of none.
-fn Draft.explore(self, from: Slot?, items: [Item], edit search: Search<Item, Slot>) {
-  spec known = old search.routes
+fn Draft.all_pieces(self) -> List<Int> { List.filled_by(@items.size, piece => piece) }
 
-  proved require @is_sound(),
-    @are_ready(known, from),
-    every item in items { @can_leave(item, from) }
-  claim @are_extended(known, search.routes, from)
-  claim every item in items { @is_offered(search.routes, item, from) }
-  claim every slot, route in search.routes {
-    known.get(slot) == route or items.has(route.step.item)
-  }
-
-  cost = if from is some(slot) { search.routes[slot].cost } else { 0 }
-  length = if from is some(slot) { search.routes[slot].length } else { 0 }
-  for at, item in items {
-    invariant every done in items[..at] { @is_offered(search.routes, done, from) }
-    invariant every slot, route in search.routes {
-      known.get(slot) == route or items.has(route.step.item)
-    }
-
-    spec earlier = search.routes
-    @offer_routes(item, from, cost, length, edit search)
-    proof extensions_add_up(self, known, earlier, search.routes, from)
-    proof offers_stay_made(self, earlier, search.routes)
-  }
-}
-
-// Extends a route by each step that this item could take, and keeps those that are the best so far.
-fn Draft.offer_routes(
-  self,
-  item: Item,
-  from: Slot?,
-  cost_so_far: Int,
-  length_so_far: Int,
-  edit search: Search<Item, Slot>,
-) {
-  spec known = old search.routes
-
-  proved require @is_sound(),
-    @can_leave(item, from),
-    @are_ready(known, from),
-    cost_so_far == cost_to(known, from),
-    length_so_far == length_to(known, from)
-  claim @are_extended(known, search.routes, from) and @is_offered(search.routes, item, from)
-  claim every slot, route in search.routes { known.get(slot) == route or route.step.item == item }
-
-  choices = @goal.choices(item)
-  search.add_effort(choices.accepted.size)
-  cost_of_leaving = if from is some(slot) { cost_so_far - @cost(choices, slot) } else { 0 }
-  for at, to in choices.accepted {
-    invariant @are_extended(known, search.routes, from)
-    invariant every slot, route in search.routes {
-      known.get(slot) == route or route.step.item == item
-    }
-
-    invariant every done in choices.accepted[..at] {
-      search.routes.get(done) is some(route) and route.cost <= @cost_by(known, item, from, done)
-    }
-
-    cost = cost_of_leaving + @cost(choices, to)
-    if search.routes.get(to) is some(last) and last.cost <= cost { continue }
-
-    spec earlier = search.routes
-    length = length_so_far + 1
-    search.offer(to, Route { cost, step: Step { item, from, to }, length }, @is_full(to))
-    proof offer_extends_routes(self, earlier, search.routes, item, from, to)
-    proof extensions_add_up(self, known, earlier, search.routes, from)
-  }
-}
-
-// Makes every slot that the search passed through as dear to reach as the one that it ended at.
-fn Draft.raise_prices(edit self, final_cost: Int, routes: Routes<Item, Slot>) {
-  spec start = old self
-
-  claim identical(self, Draft { ..start, prices: @prices })
-  claim every slot: Slot {
-    @price(slot) == start.price(slot) + rise(routes, slot, final_cost)
-  }
-
-  claim every slot, _ in @prices { start.prices.has(slot) or rise(routes, slot, final_cost) > 0 }
-
-  for slot, route in routes {
-    invariant every each: Slot {
-      @price(each)
-        == start.price(each) + if _rest.has(each) { 0 } else { rise(routes, each, final_cost) }
-    }
-
-    invariant every each, _ in @prices {
-      start.prices.has(each) or rise(routes, each, final_cost) > 0
-    }
-
-    if route.cost < final_cost { @prices.get_or_insert(slot, 0) += final_cost - route.cost }
-  }
-}
-
-// Returns the steps of the route to a settled slot, starting with the waiting item's.
-fn Draft.chain_to(self, free: Slot, routes: Routes<Item, Slot>) -> List<Step<Item, Slot>> {
-  proved require @are_linked(routes), @favors(routes), is_settled_at(routes, free)
-  claim terminates
-  claim @is_chain(result) and not result.is_empty() and end_of(result) == free
-  claim routes.get(result[0].to)?.step == result[0]
-
-  var steps = List<Step<Item, Slot>>(), next = some(free)
-  while next is some(slot) {
-    invariant is_open_to_leave(routes, next)
-    invariant next == if steps.last() is some(last) { last.from } else { some(free) }
-    invariant every at, step in steps {
-      @can_leave(step.item, step.from)
-        and @is_favored(step)
-        and routes.get(step.to)?.step == step
-        and (if at == 0 { step.to == free } else { steps[at - 1].from == step.to })
-        and at + 1 + length_to(routes, step.from) == length_to(routes, free)
-    }
-
-    decreases length_to(routes, next)
-
-    step = routes[slot].step
-    steps.push(step)
-    next = step.from
-  }
-
-  steps.reversed()
-}
-
-// Ends a chain early if one of its arrivals accepts a slot that has room, and in the first such
-// slot. A slot that's full stays full, so no arrival is left with a free place that it would
-// prefer.
-fn Draft.cut_short(self, take chain: List<Step<Item, Slot>>) -> List<Step<Item, Slot>> {
-  for at in 0..chain.size {
-    if @first_with_room(chain[at].item) is some(to) {
-      chain.truncate(at + 1)
-      chain[at].to = to
-      break
-    }
-  }
-
-  chain
-}
-
-// Returns none unless the item is an arrival, and one of its slots has room.
-fn Draft.first_with_room(self, item: Item) -> Slot? {
-  (try @goal.arrivals.get(item)).first_where(slot => not @is_full(slot))
-}
-
-// Takes the steps of a chain that leads from a waiting item to a slot that has room.
-fn Draft.follow(edit self, chain: [Step<Item, Slot>]) {
-  spec start = old self
-
-  proved require start.is_sound(), start.leads_to_room(chain)
-  claim @is_sound() and identical(@prices, start.prices)
-  claim @follows_from(start) and @place(chain[0].item) is not none
-  claim @load(none) == start.load(none) - 1
-
-  @places_taken.increment(chain[chain.size - 1].to)
-  for at, step in chain {
-    invariant @is_recorded() and @is_cheapest() and identical(@prices, start.prices)
-    invariant @follows_from(start) and (at == 0 or @place(chain[0].item) is not none)
-
-    // The steps so far have left one item too many in the slot that they end at.
-    invariant every slot: Slot? {
-      @load(slot) == start.load(slot) + Int(slot == end_of(chain[..at])) - Int(slot is none)
-    }
-
-    invariant every later in at..chain.size { @place(chain[later].item) == chain[later].from }
-
-    @send(step)
-  }
-}
-
-fn Draft.send(edit self, step: Step<Item, Slot>) {
-  spec start = old self
-
-  proved require start.is_recorded(),
-    start.can_leave(step.item, step.from),
-    start.can_enter(step.item, step.to)
-  claim @is_recorded()
-    and identical(self, Draft { ..start, destinations: @destinations, incoming: @incoming })
-  claim every item: Item {
-    @place(item) == if item == step.item { some(step.to) } else { start.place(item) }
-  }
-
-  claim every slot: Slot? {
-    @load(slot) == start.load(slot) + Int(slot == step.to) - Int(slot == step.from)
-  } by {
-    count_differs_for(
-      @goal.rack.entries.keys(),
-      step.item,
-      item => @place(item) == slot,
-      item => start.place(item) == slot,
-    )
-  }
-
-  if @destinations.put(step.item, some(step.to)) is some(some(left)) {
-    @incoming[left].swap_remove(step.item)
-  }
-
-  @incoming.get_or_insert(step.to, Set()).add(step.item)
-}
-
-// Returns the draft's moves in a workable order. An item only leaves a slot for a cheaper one, so
-// going by the price of the destination puts every move out of a slot before any move into it.
+// Returns the draft's moves in a workable order. A piece only leaves its home for a cheaper node,
+// so going by the price of the destination puts every move out of a slot before any move into it.
 fn Draft.moves(self) -> List<Move<Item, Slot>> {
-  proved require @is_recorded()
-  claim @is_listed_by(result) and @is_in_price_order(result)
-
-  sent = @destinations.filter_map((item, to) => Move {
-    item,
-    from: try @goal.rack.slot_of(item),
-    to: try to,
+  Network { pieces, places, prices, .. } = @network
+  moved = @all_pieces()
+    .filter(piece => pieces[piece].home != nowhere and pieces[piece].home != places[piece])
+  moved.sorted_by(piece => prices[places[piece]]).map(piece => Move {
+    item: @items.key_at(piece),
+    from: @slots.key_at(pieces[piece].home),
+    to: @slots.key_at(places[piece]),
   })
-
-  sent.filter(move => move.from != move.to).sorted_by(move => @price(move.to))
 }
 
-fn Draft.slot_of(self, item: Item) -> Slot? {
-  if @destinations.get(item) is some(slot) { slot } else { @goal.rack.slot_of(item) }
-}
-
-fn Draft.price(self, slot: Slot) -> Size { @prices.get(slot) else 0 }
-
-// What it costs for an item to end up in a slot: one move unless it's there now, plus the price. An
-// arrival pays that move wherever it goes, so it sways no choice.
-fn Draft.cost(self, choices: Choices<Slot>, slot: Slot) -> Int {
-  Int(choices.home != slot) + @price(slot)
-}
-
-fn Draft.count_in(self, slot: Slot) -> Int {
-  @goal.rack.count_in(slot) + (@places_taken.get(slot) else 0)
-}
-
-fn Draft.is_full(self, slot: Slot) -> Bool { @count_in(slot) >= @goal.capacity(slot) }
-
-// Returns the unpinned items that the draft has in a slot.
-fn Draft.movable_in(self, slot: Slot) -> List<Item> {
-  proved require @is_recorded(), @is_counted()
-  claim every item: Item { result.has(item) == @can_leave(item, slot) }
-
-  var items = @goal.rack.items_in(slot) else []
-  items.retain(item => not @destinations.has(item) and not @goal.rack.is_pinned(item))
-  prove every item: Item {
-    items.has(item) == (@can_leave(item, slot) and not @destinations.has(item))
-  }
-
-  if @incoming.get(slot) is some(sent) { items.append(sent.keys()) }
-  items
+// Returns where the draft has one of its items, once none is waiting.
+fn Draft.slot_of(self, item: Item) -> Slot {
+  @slots.key_at(@network.places[@items.position(item) else never])
 }

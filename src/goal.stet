@@ -6,19 +6,19 @@ part of slotting
 type Goal<Item: Key + Copy + Owned, Slot: Key + Copy + Owned> {
   rack: read Rack<Item, Slot>,
   departures: Set<Item>,
+  // How many of the departures each slot has.
+  vacated: Map<Slot, Int>,
   capacities: Map<Slot, Size>,
   arrivals: Map<Item, List<Slot>>,
 }
 
-// Where an item is now, which is nowhere for an arrival, and where it may end up.
-type Choices<Slot> { home: Slot?, accepted: [Slot] }
-
 fn Rack.goal_of(self, revision: Revision<Item, Slot>) -> Goal<Item, Slot>
     fails Mistake<Item, Slot> {
-  var departures = Set<Item>()
+  var departures = Set<Item>(), vacated = Map<Slot, Int>()
   for item in revision.departures {
     if not @entries.has(item) { fail :unknown_item(item) }
     if not departures.add(item) { fail :repeated_departure(item) }
+    vacated.increment(@entries[item].slot)
   }
 
   var capacities = Map<Slot, Size>()
@@ -36,22 +36,19 @@ fn Rack.goal_of(self, revision: Revision<Item, Slot>) -> Goal<Item, Slot>
     arrivals[arrival.item] = arrival.accepted
   }
 
-  Goal { rack: self, departures, capacities, arrivals }
+  Goal { rack: self, departures, vacated, capacities, arrivals }
 }
 
 fn Goal.plan(self) -> Plan<Item, Slot> fails Shortage<Item, Slot> {
-  var draft = Draft { goal: self }, waiting = List<Item>()
-  for item in @departures { draft.lift(item, @rack.entries[item].slot) }
-  for slot, _ in @capacities { waiting.append(draft.lift_surplus(slot)) }
-  waiting.append(draft.seat_arrivals())
-  draft.house_all(waiting) catch NoRoom(stuck) { fail @shortage_in(stuck.slots) }
-  Plan { moves: draft.moves(), slots: @arrivals.keys().map(item => draft.slot_of(item) else never) }
+  var draft = Draft { goal: self }
+  for slot, _ in @capacities { draft.lift_surplus(slot) }
+  for item, accepted in @arrivals { draft.seat(item, accepted) }
+  draft.house_all() catch NoRoom(stuck) { fail draft.shortage_in(stuck.nodes) }
+  Plan { moves: draft.moves(), slots: @arrivals.keys().map(item => draft.slot_of(item)) }
 }
 
-fn Goal.choices(self, item: Item) -> Choices<Slot> {
-  entry = @rack.entries.get(item) else return Choices { home: none, accepted: @arrivals[item] }
-  Choices { home: entry.slot, accepted: entry.accepted }
-}
+// How many items a slot holds once the departures have gone.
+fn Goal.kept_in(self, slot: Slot) -> Int { @rack.count_in(slot) - (@vacated.get(slot) else 0) }
 
 fn Goal.capacity(self, slot: Slot) -> Size {
   @capacities.get(slot) else @rack.capacity_of(slot) else 0

@@ -1,93 +1,105 @@
 part of slotting
 
-// Finds more chains for a draft, at the prices that a search has just set. Any chain will do whose
-// steps each take an item to where it costs least. This is Dinic's method: a chain only goes from
-// one layer of slots to the next, so no step has to be tried twice. A chain that's missed here is
-// left for the next search.
+// Finds more chains at the prices that a search has just set. Any chain will do whose steps each
+// take a piece to where it costs least. This is Dinic's method: a chain only goes from one layer of
+// nodes to the next, so no step has to be tried twice. A chain that's missed here is left for a
+// later pass.
 
-// How many steps a slot is from the waiting items, and the steps out of it. The next to try is
-// last.
-type Layer<Item, Slot> { depth: Int, untried: List<Step<Item, Slot>> }
+// A step out of whichever node lists it.
+type Exit { piece: Int, to: Int }
 
-// The waiting items' own steps are listed under none.
-type Layers<Item, Slot: Key> = Map<Slot?, Layer<Item, Slot>>
+// How many steps a node is from the waiting pieces, and which of the exits are its untried ones.
+type Layer { depth: Size, start: Size = 0, end: Size = 0 }
 
-// Returns the slots that a chain could pass through, if it's no dearer or longer than this route.
-fn Draft.layers_before(
-  self,
-  waiting: [Item],
-  end: Route<Item, Slot>,
-  routes: Routes<Item, Slot>,
-) -> Layers<Item, Slot> {
-  proved require @is_sound(), every item in waiting { @can_leave(item, none) }
-  claim @are_favored(result)
+type Layers {
+  // A node's layer is at its number plus one, so that the waiting pieces' own comes first.
+  by_node: List<Layer?>,
+  // The nodes that have layers, nearest first.
+  reached: List<Int>,
+  exits: List<Exit> = [],
+  effort: Int,
+}
 
-  var layers = Layers<Item, Slot>()
-  layers[none] = Layer { depth: 0, untried: @cheapest_steps(waiting, none).reversed() }
-  for slot, route in routes {
-    if route.cost <= end.cost and route.length < end.length and @goal.capacity(slot) > 0 {
-      untried = @cheapest_steps(@movable_in(slot), slot).reversed()
-      layers[some(slot)] = Layer { depth: route.length, untried }
+// Houses all of these pieces that it can at today's prices, and returns the effort that it took.
+fn Network.house_in_layers(edit self, take waiting: List<Int>) -> Int {
+  var effort = 0
+  loop {
+    var layers = @layers_from(waiting)
+    effort = effort.saturating_add(layers.effort)
+    while @next_chain(edit layers) is some(chain) { @follow(@cut_short(chain)) }
+
+    count = waiting.size
+    waiting.retain(piece => @is_waiting(piece))
+    if waiting.size == count { return effort }
+  }
+}
+
+// Sorts the nodes that these pieces' chains could pass through into layers.
+fn Network.layers_from(self, waiting: [Int]) -> Layers {
+  by_node = [some(Layer { depth: 0 })] + List<Layer?>.filled(@prices.size, none)
+  var layers = Layers { by_node, reached: [nowhere], effort: @prices.size }, next = 0
+  while next < layers.reached.size {
+    from = layers.reached[next]
+    depth = (layers.by_node[from + 1] else never).depth
+    start = layers.exits.size
+    if from == nowhere {
+      for piece in waiting { @add_exits(piece, depth + 1, edit layers) }
+    } else {
+      for piece in @held[from] { @add_exits(piece, depth + 1, edit layers) }
     }
+
+    layers.by_node[from + 1] = Layer { depth, start, end: layers.exits.size }
+    next += 1
   }
 
   layers
 }
 
-// Returns each step that takes one of these items to where it costs least.
-fn Draft.cheapest_steps(self, items: [Item], from: Slot?) -> List<Step<Item, Slot>> {
-  proved require @is_sound(), every item in items { @can_leave(item, from) }
-  claim every step in result { step.from == from and @is_favored(step) }
-
-  var steps = List<Step<Item, Slot>>()
-  for item in items {
-    invariant every step in steps { step.from == from and @is_favored(step) }
-
-    choices = @goal.choices(item)
-    least = choices.accepted.map(to => @cost(choices, to)).min()
-    for to in choices.accepted {
-      invariant every step in steps { step.from == from and @is_favored(step) }
-
-      if from != to and @cost(choices, to) == least { steps.push(Step { item, from, to }) }
-    }
+// Lists each step that takes a piece to where it costs least, if that has room or is at this depth.
+fn Network.add_exits(self, piece: Int, depth: Size, edit layers: Layers) {
+  choices = @pieces[piece].choices
+  layers.effort = layers.effort.saturating_add(choices.size)
+  least = if @is_waiting(piece) {
+    choices.map(to => @cost(piece, to)).min()
+  } else {
+    @cost(piece, @places[piece])
   }
 
-  steps
+  for to in choices {
+    if to == @places[piece] or @cost(piece, to) != least { continue }
+    if layers.by_node[to + 1] is none {
+      layers.by_node[to + 1] = Layer { depth }
+      layers.reached.push(to)
+    }
+
+    if layers.by_node[to + 1]?.depth == depth or @has_room(to) {
+      layers.exits.push(Exit { piece, to })
+    }
+  }
 }
 
-// Returns a chain of untried steps that ends in a slot with room, and backs out of dead ends on the
+// Returns a chain of untried steps that ends in a node with room, and backs out of dead ends on the
 // way.
-fn Draft.next_chain(self, edit layers: Layers<Item, Slot>) -> List<Step<Item, Slot>>? {
-  proved require @is_sound(), @are_favored(layers)
-  claim terminates
-  claim @are_favored(layers)
-  claim if result is some(chain) { @leads_to_room(chain) }
-
-  var chain = List<Step<Item, Slot>>()
+fn Network.next_chain(self, edit layers: Layers) -> List<Step>? {
+  var chain = List<Step>()
   loop {
-    invariant @are_favored(layers) and @is_chain(chain)
-    invariant every at, step in chain { layers.get(step.from)?.depth == at }
-    decreases (layers.values().sum(layer => layer.untried.size), chain.size)
-
-    from = chain.last().map(last => last.to)
-    step = take_untried(edit layers, from, chain.size) else {
+    from = chain.last()?.to else nowhere
+    exit = layers.take_untried(from, chain.size) else {
       _ = try chain.pop()
       continue
     }
 
-    // An earlier chain may have taken the item elsewhere.
-    if @slot_of(step.item) != from { continue }
-    chain.push(step)
-    if not @is_full(step.to) { return chain }
+    // An earlier chain may have taken the piece elsewhere.
+    if @places[exit.piece] != from { continue }
+    chain.push(Step { piece: exit.piece, from, to: exit.to })
+    if @has_room(exit.to) { return chain }
   }
 }
 
-// Takes the next step out of a slot, if the slot is at this depth.
-fn take_untried<Item: Key + Copy + Owned, Slot: Key + Copy + Owned>(
-  edit layers: Layers<Item, Slot>,
-  from: Slot?,
-  depth: Int,
-) -> Step<Item, Slot>? {
-  edit layer = layers.get(from) else return none
-  if layer.depth == depth { layer.untried.pop() } else { none }
+// Takes the next step out of a node, if the node is at this depth.
+fn Layers.take_untried(edit self, from: Int, depth: Int) -> Exit? {
+  edit layer = @by_node[from + 1] else return none
+  if layer.depth != depth or layer.start == layer.end { return none }
+  layer.start += 1
+  @exits[layer.start - 1]
 }

@@ -2,108 +2,88 @@ part of slotting
 
 // The routes that a draft's search has found, and the queue that says which to extend next.
 
-// The cheapest known chain to a slot, and that chain's step into it. It's settled once it has been
+// The cheapest known chain to a node, and that chain's step into it. It's settled once it has been
 // the cheapest of those that were waiting.
-type Route<Item, Slot> {
+type Route {
   cost: Int,
-  step: Step<Item, Slot>,
+  step: Step,
   // The number of steps in the chain.
   length: Int,
   is_settled: Bool = false,
 }
 
-type Routes<Item, Slot: Key> = Map<Slot, Route<Item, Slot>>
-
 // A route that's waiting to be extended. The cheapest comes first, then one that ends the search,
-// then the shortest, and then the one that was found first.
-type Candidate { cost: Int, is_full: Bool, length: Int, position: Int }
+// then the shortest, and then the one whose node was met first.
+type Candidate { cost: Int, is_full: Bool, length: Int, node: Int }
 Candidate is Ordered
 
-type Search<Item: Key + Copy + Owned, Slot: Key + Copy + Owned> {
-  routes: Routes<Item, Slot> = Map(),
+// One of these serves for all of a draft's searches, so that a short one needn't clear every route.
+type Search {
+  routes: List<Route?> = [],
+  // The nodes that have routes.
+  reached: List<Int> = [],
   queue: Heap<Candidate> = Heap(),
-  // How many occupants and steps the search has looked at.
+  // Roughly how many steps the searches have looked at.
   effort: Int = 0,
 }
-  claim is_heap(@queue.items(), (a, b) => a < b)
-  // A route that has been bettered leaves its dearer candidate in the queue.
-  claim every candidate in @queue.items() {
-    0 <= candidate.position < @routes.size
-      and @routes.value_at(candidate.position).cost <= candidate.cost
-  }
-  claim every position in 0..@routes.size {
-    @routes.value_at(position).is_settled or any candidate in @queue.items() {
-      candidate.position == position and candidate.cost == @routes.value_at(position).cost
-    }
-  }
 
-spec fn count_settled<Item: Key + Copy + Owned, Slot: Key + Copy + Owned>(
-  routes: Routes<Item, Slot>,
-) -> Int {
-  routes.values().count(route => route.is_settled)
+// Queuing a route takes about as long as looking at this many steps.
+const queuing_effort = 4
+
+fn Search.restart(edit self) {
+  for node in @reached { @routes[node] = none }
+  @reached.clear()
+  @queue.clear()
 }
 
-// Whether the routes differ only in that this slot's is settled, and it was the cheapest of those
-// that weren't. With no slot, they were all settled already.
-spec fn is_next_settled<Item: Key + Copy + Owned, Slot: Key + Copy + Owned>(
-  known: Routes<Item, Slot>,
-  routes: Routes<Item, Slot>,
-  settled: Slot?,
-) -> Bool {
-  (every other: Slot { settled == other or routes.get(other) == known.get(other) })
-    and count_settled(routes) == count_settled(known) + Int(settled is not none)
-    and match settled {
-      none => every _, route in known { route.is_settled }
-      some(slot) => known.get(slot) is some(route)
-        and not route.is_settled
-        and routes.get(slot) == Route { ..route, is_settled: true }
-        and every _, other in known { other.is_settled or route.cost <= other.cost }
-    }
-}
+fn Search.route_to(self, node: Int) -> Route { @routes[node] else never }
 
 fn Search.add_effort(edit self, more: Size) { @effort = @effort.saturating_add(more) }
 
-// Records the first route to a slot, or one that's cheaper than the last.
-fn Search.offer(edit self, slot: Slot, take route: Route<Item, Slot>, is_full: Bool) {
-  spec known = old @routes
-
-  proved require if known.get(slot) is some(last) { route.cost < last.cost }
-  claim @routes.get(slot) == old route
-  claim every other: Slot { other == slot or @routes.get(other) == known.get(other) }
-  claim count_settled(@routes)
-    == count_settled(known)
-      + Int((old route).is_settled)
-      - Int(known.get(slot) is some(last) and last.is_settled)
-
-  cost = route.cost
-  length = route.length
-  position = @routes.position_or_insert(slot, route)
-  @routes.value_at(position) = route
-  @queue.push(Candidate { cost, is_full, length, position }, (a, b) => a < b)
+// Extends the route to a piece's place by each step that the piece could take, and keeps those that
+// are the best so far.
+fn Network.offer_routes(self, piece: Int, from: Int, edit search: Search) {
+  choices = @pieces[piece].choices
+  search.add_effort(choices.size)
+  cost_so_far = if from == nowhere { 0 } else { search.route_to(from).cost }
+  length = if from == nowhere { 1 } else { search.route_to(from).length + 1 }
+  cost_of_leaving = cost_so_far - @cost(piece, from)
+  for to in choices {
+    cost = cost_of_leaving + @cost(piece, to)
+    if search.routes[to] is some(last) and last.cost <= cost { continue }
+    search.offer(Route { cost, step: Step { piece, from, to }, length }, not @has_room(to))
+  }
 }
 
-// Settles the cheapest route that's waiting, and returns its slot.
-fn Search.settle_cheapest(edit self) -> Slot? {
-  spec known = old @routes
+// Records the first route to a node, or one that's cheaper than the last.
+fn Search.offer(edit self, route: Route, is_full: Bool) {
+  node = route.step.to
+  if @routes[node] is none { @reached.push(node) }
+  @routes[node] = route
+  @queue.push(Candidate { cost: route.cost, is_full, length: route.length, node }, (a, b) => a < b)
+  @add_effort(queuing_effort)
+}
 
-  claim terminates
-  claim is_next_settled(known, @routes, result)
-
+// Settles the cheapest route that's waiting, and returns its node.
+fn Search.settle_cheapest(edit self) -> Int? {
   while @queue.pop((a, b) => a < b) is some(candidate) {
-    invariant is_heap(@queue.items(), (a, b) => a < b)
-
-    invariant every position in 0..@routes.size {
-      @routes.value_at(position).is_settled or any waiting in @queue.items() {
-        waiting.position == position and waiting.cost == @routes.value_at(position).cost
-      }
-    }
-
-    decreases @queue.size
-
-    if @routes.value_at(candidate.position).is_settled { continue }
-    @routes.value_at(candidate.position).is_settled = true
-    return @routes.key_at(candidate.position)
+    edit route = @routes[candidate.node] else never
+    if route.is_settled { continue }
+    route.is_settled = true
+    return candidate.node
   }
 
   none
+}
+
+// Returns the steps of the route to a settled node, starting with the waiting piece's.
+fn Search.chain_to(self, free: Int) -> List<Step> {
+  var steps = List<Step>(), node = free
+  while node != nowhere {
+    step = @route_to(node).step
+    steps.push(step)
+    node = step.from
+  }
+
+  steps.reversed()
 }

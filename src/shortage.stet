@@ -2,15 +2,17 @@ part of slotting
 
 // Gathers the items that a refusal names.
 
-// Names the items that can go nowhere but the slots that a search reached.
-fn Goal.shortage_in(self, slots: [Slot]) -> Shortage<Item, Slot> {
-  inside = Set.of(slots)
-  var items = @rack.confined_to(slots.filter(slot => @rack.bays.has(slot)))
-  items.retain(item => not @departures.has(item))
-  items.append(@arrivals.keys().filter(item => @arrivals[item].all(slot => inside.has(slot))))
-  var places = 0
-  for slot in slots { places += @capacity(slot) - @pinned_in(slot).size }
-  Shortage { items, slots, places }
+// Names the pieces that can go nowhere but the nodes that a search reached. Those that aren't
+// waiting have taken all of the places.
+fn Draft.shortage_in(self, nodes: [Int]) -> Shortage<Item, Slot> {
+  inside = Set.of(nodes)
+  trapped =
+    @all_pieces().filter(piece => @network.pieces[piece].choices.all(node => inside.has(node)))
+  Shortage {
+    items: trapped.map(piece => copy @items.key_at(piece)),
+    slots: nodes.map(node => copy @slots.key_at(node)),
+    places: trapped.count(piece => not @network.is_waiting(piece)),
+  }
 }
 
 // Returns the pinned items that a slot keeps.
