@@ -1,6 +1,6 @@
 // Runs the package on large racks, and prints how long each job takes.
 import random
-import slotting { Rack, Shortage }
+import slotting { Arrival, Capacity, Rack, Revision, Shortage }
 
 data Unexpected { wanted: Text }
 
@@ -87,10 +87,59 @@ fn insert_into_full_slot(size: Size) {
   })
 }
 
+// Returns a revision with this many arrivals, whose numbers are negative.
+fn delivery(count: Int, accepted: fn() -> List<Int>) -> Revision<Int, Int> {
+  Revision {
+    arrivals: List.filled_by(count, at => Arrival { item: -1 - at, accepted: accepted() }),
+  }
+}
+
+fn deliver_into_full_slot(size: Size) {
+  var rack = crowded_rack(size)
+  revision = delivery(size, () => [1])
+  timed("revise with {size} arrivals into a full slot of {size}", () => {
+    insist(rack.revise(revision).moves.size == size, "one move for each arrival")
+  })
+}
+
+// The slots lie in a row, and each has a little room. So the chains are of every length.
+fn deliver_along_row(slot_count: Int, size: Size) {
+  var rack = rack_of(slot_count + 1, size)
+  room = size / slot_count
+  for slot in 0..slot_count {
+    for place in room..size { _ = rack.insert(slot * size + place, [slot, slot + 1]) }
+  }
+
+  revision = delivery(size, () => [0])
+  timed("revise with {size} arrivals along {slot_count} nearly full slots of {size}", () => {
+    insist(rack.revise(revision).moves.size == size * (slot_count - 1) / 2, "every room to be used")
+  })
+}
+
+// Each item accepts five slots at random. With this seed, they all fit.
+fn revise_small_slots(count: Int) {
+  slot_count = 2 * count + count / 5
+  var rack = rack_of(slot_count, 1), rng = random.new(1)
+  for item in 0..count {
+    _ = rack.insert(item, List.filled_by(5, _ => rng.below(slot_count)))
+  }
+
+  var revision = delivery(count, () => List.filled_by(5, _ => rng.below(slot_count)))
+  for slot in 0..count / 10 { revision.capacities.push(Capacity { slot, capacity: 0 }) }
+  timed("revise with {count} arrivals and {count / 10} closings in {slot_count} slots of 1", () => {
+    _ = rack.revise(revision)
+  })
+
+  insist(rack.items().size == 2 * count, "no item to be lost")
+}
+
 fn main() {
   fill_and_close(1_000_000, 1, 950_000, 10_000)
   fill_and_close(1_000, 1_000, 950_000, 40)
   shift_everything(1_000_000)
   close_into_full_slot(1_000_000)
   insert_into_full_slot(10_000)
+  deliver_into_full_slot(100_000)
+  deliver_along_row(20, 100_000)
+  revise_small_slots(100_000)
 }

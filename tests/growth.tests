@@ -1,8 +1,7 @@
-// Closes large slots in racks of many shapes. A test may only take so many steps, on any machine,
-// and these racks are too large for a closing that does work in proportion to them for each
-// occupant.
+// Makes large closings and revisions in racks of many shapes. A test may only take so many steps,
+// on any machine, and these racks are too large for work in proportion to them for each item.
 import random
-import slotting { Rack, Shortage }
+import slotting { Arrival, Capacity, Rack, Revision, Shortage }
 
 const crowd = 30_000
 
@@ -112,4 +111,85 @@ test "so is a closing whose occupants have separate chains of every length" {
   }
 
   expect rack.close(0).size == count * (count + 1) / 2
+}
+
+// Returns a revision with this many arrivals, whose numbers are negative.
+fn delivery(count: Int, accepted: fn(Int) -> List<Int>) -> Revision<Int, Int> {
+  Revision {
+    arrivals: List.filled_by(count, at => Arrival { item: -1 - at, accepted: accepted(at) }),
+  }
+}
+
+test "100,000 arrivals push as many out of a large full slot, and one more is refused" {
+  size = 100_000
+  var rack = Rack<Int, Int>.new()
+  for slot in 0..2 { rack.declare(slot, size) }
+  for item in 0..size { _ = rack.insert(item, [0, 1]) }
+
+  before = copy rack
+  expect rack.revise(delivery(size + 1, _ => [0])) fails Shortage(shortage)
+    and shortage.items.size == size + 1
+    and shortage.places == size
+  expect rack == before
+
+  revision = delivery(size, _ => [0])
+  plan = rack.preview(revision)
+  expect rack == before and rack.revise(revision) == plan
+  expect plan.moves.size == size and plan.moves.all(move => move.from == 0 and move.to == 1)
+  expect plan.slots == List.filled(size, 0)
+}
+
+test "a large delivery is quick, whatever the sizes of the slots in its way" {
+  var rng = random.new(each(12..16))
+  full_rows = 2 + rng.below(3)
+  var rack = rack_in_rows(full_rows, edit rng)
+  expect rack.revise(delivery(crowd, _ => [0])).moves.size == full_rows * crowd
+}
+
+test "so is one into a row of large slots that each have a little room" {
+  rows = 30
+  size = 6_000
+  room = size / rows
+  var rack = Rack<Int, Int>.new()
+  for slot in 0..=rows { rack.declare(slot, size) }
+  for slot in 0..rows {
+    for place in room..size { _ = rack.insert(slot * size + place, [slot, slot + 1]) }
+  }
+
+  expect rack.revise(delivery(size, _ => [0])).moves.size == room * rows * (rows - 1) / 2
+}
+
+// Each arrival lists two slots at random, before the one that's known to let them all fit.
+test "so is one that takes every place in many small slots" {
+  var rack = Rack<Int, Int>.new(), rng = random.new(1)
+  for slot in 0..crowd { rack.declare(slot, 1) }
+  plan = rack.revise(delivery(crowd, at => [rng.below(crowd), rng.below(crowd), at]))
+  expect Set.of(plan.slots).size == crowd
+}
+
+test "so is halving a large slot, whichever of its occupants can leave" {
+  leaving = each(0, 1)
+  var rack = Rack<Int, Int>.new()
+  rack.declare(-1, 2 * crowd)
+  for item in 0..2 * crowd {
+    rack.declare(item, if item / crowd == leaving { 1 } else { 0 })
+    _ = rack.insert(item, [-1, item])
+  }
+
+  expect rack.revise(Revision { capacities: [Capacity { slot: -1, capacity: crowd }] }).moves.size
+    == crowd
+}
+
+test "a small revision doesn't read a large slot that it has no need to" {
+  var rack = Rack<Int, Int>.new()
+  rack.declare(0, crowd)
+  for item in 0..crowd { _ = rack.insert(item, [0]) }
+  for item in 0..crowd {
+    swap = Revision {
+      departures: [item],
+      arrivals: [Arrival { item: crowd + item, accepted: [0] }],
+    }
+
+    expect rack.revise(swap).slots == [0]
+  }
 }

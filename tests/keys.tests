@@ -1,6 +1,6 @@
 // Uses a rack with keys other than numbers and letters.
 import random
-import slotting { Move, Placement, Rack, Shortage }
+import slotting { Arrival, Capacity, Move, Placement, Rack, Revision, Shortage }
 
 data Gear { name: Text, serial: Int }
 type Side = left | right
@@ -60,11 +60,16 @@ fn history<Item: Key + Copy + Owned, Slot: Key + Copy + Owned>(
     accepted = List.filled_by(2 + rng.below(2), _ => slots[rng.below(slots.size)])
     var moves = List<Move<Item, Slot>>()
     {
-      match rng.below(10) {
+      match rng.below(12) {
         0 => _ = rack.remove(item)
         1 => if rack.is_pinned(item) { rack.unpin(item) } else { rack.pin(item) }
         2 => moves = rack.close(slot)
         3 | 4 => rack.declare(slot, 2)
+        5 | 6 => moves = rack.revise(Revision {
+          departures: rack.items().filter(_ => rng.below(8) == 0),
+          capacities: [Capacity { slot, capacity: rng.below(4) }],
+          arrivals: [Arrival { item, accepted }],
+        }).moves
         else => moves = rack.insert(item, accepted).moves
       }
     } catch failure {

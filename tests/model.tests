@@ -380,3 +380,36 @@ test "closing large slots agrees with a least-cost flow" (seed: u32) {
   pair.close(slot)
   pair.model.expect_matches(pair.rack)
 }
+
+// Shrinks or grows a few slots, and brings in items that compete for the full ones.
+fn Pair.large_revision(self, edit rng: random.Rng) -> Revision<Int, Int> {
+  var revision = Revision<Int, Int> {}
+  for slot, capacity in @model.capacities {
+    if rng.below(8) == 0 {
+      pinned = @model.pinned_in(slot).size
+      revision.capacities.push(Capacity { slot, capacity: pinned + rng.below(capacity + 3) })
+    }
+  }
+
+  for piece in @model.pieces {
+    if rng.below(40) == 0 { revision.departures.push(piece.id) }
+  }
+
+  for at in 0..rng.below(2 * @model.capacities[0] + 1) {
+    accepted = List.filled_by(1 + rng.below(3), _ => rng.below(28))
+    revision.arrivals.push(Arrival { item: @next_id + at, accepted })
+  }
+
+  revision
+}
+
+// These are large enough to have rounds.
+test "large revisions agree with a least-cost flow" (seed: u32) {
+  var rng = random.new(seed)
+  var pair = row_pair(edit rng)
+  pair.pin_some_outside(0, 10, edit rng)
+  for _ in 0..2 {
+    pair.revise(pair.large_revision(edit rng))
+    pair.model.expect_matches(pair.rack)
+  }
+}
