@@ -8,6 +8,7 @@ part src/chain, src/goal, src/draft, src/network, src/search, src/layers, src/sh
 part src/changes, src/terms
 part proofs/chain
 part proofs/counting
+part proofs/network
 
 // Items and slots are both keys of the caller's own types.
 pub type Rack<Item: Key + Copy + Owned, Slot: Key + Copy + Owned> {

@@ -29,24 +29,65 @@ type Network {
   // Whether all of its occupants that may move are pieces.
   is_read: List<Bool> = [],
 }
+  claim @places.size == @pieces.size
+  claim @capacities.size == @held.size == @prices.size == @is_read.size
+  claim every capacity in @capacities { capacity <= Size.largest() + @pieces.size }
+  claim every piece in @pieces {
+    (piece.home == nowhere or piece.choices.has(piece.home))
+      and every node in piece.choices { 0 <= node < @held.size }
+  }
+  // Where a piece is and what a node holds agree.
+  claim every piece, place in @places {
+    place == nowhere or (@pieces[piece].choices.has(place) and @held[place].has(piece))
+  }
+  claim every node, held in @held {
+    every piece in held { 0 <= piece < @places.size and @places[piece] == node }
+  }
 
 fn Network.add_node(edit self, capacity: Int) {
+  spec start = old self
+
+  proved require start.is_sound(), capacity <= Size.largest()
+  claim @is_sound() and @extends(start)
+  claim @capacities == start.capacities + [capacity] and identical(@pieces, start.pieces)
+  claim every node: Int {
+    @has_read(node) == start.has_read(node) and @load(node) == start.load(node)
+  }
+
   @capacities.push(capacity)
   @held.push(Set())
   @prices.push(0)
   @is_read.push(false)
+  proof extending_keeps_choices(start, self)
 }
 
 // Adds a piece, which stays at home unless that has a surplus. It doesn't matter which ones are
 // left waiting, since a chain can send one back and push another out instead.
 fn Network.add_piece(edit self, home: Int, take choices: List<Int>) {
+  spec start = old self
+
+  proved require start.is_sound(), every node in choices { start.is_node(node) }
+  proved require home == nowhere or (choices.has(home) and not start.has_read(home))
+  claim @is_sound() and @extends(start) and identical(@is_read, start.is_read)
+  claim @pieces.size == start.pieces.size + 1
+    and @pieces[start.pieces.size].home == home
+    and identical(@pieces[start.pieces.size].choices, old choices)
+  claim @is_at(start.pieces.size, if start.capacity(home) < 0 { nowhere } else { home })
+  claim every node: Int {
+    @capacity(node) == start.capacity(node) + Int(node == home and home != nowhere)
+  }
+
+  claim if home == nowhere { identical(@held, start.held) }
+
   piece = @pieces.size
   @pieces.push(Piece { home, choices })
   @places.push(nowhere)
-  if home == nowhere { return }
+  if home != nowhere {
+    @capacities[home] += 1
+    if @has_room(home) { @send(Step { piece, from: nowhere, to: home }) }
+  }
 
-  @capacities[home] += 1
-  if @has_room(home) { @send(Step { piece, from: nowhere, to: home }) }
+  proof extending_keeps_choices(start, self)
 }
 
 fn Network.has_room(self, node: Int) -> Bool { @held[node].size < @capacities[node] }
@@ -70,6 +111,13 @@ fn Network.raise_prices(edit self, search: Search, free: Int) {
 
 // Returns none unless the piece is an arrival, and one of its choices has room.
 fn Network.first_with_room(self, piece: Int) -> Int? {
+  proved require @is_sound(), @is_piece(piece)
+  claim if result is some(to) {
+    @is_favored(piece, to) and @is_preferred(piece, to) and not @is_full(to)
+  } else {
+    every node: Int { @is_preferred(piece, node) }
+  }
+
   if @pieces[piece].home != nowhere { return none }
   @pieces[piece].choices.first_where(node => @has_room(node))
 }
@@ -78,7 +126,16 @@ fn Network.first_with_room(self, piece: Int) -> Int? {
 // node. A node that's full stays full, so no arrival is left with a free place that it would
 // prefer.
 fn Network.cut_short(self, take chain: List<Step>) -> List<Step> {
+  spec whole = old chain
+
+  proved require @is_sound(), @leads_to_room(whole)
+  claim @leads_to_room(result) and result[0].piece == whole[0].piece
+  claim every step in result { @is_preferred(step.piece, step.to) }
+
   for at in 0..chain.size {
+    invariant identical(chain, whole)
+    invariant every step in chain[..at] { @is_preferred(step.piece, step.to) }
+
     if @first_with_room(chain[at].piece) is some(to) {
       chain.truncate(at + 1)
       chain[at].to = to
@@ -91,10 +148,41 @@ fn Network.cut_short(self, take chain: List<Step>) -> List<Step> {
 
 // Takes the steps of a chain that leads from a waiting piece to a node that has room.
 fn Network.follow(edit self, chain: [Step]) {
-  for step in chain { @send(step) }
+  spec start = old self
+
+  proved require start.is_sound(), start.leads_to_room(chain)
+  proved require every step in chain { start.is_preferred(step.piece, step.to) }
+  claim @is_sound() and identical(@prices, start.prices) and @follows_from(start)
+  claim not @is_at(chain[0].piece, nowhere) and @count_waiting() == start.count_waiting() - 1
+
+  for at, step in chain {
+    invariant @is_cheapest() and identical(@prices, start.prices) and @follows_from(start)
+    invariant at == 0 or not @is_at(chain[0].piece, nowhere)
+    invariant @count_waiting() == start.count_waiting() - Int(at > 0)
+    invariant every piece, place in @places { place == nowhere or start.is_preferred(piece, place) }
+
+    // The steps so far have left one piece too many in the node that they end at.
+    invariant every node: Int {
+      @load(node) == start.load(node) + Int(at > 0 and node == end_of(chain[..at]))
+    }
+
+    invariant every later in at..chain.size { @is_at(chain[later].piece, chain[later].from) }
+
+    @send(step)
+  }
 }
 
 fn Network.send(edit self, step: Step) {
+  spec start = old self
+
+  proved require start.is_at(step.piece, step.from), start.accepts(step.piece, step.to)
+  claim @follows_from(start) and identical(@prices, start.prices)
+  claim @places == start.places.with_item_at(step.piece, step.to)
+  claim every node: Int {
+    @load(node)
+      == start.load(node) + Int(node == step.to) - Int(node == step.from and node != nowhere)
+  }
+
   if step.from != nowhere { @held[step.from].swap_remove(step.piece) }
   @held[step.to].add(step.piece)
   @places[step.piece] = step.to
