@@ -9,6 +9,7 @@ part src/changes, src/terms
 part proofs/chain
 part proofs/counting
 part proofs/network
+part proofs/search
 
 // Items and slots are both keys of the caller's own types.
 pub type Rack<Item: Key + Copy + Owned, Slot: Key + Copy + Owned> {

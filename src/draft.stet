@@ -96,7 +96,7 @@ fn Draft.house_all(edit self) fails NoRoom {
 fn Draft.house(edit self, piece: Int, edit search: Search) fails NoRoom {
   free = @find_room([piece], edit search) else fail NoRoom { nodes: search.reached }
   @network.raise_prices(search, free)
-  @network.follow(@network.cut_short(search.chain_to(free)))
+  @network.follow(@network.cut_short(@network.chain_to(free, search)))
 }
 
 // Makes one search for all of these waiting pieces, and follows the chains that its prices favor.
@@ -111,15 +111,15 @@ fn Draft.house_many(edit self, take waiting: List<Int>, edit search: Search) {
 // that has room.
 fn Draft.find_room(edit self, waiting: [Int], edit search: Search) -> Int? {
   search.restart()
-  search.routes.grow_to(@slots.size, none)
-  for piece in waiting { @network.offer_routes(piece, nowhere, edit search) }
+  search.cover(@slots.size)
+  @network.explore(nowhere, waiting, edit search)
   loop {
     node = try search.settle_cheapest()
     if @network.has_room(node) { return node }
 
     @read_node(node)
-    search.routes.grow_to(@slots.size, none)
-    for piece in @network.held[node] { @network.offer_routes(piece, node, edit search) }
+    search.cover(@slots.size)
+    @network.explore(node, @network.held[node].keys(), edit search)
   }
 }
 

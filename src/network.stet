@@ -102,8 +102,25 @@ fn Network.cost(self, piece: Int, node: Int) -> Int {
 
 // Makes every node that a search passed through as dear to reach as the one that it ended at.
 fn Network.raise_prices(edit self, search: Search, free: Int) {
+  spec start = old self
+  spec routes = search.routes
+
+  proved require start.are_linked(routes), start.are_costed(routes), is_settled_at(routes, free)
+  proved require start.price(free) == 0
+  claim @follows_from(start) and identical(@places, start.places) and identical(@held, start.held)
+  claim every node: Int {
+    @price(node) == start.price(node) + rise(routes, node, cost_to(routes, free))
+  }
+
   final_cost = search.route_to(free).cost
-  for node in search.reached {
+  for at, node in search.reached {
+    invariant @prices.size == start.prices.size
+    invariant every each: Int {
+      @price(each)
+        == start.price(each)
+          + if search.reached[..at].has(each) { rise(routes, each, final_cost) } else { 0 }
+    }
+
     cost = search.route_to(node).cost
     if cost < final_cost { @prices[node] += final_cost - cost }
   }

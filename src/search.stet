@@ -12,6 +12,9 @@ type Route {
   is_settled: Bool = false,
 }
 
+// The routes by node.
+type Routes = List<Route?>
+
 // A route that's waiting to be extended. The cheapest comes first, then one that ends the search,
 // then the shortest, and then the one whose node was met first.
 type Candidate { cost: Int, is_full: Bool, length: Int, node: Int }
@@ -19,44 +22,171 @@ Candidate is Ordered
 
 // One of these serves for all of a draft's searches, so that a short one needn't clear every route.
 type Search {
-  routes: List<Route?> = [],
+  routes: Routes = [],
   // The nodes that have routes.
   reached: List<Int> = [],
   queue: Heap<Candidate> = Heap(),
   // Roughly how many steps the searches have looked at.
   effort: Int = 0,
 }
+  claim @reached.all_distinct(node => node)
+  claim every node: Int { @reached.has(node) == (route_at(@routes, node) is not none) }
+  claim is_heap(@queue.items(), (a, b) => a < b)
+  // A route that has been bettered leaves its dearer candidate in the queue.
+  claim every candidate in @queue.items() {
+    route_at(@routes, candidate.node) is some(route) and route.cost <= candidate.cost
+  }
+  claim every node: Int {
+    if route_at(@routes, node) is some(route) and not route.is_settled {
+      any candidate in @queue.items() { candidate.node == node and candidate.cost == route.cost }
+    }
+  }
+
+spec fn route_at(routes: Routes, node: Int) -> Route? {
+  if 0 <= node < routes.size { routes[node] } else { none }
+}
+
+spec fn count_settled(routes: Routes) -> Int {
+  routes.count(entry => entry is some(route) and route.is_settled)
+}
+
+// Whether the routes differ only in that this node's is settled, and it was the cheapest of those
+// that weren't. With no node, they were all settled already.
+spec fn is_next_settled(known: Routes, routes: Routes, settled: Int?) -> Bool {
+  routes.size == known.size
+    and (every other: Int {
+      settled == other or route_at(routes, other) == route_at(known, other)
+    })
+    and count_settled(routes) == count_settled(known) + Int(settled is not none)
+    and match settled {
+      none => every other: Int { route_at(known, other)?.is_settled else true }
+      some(node) => route_at(known, node) is some(route)
+        and not route.is_settled
+        and route_at(routes, node) == Route { ..route, is_settled: true }
+        and every other: Int {
+          if route_at(known, other) is some(rival) { rival.is_settled or route.cost <= rival.cost }
+        }
+    }
+}
 
 // Queuing a route takes about as long as looking at this many steps.
 const queuing_effort = 4
 
 fn Search.restart(edit self) {
-  for node in @reached { @routes[node] = none }
+  claim @routes.size == (old @routes).size and every node: Int { route_at(@routes, node) is none }
+
+  for at, node in @reached {
+    invariant @routes.size == (old @routes).size
+    invariant every other: Int {
+      route_at(@routes, other) is none or @reached[at..].has(other)
+    }
+
+    @routes[node] = none
+  }
+
   @reached.clear()
   @queue.clear()
+}
+
+// Makes room for the routes to this many nodes.
+fn Search.cover(edit self, node_count: Size) {
+  claim @routes.size == max((old @routes).size, node_count)
+  claim every node: Int { route_at(@routes, node) == route_at(old @routes, node) }
+  claim count_settled(@routes) == count_settled(old @routes)
+
+  @routes.grow_to(node_count, none)
 }
 
 fn Search.route_to(self, node: Int) -> Route { @routes[node] else never }
 
 fn Search.add_effort(edit self, more: Size) { @effort = @effort.saturating_add(more) }
 
+// Offers every step that these pieces could take out of a settled node, or out of nowhere.
+fn Network.explore(self, from: Int, pieces: [Int], edit search: Search) {
+  spec known = old search.routes
+
+  proved require @is_cheapest(),
+    @are_ready(known, from),
+    every piece in pieces { @is_at(piece, from) }
+  claim @are_extended(known, search.routes, from)
+  claim every piece in pieces { @is_offered(search.routes, piece, from) }
+  claim every node: Int {
+    if route_at(search.routes, node) is some(route) {
+      route_at(known, node) == route or pieces.has(route.step.piece)
+    }
+  }
+
+  for at, piece in pieces {
+    invariant @are_extended(known, search.routes, from)
+    invariant every done in pieces[..at] { @is_offered(search.routes, done, from) }
+    invariant every node: Int {
+      if route_at(search.routes, node) is some(route) {
+        route_at(known, node) == route or pieces.has(route.step.piece)
+      }
+    }
+
+    spec earlier = search.routes
+    @offer_routes(piece, from, edit search)
+    proof extensions_add_up(self, known, earlier, search.routes, from)
+    proof offers_stay_made(self, earlier, search.routes)
+  }
+}
+
 // Extends the route to a piece's place by each step that the piece could take, and keeps those that
 // are the best so far.
 fn Network.offer_routes(self, piece: Int, from: Int, edit search: Search) {
+  spec known = old search.routes
+
+  proved require @is_cheapest(), @is_at(piece, from), @are_ready(known, from)
+  claim @are_extended(known, search.routes, from) and @is_offered(search.routes, piece, from)
+  claim every node: Int {
+    if route_at(search.routes, node) is some(route) {
+      route_at(known, node) == route or route.step.piece == piece
+    }
+  }
+
   choices = @pieces[piece].choices
   search.add_effort(choices.size)
   cost_so_far = if from == nowhere { 0 } else { search.route_to(from).cost }
   length = if from == nowhere { 1 } else { search.route_to(from).length + 1 }
   cost_of_leaving = cost_so_far - @cost(piece, from)
-  for to in choices {
+  for at, to in choices {
+    invariant @are_extended(known, search.routes, from)
+    invariant every node: Int {
+      if route_at(search.routes, node) is some(route) {
+        route_at(known, node) == route or route.step.piece == piece
+      }
+    }
+
+    invariant every done in choices[..at] {
+      route_at(search.routes, done) is some(route)
+        and route.cost <= @cost_by(known, piece, from, done)
+    }
+
     cost = cost_of_leaving + @cost(piece, to)
     if search.routes[to] is some(last) and last.cost <= cost { continue }
-    search.offer(Route { cost, step: Step { piece, from, to }, length }, not @has_room(to))
+
+    spec earlier = search.routes
+    step = Step { piece, from, to }
+    search.offer(Route { cost, step, length }, not @has_room(to))
+    proof offer_extends_routes(self, earlier, search.routes, step)
+    proof extensions_add_up(self, known, earlier, search.routes, from)
   }
 }
 
 // Records the first route to a node, or one that's cheaper than the last.
 fn Search.offer(edit self, route: Route, is_full: Bool) {
+  spec known = old @routes
+
+  proved require 0 <= route.step.to < known.size, not route.is_settled
+  proved require if route_at(known, route.step.to) is some(last) { route.cost < last.cost }
+  claim @routes.size == known.size and route_at(@routes, route.step.to) == route
+  claim every other: Int {
+    other == route.step.to or route_at(@routes, other) == route_at(known, other)
+  }
+
+  claim count_settled(@routes) == count_settled(known) - Int(is_settled_at(known, route.step.to))
+
   node = route.step.to
   if @routes[node] is none { @reached.push(node) }
   @routes[node] = route
@@ -66,7 +196,25 @@ fn Search.offer(edit self, route: Route, is_full: Bool) {
 
 // Settles the cheapest route that's waiting, and returns its node.
 fn Search.settle_cheapest(edit self) -> Int? {
+  spec known = old @routes
+
+  claim terminates
+  claim is_next_settled(known, @routes, result)
+
   while @queue.pop((a, b) => a < b) is some(candidate) {
+    invariant identical(@routes, known) and is_heap(@queue.items(), (a, b) => a < b)
+    invariant every waiting in @queue.items() {
+      route_at(@routes, waiting.node) is some(route) and route.cost <= waiting.cost
+    }
+
+    invariant every node: Int {
+      if route_at(@routes, node) is some(route) and not route.is_settled {
+        any waiting in @queue.items() { waiting.node == node and waiting.cost == route.cost }
+      }
+    }
+
+    decreases @queue.size
+
     edit route = @routes[candidate.node] else never
     if route.is_settled { continue }
     route.is_settled = true
@@ -77,10 +225,29 @@ fn Search.settle_cheapest(edit self) -> Int? {
 }
 
 // Returns the steps of the route to a settled node, starting with the waiting piece's.
-fn Search.chain_to(self, free: Int) -> List<Step> {
+fn Network.chain_to(self, free: Int, search: Search) -> List<Step> {
+  spec routes = search.routes
+
+  proved require @are_linked(routes), @favors(routes), is_settled_at(routes, free)
+  claim terminates
+  claim @is_chain(result) and not result.is_empty() and end_of(result) == free
+  claim route_at(routes, result[0].to)?.step == result[0]
+
   var steps = List<Step>(), node = free
   while node != nowhere {
-    step = @route_to(node).step
+    invariant node == nowhere or is_settled_at(routes, node)
+    invariant node == (steps.last()?.from else free)
+    invariant every at, step in steps {
+      @is_at(step.piece, step.from)
+        and @is_favored(step.piece, step.to)
+        and route_at(routes, step.to)?.step == step
+        and step.to == (if at == 0 { free } else { steps[at - 1].from })
+        and at + 1 + length_to(routes, step.from) == length_to(routes, free)
+    }
+
+    decreases length_to(routes, node)
+
+    step = search.route_to(node).step
     steps.push(step)
     node = step.from
   }
