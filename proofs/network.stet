@@ -112,6 +112,26 @@ spec fn Network.favors_exits(self, layers: Layers) -> Bool {
     }
 }
 
+spec fn Layers.depth_of(self, node: Int) -> Int? {
+  if @by_node.get(node + 1) is some(some(layer)) { layer.depth } else { none }
+}
+
+spec fn Layers.count_untried(self) -> Int {
+  @by_node.sum(entry => if entry is some(layer) { max(layer.end - layer.start, 0) } else { 0 })
+}
+
+// Whether `reached` has an entry for each layer, and no layer is deeper than there are layers.
+spec fn Layers.is_listed(self) -> Bool {
+  @reached.size == @by_node.count(entry => entry is not none)
+    and every node in @reached { @depth_of(node) is some(depth) and depth < @reached.size }
+}
+
+spec fn Layers.extends(self, earlier: Layers) -> Bool {
+  earlier.reached.size <= @reached.size and earlier.exits.size <= @exits.size and every node: Int {
+    earlier.depth_of(node) is none or @depth_of(node) == earlier.depth_of(node)
+  }
+}
+
 // New pieces and nodes leave the earlier pieces where they cost least, and where they prefer.
 proof fn extending_keeps_choices(earlier: Network, later: Network) {
   require later.extends(earlier)

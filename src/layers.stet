@@ -22,11 +22,26 @@ type Layers {
 
 // Houses all of these pieces that it can at today's prices, and returns the effort that it took.
 fn Network.house_in_layers(edit self, take waiting: List<Int>) -> Int {
+  spec start = old self
+
+  proved require start.is_sound(), every piece in waiting { start.is_piece(piece) }
+  claim terminates
+  claim @is_sound() and @follows_from(start)
+
   var effort = 0
   loop {
+    invariant @is_sound() and @follows_from(start)
+    invariant every piece in waiting { @is_piece(piece) }
+    decreases waiting.size
+
     var layers = @layers_from(waiting)
     effort = effort.saturating_add(layers.effort)
-    while @next_chain(edit layers) is some(chain) { @follow(@cut_short(chain)) }
+    while @next_chain(edit layers) is some(chain) {
+      invariant @is_sound() and @follows_from(start) and @favors_exits(layers)
+      decreases @count_waiting()
+
+      @follow(@cut_short(chain))
+    }
 
     count = waiting.size
     waiting.retain(piece => @is_waiting(piece))
@@ -36,16 +51,23 @@ fn Network.house_in_layers(edit self, take waiting: List<Int>) -> Int {
 
 // Sorts the nodes that these pieces' chains could pass through into layers.
 fn Network.layers_from(self, waiting: [Int]) -> Layers {
+  proved require @is_cheapest(), every piece in waiting { @is_piece(piece) }
+  claim terminates
+  claim @favors_exits(result)
+
   by_node = [some(Layer { depth: 0 })] + List<Layer?>.filled(@prices.size, none)
   var layers = Layers { by_node, reached: [nowhere], effort: @prices.size }, next = 0
   while next < layers.reached.size {
+    invariant @favors_exits(layers) and layers.is_listed() and 0 <= next
+    decreases layers.by_node.size - next
+
     from = layers.reached[next]
     depth = (layers.by_node[from + 1] else never).depth
     start = layers.exits.size
     if from == nowhere {
-      for piece in waiting { @add_exits(piece, depth + 1, edit layers) }
+      @add_exits(waiting, depth + 1, edit layers)
     } else {
-      for piece in @held[from] { @add_exits(piece, depth + 1, edit layers) }
+      @add_exits(@held[from].keys(), depth + 1, edit layers)
     }
 
     layers.by_node[from + 1] = Layer { depth, start, end: layers.exits.size }
@@ -55,34 +77,62 @@ fn Network.layers_from(self, waiting: [Int]) -> Layers {
   layers
 }
 
-// Lists each step that takes a piece to where it costs least, if that has room or is at this depth.
-fn Network.add_exits(self, piece: Int, depth: Size, edit layers: Layers) {
-  choices = @pieces[piece].choices
-  layers.effort = layers.effort.saturating_add(choices.size)
-  least = if @is_waiting(piece) {
-    choices.map(to => @cost(piece, to)).min()
-  } else {
-    @cost(piece, @places[piece])
+// Lists each step that takes one of these pieces to where it costs least, if that has room or is at
+// this depth.
+fn Network.add_exits(self, pieces: [Int], depth: Size, edit layers: Layers) {
+  spec start = old layers
+
+  proved require @is_cheapest(), every piece in pieces { @is_piece(piece) }
+  proved require @favors_exits(start), start.is_listed(), depth <= start.reached.size
+  claim @favors_exits(layers) and layers.is_listed() and layers.extends(start)
+
+  for piece in pieces {
+    invariant @favors_exits(layers) and layers.is_listed() and layers.extends(start)
+
+    choices = @pieces[piece].choices
+    layers.effort = layers.effort.saturating_add(choices.size)
+    least = @least_cost(piece)
+    for to in choices {
+      invariant @favors_exits(layers) and layers.is_listed() and layers.extends(start)
+
+      if to == @places[piece] or @cost(piece, to) != least { continue }
+      if layers.by_node[to + 1] is none {
+        layers.by_node[to + 1] = Layer { depth }
+        layers.reached.push(to)
+      }
+
+      if layers.by_node[to + 1]?.depth == depth or @has_room(to) {
+        layers.exits.push(Exit { piece, to })
+      }
+    }
+  }
+}
+
+// Returns none if the piece accepts no node.
+fn Network.least_cost(self, piece: Int) -> Int? {
+  proved require @is_cheapest(), @is_piece(piece)
+  claim every node: Int {
+    if result == @cost_for(piece, node) { @is_best(piece, node) }
   }
 
-  for to in choices {
-    if to == @places[piece] or @cost(piece, to) != least { continue }
-    if layers.by_node[to + 1] is none {
-      layers.by_node[to + 1] = Layer { depth }
-      layers.reached.push(to)
-    }
-
-    if layers.by_node[to + 1]?.depth == depth or @has_room(to) {
-      layers.exits.push(Exit { piece, to })
-    }
-  }
+  if not @is_waiting(piece) { return @cost(piece, @places[piece]) }
+  @pieces[piece].choices.map(node => @cost(piece, node)).min()
 }
 
 // Returns a chain of untried steps that ends in a node with room, and backs out of dead ends on the
 // way.
 fn Network.next_chain(self, edit layers: Layers) -> List<Step>? {
+  proved require @favors_exits(layers)
+  claim terminates
+  claim @favors_exits(layers)
+  claim if result is some(chain) { @leads_to_room(chain) }
+
   var chain = List<Step>()
   loop {
+    invariant @favors_exits(layers) and @is_chain(chain)
+    invariant every at, step in chain { layers.depth_of(step.from) == at }
+    decreases (layers.count_untried(), chain.size)
+
     from = chain.last()?.to else nowhere
     exit = layers.take_untried(from, chain.size) else {
       _ = try chain.pop()
