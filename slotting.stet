@@ -10,6 +10,7 @@ part proofs/chain
 part proofs/counting
 part proofs/network
 part proofs/search
+part proofs/draft
 
 // Items and slots are both keys of the caller's own types.
 pub type Rack<Item: Key + Copy + Owned, Slot: Key + Copy + Owned> {

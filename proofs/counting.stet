@@ -22,14 +22,6 @@ proof fn count_either<T: Exact>(
   claim xs.count(either) == xs.count(first) + xs.count(second)
 }
 
-// If two tests differ on one item at most, of a list without repeats, so do their counts.
-proof fn count_differs_for<T: Key>(xs: [T], one: T, first: fn(T) -> Bool, second: fn(T) -> Bool) {
-  require xs.all_distinct(x => x), xs.has(one), every x in xs { x == one or first(x) == second(x) }
-  claim xs.count(first) - Int(first(one)) == xs.count(second) - Int(second(one))
-
-  if xs.find(one) is some(at) { count_differs_at(xs, at, first, second) }
-}
-
 proof fn filter_leaves_the_rest<T: Exact>(xs: [T], kept: fn(T) -> Bool, left: fn(T) -> Bool) {
   require every x in xs { kept(x) != left(x) }
   claim xs.filter(kept).size + xs.count(left) == xs.size
@@ -51,6 +43,16 @@ proof fn count_fits_in<T: Key>(xs: [T], passes: fn(T) -> Bool, others: [T]) {
   claim xs.count(passes) <= others.size
 
   pigeonhole(xs.filter(passes), x => x, others)
+}
+
+// If two lists have no repeats, and the same items pass a test of each, the counts are the same.
+proof fn counts_agree<T: Key>(xs: [T], first: fn(T) -> Bool, ys: [T], second: fn(T) -> Bool) {
+  require xs.all_distinct(x => x), every x in xs { not first(x) or (ys.has(x) and second(x)) }
+  require ys.all_distinct(y => y), every y in ys { not second(y) or (xs.has(y) and first(y)) }
+  claim xs.count(first) == ys.count(second)
+
+  count_fits_in(xs, first, ys.filter(second))
+  count_fits_in(ys, second, xs.filter(first))
 }
 
 spec fn is_among<Slot: Key>(slot: Slot?, slots: [Slot]) -> Bool {

@@ -83,6 +83,11 @@ spec fn Network.extends(self, earlier: Network) -> Bool {
     }
 }
 
+// Whether all of the new pieces are in this node.
+spec fn Network.has_gained_only_in(self, node: Int, earlier: Network) -> Bool {
+  every piece in earlier.pieces.size..@pieces.size { @is_at(piece, node) }
+}
+
 // Whether a step is allowed, and takes its piece to where it costs least.
 spec fn Network.is_favored(self, piece: Int, to: Int) -> Bool {
   @accepts(piece, to) and @is_best(piece, to)

@@ -234,8 +234,7 @@ proof fn reading_keeps_search(
   read_node: Int,
 ) {
   require earlier.has_searched(known, waiting, read_node), earlier.are_ready(known, read_node)
-  require later.extends(earlier),
-    every piece in earlier.pieces.size..later.pieces.size { later.is_at(piece, read_node) }
+  require later.extends(earlier), later.has_gained_only_in(read_node, earlier)
   require routes.size == later.held.size, count_settled(routes) == count_settled(known)
   require every node: Int { route_at(routes, node) == route_at(known, node) }
   claim later.has_searched(routes, waiting, read_node) and later.are_ready(routes, read_node)

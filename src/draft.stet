@@ -23,6 +23,12 @@ const effort_per_piece = 8
 
 // Returns a slot's node, which it adds if the slot is new to the draft.
 fn Draft.node_for(edit self, slot: Slot) -> Int {
+  spec start = old self
+
+  proved require start.is_faithful(), start.network.is_sound(), start.goal.is_declared(slot)
+  claim @slot_at(result) == slot
+  claim @is_faithful() and @network.is_sound() and @has_only_gained_nodes(start)
+
   if @slots.position(slot) is some(node) { return node }
   @slots.add(slot)
   @network.add_node(@goal.capacity(slot) - @goal.kept_in(slot))
@@ -30,22 +36,82 @@ fn Draft.node_for(edit self, slot: Slot) -> Int {
 }
 
 fn Draft.add_item(edit self, item: Item, home: Int, accepted: [Slot]) {
+  spec start = old self
+
+  proved require start.is_faithful(), start.network.is_sound()
+  proved require start.goal.is_movable(item),
+    not start.items.has(item),
+    accepted == start.goal.accepted(item)
+  proved require start.slot_at(home) == start.goal.rack.slot_of(item),
+    home == nowhere or (start.network.is_node(home) and not start.network.has_read(home))
+  claim @is_faithful() and @network.is_sound() and @grows_from(start)
+  claim @network.extends(start.network) and @has_read_like(start)
+  claim @items.keys() == start.items.keys() + [item] and every other: Item {
+    @items.has(other) == (other == item or start.items.has(other))
+  }
+
+  claim @network.is_at(
+    start.items.size,
+    if start.network.capacity(home) < 0 { nowhere } else { home },
+  )
+  claim if home == nowhere {
+    every node: Int { @network.load(node) == start.network.load(node) }
+  }
+
   var choices = List<Int>()
   choices.reserve(accepted.size)
-  for slot in accepted { choices.push(@node_for(slot)) }
+  for at, slot in accepted {
+    invariant @is_faithful() and @network.is_sound() and @has_only_gained_nodes(start)
+    invariant choices.size == at
+      and every done, node in choices { @slot_at(node) == accepted[done] }
+
+    spec earlier = @network
+    choices.push(@node_for(slot))
+    proof extending_adds_up(start.network, earlier, @network)
+  }
+
+  spec ready = self
   @items.add(item)
   @network.add_piece(home, choices)
+  proof extending_adds_up(start.network, ready.network, @network)
+  prove every slot: Slot {
+    @count_from(slot) == ready.count_from(slot) + Int(@goal.rack.slot_of(item) == slot)
+  }
 }
 
 // Makes a piece of each of a node's occupants that may move.
 fn Draft.read_node(edit self, node: Int) {
+  spec start = old self
+
+  proved require start.is_sound(), start.network.is_node(node)
+  claim @is_sound()
+    and @grows_from(start)
+    and @network.extends(start.network)
+    and @network.has_read(node)
+  claim if start.network.capacity(node) >= 0 { @network.has_gained_only_in(node, start.network) }
+  claim every item in @items { start.items.has(item) or @goal.rack.entries.has(item) }
+
   if @network.is_read[node] { return }
   goal = @goal
   if goal.rack.bays.get(@slots.key_at(node)) is some(bay) {
     for item in bay.occupants {
+      invariant @is_faithful() and @network.is_sound() and @grows_from(start)
+      invariant @network.extends(start.network) and @has_read_like(start)
+      invariant every other: Item {
+        @items.has(other)
+          == (start.items.has(other)
+            or (@goal.is_movable(other) and bay.occupants.has(other) and not _rest.has(other)))
+      }
+
+      invariant if start.network.capacity(node) >= 0 {
+        @network.has_gained_only_in(node, start.network)
+      }
+
+      spec earlier = @network
       entry = goal.rack.entries[item]
       if not entry.is_pinned and not goal.departures.has(item) {
         @add_item(item, node, entry.accepted)
+        proof extending_adds_up(start.network, earlier, @network)
       }
     }
   }
@@ -74,9 +140,24 @@ fn Draft.seat(edit self, item: Item, accepted: [Slot]) {
 
 // Finds a place for every piece that's waiting.
 fn Draft.house_all(edit self) fails NoRoom {
+  spec start = old self
+
+  proved require start.is_sound(), start.has_no_surplus()
+  claim terminates
+  claim @is_sound() and @has_no_surplus() and @follows_from(start)
+  claim if succeeds {
+    every piece: Int { not @network.is_at(piece, nowhere) }
+  }
+
+  claim if fails NoRoom(stuck) { @network.is_overcrowded(stuck.nodes) }
+
   waiting = @all_pieces().filter(piece => @network.is_waiting(piece))
   var search = Search {}, round_effort = 0
-  for piece in waiting {
+  for at, piece in waiting {
+    invariant @is_sound() and @has_no_surplus() and @follows_from(start)
+    invariant search.routes.size <= @slots.size
+    invariant every done in waiting[..at] { not @network.is_at(done, nowhere) }
+
     // A round may have housed it already.
     if not @network.is_waiting(piece) { continue }
     @house(piece, edit search)
@@ -94,36 +175,97 @@ fn Draft.house_all(edit self) fails NoRoom {
 
 // Follows the cheapest chain for one waiting piece.
 fn Draft.house(edit self, piece: Int, edit search: Search) fails NoRoom {
+  spec start = old self
+
+  proved require start.is_sound(), start.has_no_surplus(), search.routes.size <= start.slots.size
+  proved require start.network.is_at(piece, nowhere)
+  claim terminates
+  claim @is_sound() and @has_no_surplus() and @follows_from(start)
+  claim search.routes.size <= @slots.size
+  claim if succeeds { not @network.is_at(piece, nowhere) }
+  claim if fails NoRoom(stuck) { @network.is_overcrowded(stuck.nodes) }
+
   free = @find_room([piece], edit search) else fail NoRoom { nodes: search.reached }
+  spec found = @network
   @network.raise_prices(search, free)
+  proof prices_favor_routes(found, @network, search.routes, [piece], free)
   @network.follow(@network.cut_short(@network.chain_to(free, search)))
 }
 
 // Makes one search for all of these waiting pieces, and follows the chains that its prices favor.
 // If it finds no room, the refusal is left to the next piece's own search.
 fn Draft.house_many(edit self, take waiting: List<Int>, edit search: Search) {
+  spec start = old self
+
+  proved require start.is_sound(), start.has_no_surplus(), search.routes.size <= start.slots.size
+  proved require every piece in waiting { start.network.is_at(piece, nowhere) }
+  claim terminates
+  claim @is_sound() and @has_no_surplus() and @follows_from(start)
+  claim search.routes.size <= @slots.size
+
   free = @find_room(waiting, edit search) else return
+  spec found = @network
   @network.raise_prices(search, free)
+  proof prices_favor_routes(found, @network, search.routes, waiting, free)
   search.effort = search.effort.saturating_add(@network.house_in_layers(waiting))
 }
 
 // Settles these waiting pieces' routes from the cheapest up, and returns the first of their nodes
 // that has room.
 fn Draft.find_room(edit self, waiting: [Int], edit search: Search) -> Int? {
+  spec start = old self
+
+  proved require start.is_sound(), start.has_no_surplus(), search.routes.size <= start.slots.size
+  proved require every piece in waiting { start.network.is_at(piece, nowhere) }
+  claim terminates
+  claim @is_sound() and @has_no_surplus() and @follows_from(start)
+  claim if result is some(free) {
+    @network.has_found(search.routes, waiting, free)
+  } else {
+    @network.has_searched(search.routes, waiting, none)
+      and every node in search.reached { is_settled_at(search.routes, node) }
+  }
+
   search.restart()
   search.cover(@slots.size)
   @network.explore(nowhere, waiting, edit search)
+  spec var cost_so_far = 0
   loop {
-    node = try search.settle_cheapest()
+    invariant @is_sound() and @has_no_surplus() and @follows_from(start)
+    invariant @network.has_searched(search.routes, waiting, none)
+      and are_split_at(search.routes, cost_so_far)
+    decreases @goal.rack.bays.size + @goal.capacities.size - count_settled(search.routes)
+
+    proof only_declared_slots_are_nodes(self)
+    spec unsettled = search.routes
+    settled = search.settle_cheapest()
+    proof settling_keeps_search(@network, unsettled, search.routes, waiting, settled, cost_so_far)
+    node = try settled
     if @network.has_room(node) { return node }
 
+    spec unread = @network
+    spec uncovered = search.routes
     @read_node(node)
     search.cover(@slots.size)
+    proof reading_keeps_search(unread, @network, uncovered, search.routes, waiting, node)
+
+    spec known = search.routes
+    spec cost_so_far = cost_to(known, node)
     @network.explore(node, @network.held[node].keys(), edit search)
+    prove every piece: Int {
+      if @network.is_at(piece, node) { @network.held[node].keys().has(piece) }
+    }
+
+    proof exploring_keeps_search(@network, known, search.routes, waiting, node)
   }
 }
 
-fn Draft.all_pieces(self) -> List<Int> { List.filled_by(@items.size, piece => piece) }
+fn Draft.all_pieces(self) -> List<Int> {
+  claim result.size == @items.size and every at, piece in result { piece == at }
+  claim every piece: Int { result.has(piece) == (0 <= piece < @items.size) }
+
+  List.filled_by(@items.size, piece => piece)
+}
 
 // Returns the draft's moves in a workable order. A piece only leaves its home for a cheaper node,
 // so going by the price of the destination puts every move out of a slot before any move into it.

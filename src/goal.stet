@@ -11,6 +11,14 @@ type Goal<Item: Key + Copy + Owned, Slot: Key + Copy + Owned> {
   capacities: Map<Slot, Size>,
   arrivals: Map<Item, List<Slot>>,
 }
+  claim every item in @departures { @rack.entries.has(item) }
+  claim every slot: Slot {
+    (@vacated.get(slot) else 0) == @departures.keys().count(item => @rack.slot_of(item) == slot)
+  }
+  claim every item, accepted in @arrivals {
+    not @rack.entries.has(item)
+      and every slot in accepted { @rack.bays.has(slot) or @capacities.has(slot) }
+  }
 
 fn Rack.goal_of(self, revision: Revision<Item, Slot>) -> Goal<Item, Slot>
     fails Mistake<Item, Slot> {
@@ -48,7 +56,11 @@ fn Goal.plan(self) -> Plan<Item, Slot> fails Shortage<Item, Slot> {
 }
 
 // How many items a slot holds once the departures have gone.
-fn Goal.kept_in(self, slot: Slot) -> Int { @rack.count_in(slot) - (@vacated.get(slot) else 0) }
+fn Goal.kept_in(self, slot: Slot) -> Int {
+  claim result == @kept(slot) and result >= 0 by { kept_counts_occupants(self, slot) }
+
+  @rack.count_in(slot) - (@vacated.get(slot) else 0)
+}
 
 fn Goal.capacity(self, slot: Slot) -> Size {
   @capacities.get(slot) else @rack.capacity_of(slot) else 0

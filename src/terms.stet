@@ -6,6 +6,13 @@ pub spec fn Rack.accepts(self, item: Item, slot: Slot) -> Bool {
   @entries.get(item) is some(entry) and entry.accepted.has(slot)
 }
 
+pub spec fn Rack.occupants(self, slot: Slot) -> [Item] {
+  claim result.all_distinct(item => item) and result.size == @load(slot)
+  claim every item: Item { result.has(item) == (@slot_of(item) == slot) }
+
+  if @bays.get(slot) is some(bay) { bay.occupants.keys() } else { [] }
+}
+
 // How many items a slot holds.
 pub spec fn Rack.load(self, slot: Slot) -> Int { @bays.get(slot)?.occupants.size else 0 }
 
