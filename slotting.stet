@@ -254,6 +254,8 @@ pub fn Rack.revise(edit self, revision: Revision<Item, Slot>) -> Plan<Item, Slot
 // Returns what `revise` would, or fails as it would, and changes nothing.
 pub fn Rack.preview(self, revision: Revision<Item, Slot>) -> Plan<Item, Slot>
     fails Shortage<Item, Slot> | Mistake<Item, Slot> {
+  claim fails Mistake(_) == not @finds_no_mistake_in(revision)
+
   @goal_of(revision).plan()
 }
 

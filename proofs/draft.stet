@@ -2,24 +2,15 @@ part of slotting
 
 // How a draft's network stands for the rack and the revision.
 
-// Whether an item will be in the rack after the revision, and isn't pinned.
-spec fn Goal.is_movable(self, item: Item) -> Bool {
-  @arrivals.has(item)
-    or (@rack.entries.get(item) is some(entry)
-      and not entry.is_pinned
-      and not @departures.has(item))
-}
+spec fn Goal.is_movable(self, item: Item) -> Bool { @rack.can_place(@revision, item) }
 
-spec fn Goal.accepted(self, item: Item) -> [Slot] {
-  if @rack.entries.get(item) is some(entry) { return entry.accepted }
-  if @arrivals.get(item) is some(accepted) { accepted } else { [] }
-}
+spec fn Goal.accepted(self, item: Item) -> [Slot] { @rack.accepted_by(@revision, item) }
 
 spec fn Goal.is_declared(self, slot: Slot) -> Bool { @rack.bays.has(slot) or @capacities.has(slot) }
 
 // The same as `kept_in`.
 spec fn Goal.kept(self, slot: Slot) -> Int {
-  @rack.load(slot) - @departures.keys().count(item => @rack.slot_of(item) == slot)
+  @rack.load(slot) - @revision.departures.count(item => @rack.slot_of(item) == slot)
 }
 
 spec fn Draft.slot_at(self, node: Int) -> Slot? {
@@ -146,7 +137,7 @@ proof fn kept_counts_occupants<Item: Key + Copy + Owned, Slot: Key + Copy + Owne
 
   occupants = goal.rack.occupants(slot)
   counts_agree(
-    goal.departures.keys(),
+    goal.revision.departures,
     item => goal.rack.slot_of(item) == slot,
     occupants,
     item => goal.departures.has(item),

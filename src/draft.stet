@@ -130,9 +130,9 @@ fn Draft.lift_surplus(edit self, slot: Slot) fails Shortage<Item, Slot> {
 }
 
 // Puts an arrival in the first of its slots that has room, or else leaves it waiting.
-fn Draft.seat(edit self, item: Item, accepted: [Slot]) {
+fn Draft.seat(edit self, arrival: Arrival<Item, Slot>) {
   piece = @items.size
-  @add_item(item, nowhere, accepted)
+  @add_item(arrival.item, nowhere, arrival.accepted)
   if @network.first_with_room(piece) is some(to) {
     @network.follow([Step { piece, from: nowhere, to }])
   }

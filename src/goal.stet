@@ -2,57 +2,91 @@ part of slotting
 
 // Checks a revision for mistakes, and plans it. It only reads the rack.
 
-// A revision that has no mistakes, in a form that's quick to look things up in.
+// A revision that has no mistakes, with what's needed to look things up in it quickly.
 type Goal<Item: Key + Copy + Owned, Slot: Key + Copy + Owned> {
   rack: read Rack<Item, Slot>,
+  revision: read Revision<Item, Slot>,
   departures: Set<Item>,
   // How many of the departures each slot has.
   vacated: Map<Slot, Int>,
   capacities: Map<Slot, Size>,
-  arrivals: Map<Item, List<Slot>>,
 }
-  claim every item in @departures { @rack.entries.has(item) }
+  claim @rack.finds_no_mistake_in(@revision)
+  claim every item: Item { @departures.has(item) == @revision.departures.has(item) }
   claim every slot: Slot {
-    (@vacated.get(slot) else 0) == @departures.keys().count(item => @rack.slot_of(item) == slot)
+    (@vacated.get(slot) else 0) == @revision.departures.count(item => @rack.slot_of(item) == slot)
   }
-  claim every item, accepted in @arrivals {
-    not @rack.entries.has(item)
-      and every slot in accepted { @rack.bays.has(slot) or @capacities.has(slot) }
+  claim every slot: Slot {
+    (@capacities.get(slot) else @rack.capacity_of(slot)) == @rack.new_capacity(@revision, slot)
   }
 
 fn Rack.goal_of(self, revision: Revision<Item, Slot>) -> Goal<Item, Slot>
     fails Mistake<Item, Slot> {
+  claim succeeds == @finds_no_mistake_in(revision)
+  claim if succeeds {
+    identical(result.rack, self) and identical(result.revision, revision)
+  }
+
   var departures = Set<Item>(), vacated = Map<Slot, Int>()
-  for item in revision.departures {
-    if not @entries.has(item) { fail :unknown_item(item) }
+  for at, item in revision.departures {
+    invariant revision.departures[..at].all_distinct(each => each)
+      and every each in revision.departures[..at] { @entries.has(each) }
+    invariant every each: Item { departures.has(each) == revision.departures[..at].has(each) }
+    invariant every slot: Slot {
+      (vacated.get(slot) else 0) == revision.departures[..at].count(each => @slot_of(each) == slot)
+    }
+
+    entry = @entries.get(item) else fail :unknown_item(item)
     if not departures.add(item) { fail :repeated_departure(item) }
-    vacated.increment(@entries[item].slot)
+    vacated.increment(entry.slot)
   }
 
   var capacities = Map<Slot, Size>()
-  for change in revision.capacities {
+  for at, change in revision.capacities {
+    invariant revision.capacities[..at].all_distinct(each => each.slot)
+    invariant every each in revision.capacities[..at] { capacities.get(each.slot) == each.capacity }
+    invariant every slot, _ in capacities {
+      any each in revision.capacities[..at] { each.slot == slot }
+    }
+
     if capacities.has(change.slot) { fail :repeated_capacity(change.slot) }
     capacities[change.slot] = change.capacity
   }
 
-  var arrivals = Map<Item, List<Slot>>()
-  for arrival in revision.arrivals {
-    if @entries.has(arrival.item) { fail :duplicate_item(arrival.item) }
-    if arrivals.has(arrival.item) { fail :repeated_arrival(arrival.item) }
-    unknown = arrival.accepted.first_where(slot => not @bays.has(slot) and not capacities.has(slot))
-    if unknown is some(slot) { fail :unknown_slot(slot) }
-    arrivals[arrival.item] = arrival.accepted
+  prove every slot: Slot {
+    (capacities.get(slot) else @capacity_of(slot)) == @new_capacity(revision, slot)
   }
 
-  Goal { rack: self, departures, vacated, capacities, arrivals }
+  var arrivals = Set<Item>()
+  for at, arrival in revision.arrivals {
+    invariant revision.arrivals[..at].all_distinct(each => each.item)
+    invariant every item: Item {
+      arrivals.has(item) == any each in revision.arrivals[..at] { each.item == item }
+    }
+
+    invariant every each in revision.arrivals[..at] {
+      not @entries.has(each.item)
+        and every slot in each.accepted { @new_capacity(revision, slot) is not none }
+    }
+
+    if @entries.has(arrival.item) { fail :duplicate_item(arrival.item) }
+    if not arrivals.add(arrival.item) { fail :repeated_arrival(arrival.item) }
+    unknown = arrival.accepted.first_where(slot => not @bays.has(slot) and not capacities.has(slot))
+    if unknown is some(slot) { fail :unknown_slot(slot) }
+  }
+
+  Goal { rack: self, revision, departures, vacated, capacities }
 }
 
 fn Goal.plan(self) -> Plan<Item, Slot> fails Shortage<Item, Slot> {
   var draft = Draft { goal: self }
   for slot, _ in @capacities { draft.lift_surplus(slot) }
-  for item, accepted in @arrivals { draft.seat(item, accepted) }
+  for arrival in @revision.arrivals { draft.seat(arrival) }
   draft.house_all() catch NoRoom(stuck) { fail draft.shortage_in(stuck.nodes) }
-  Plan { moves: draft.moves(), slots: @arrivals.keys().map(item => draft.slot_of(item)) }
+  Plan {
+    moves: draft.moves(),
+    slots: @revision.arrivals.map(arrival => draft.slot_of(arrival.item)),
+  }
 }
 
 // How many items a slot holds once the departures have gone.

@@ -142,3 +142,49 @@ pub spec fn Rack.explains_staying_open(
       @is_confined(item, shortage.slots) or (@is_pinned(item) and @slot_of(item) == closing)
     }
 }
+
+// The rest are about a revision that's yet to be made.
+
+pub spec fn Revision.brings<Item: Key, Slot: Key>(self, item: Item) -> Bool {
+  @arrivals.any(arrival => arrival.item == item)
+}
+
+// Whether an item is in the rack, and doesn't depart.
+pub spec fn Rack.keeps(self, revision: Revision<Item, Slot>, item: Item) -> Bool {
+  @entries.has(item) and not revision.departures.has(item)
+}
+
+// Whether the revision chooses this item's slot. It's an arrival, or is kept and isn't pinned.
+pub spec fn Rack.can_place(self, revision: Revision<Item, Slot>, item: Item) -> Bool {
+  revision.brings(item) or (@keeps(revision, item) and not @is_pinned(item))
+}
+
+// The slots that an item of the rack, or an arrival, accepts.
+pub spec fn Rack.accepted_by(self, revision: Revision<Item, Slot>, item: Item) -> [Slot] {
+  if @entries.get(item) is some(entry) { return entry.accepted }
+  if revision.arrivals.first_where(arrival => arrival.item == item) is some(arrival) {
+    arrival.accepted
+  } else {
+    []
+  }
+}
+
+// A slot's new capacity, or none if it's still undeclared.
+pub spec fn Rack.new_capacity(self, revision: Revision<Item, Slot>, slot: Slot) -> Size? {
+  if revision.capacities.first_where(change => change.slot == slot) is some(change) {
+    change.capacity
+  } else {
+    @capacity_of(slot)
+  }
+}
+
+pub spec fn Rack.finds_no_mistake_in(self, revision: Revision<Item, Slot>) -> Bool {
+  revision.departures.all_distinct(item => item)
+    and revision.capacities.all_distinct(change => change.slot)
+    and revision.arrivals.all_distinct(arrival => arrival.item)
+    and (every item in revision.departures { @entries.has(item) })
+    and every arrival in revision.arrivals {
+      not @entries.has(arrival.item)
+        and every slot in arrival.accepted { @new_capacity(revision, slot) is not none }
+    }
+}
