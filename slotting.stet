@@ -11,6 +11,7 @@ part proofs/counting
 part proofs/network
 part proofs/search
 part proofs/draft
+part proofs/plan
 
 // Items and slots are both keys of the caller's own types.
 pub type Rack<Item: Key + Copy + Owned, Slot: Key + Copy + Owned> {
@@ -255,6 +256,9 @@ pub fn Rack.revise(edit self, revision: Revision<Item, Slot>) -> Plan<Item, Slot
 pub fn Rack.preview(self, revision: Revision<Item, Slot>) -> Plan<Item, Slot>
     fails Shortage<Item, Slot> | Mistake<Item, Slot> {
   claim fails Mistake(_) == not @finds_no_mistake_in(revision)
+  claim if succeeds {
+    @can_follow(revision, result) and @keeps_preferences(revision, result)
+  }
 
   @goal_of(revision).plan()
 }

@@ -55,6 +55,35 @@ proof fn counts_agree<T: Key>(xs: [T], first: fn(T) -> Bool, ys: [T], second: fn
   count_fits_in(ys, second, xs.filter(first))
 }
 
+// If two lists pass their tests at the same positions, the counts are the same.
+proof fn counts_line_up<T: Exact, U: Exact>(
+  xs: [T],
+  first: fn(T) -> Bool,
+  ys: [U],
+  second: fn(U) -> Bool,
+) {
+  require xs.size == ys.size, every at, x in xs { first(x) == second(ys[at]) }
+  decreases xs.size
+  claim xs.count(first) == ys.count(second)
+
+  if not xs.is_empty() {
+    counts_line_up(xs[..xs.size - 1], first, ys[..ys.size - 1], second)
+  }
+}
+
+// If each item passes as many of the first two tests as of the other three, so does the list.
+proof fn counts_balance<T: Exact>(
+  xs: [T],
+  a: fn(T) -> Bool,
+  b: fn(T) -> Bool,
+  c: fn(T) -> Bool,
+  d: fn(T) -> Bool,
+  e: fn(T) -> Bool,
+) {
+  require every x in xs { Int(a(x)) + Int(b(x)) == Int(c(x)) + Int(d(x)) + Int(e(x)) }
+  claim xs.count(a) + xs.count(b) == xs.count(c) + xs.count(d) + xs.count(e)
+}
+
 spec fn is_among<Slot: Key>(slot: Slot?, slots: [Slot]) -> Bool {
   slot is some(it_is) and slots.has(it_is)
 }

@@ -8,10 +8,7 @@ spec fn Goal.accepted(self, item: Item) -> [Slot] { @rack.accepted_by(@revision,
 
 spec fn Goal.is_declared(self, slot: Slot) -> Bool { @rack.bays.has(slot) or @capacities.has(slot) }
 
-// The same as `kept_in`.
-spec fn Goal.kept(self, slot: Slot) -> Int {
-  @rack.load(slot) - @revision.departures.count(item => @rack.slot_of(item) == slot)
-}
+spec fn Goal.kept(self, slot: Slot) -> Int { @rack.kept_load(@revision, slot) }
 
 spec fn Draft.slot_at(self, node: Int) -> Slot? {
   if 0 <= node < @slots.size { some(@slots.key_at(node)) } else { none }
@@ -126,6 +123,16 @@ proof fn only_declared_slots_are_nodes<Item: Key + Copy + Owned, Slot: Key + Cop
   }
 
   pigeonhole(draft.slots.keys(), slot => slot, declared)
+}
+
+proof fn arrival_is_movable<Item: Key + Copy + Owned, Slot: Key + Copy + Owned>(
+  goal: Goal<Item, Slot>,
+  at: Int,
+) {
+  require 0 <= at < goal.revision.arrivals.size
+  claim goal.is_movable(goal.revision.arrivals[at].item)
+    and not goal.rack.entries.has(goal.revision.arrivals[at].item)
+  claim goal.accepted(goal.revision.arrivals[at].item) == goal.revision.arrivals[at].accepted
 }
 
 // A slot keeps its occupants, apart from its departures.

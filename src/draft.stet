@@ -121,6 +121,13 @@ fn Draft.read_node(edit self, node: Int) {
 
 // Leaves waiting as many of a slot's occupants as it has no room for.
 fn Draft.lift_surplus(edit self, slot: Slot) fails Shortage<Item, Slot> {
+  spec start = old self
+
+  proved require start.is_sound(), start.goal.is_declared(slot)
+  claim @is_sound() and @grows_from(start)
+  claim every item in @items { start.items.has(item) or @goal.rack.entries.has(item) }
+  claim if succeeds { @quota(slot) >= 0 }
+
   if @goal.kept_in(slot) <= @goal.capacity(slot) { return }
   node = @node_for(slot)
   @read_node(node)
@@ -131,8 +138,27 @@ fn Draft.lift_surplus(edit self, slot: Slot) fails Shortage<Item, Slot> {
 
 // Puts an arrival in the first of its slots that has room, or else leaves it waiting.
 fn Draft.seat(edit self, arrival: Arrival<Item, Slot>) {
+  spec start = old self
+
+  proved require start.is_sound(),
+    not start.items.has(arrival.item),
+    not start.goal.rack.entries.has(arrival.item)
+  proved require start.goal.is_movable(arrival.item),
+    arrival.accepted == start.goal.accepted(arrival.item)
+  claim @is_sound() and @grows_from(start)
+  claim every item: Item {
+    @items.has(item) == (item == arrival.item or start.items.has(item))
+  }
+
   piece = @items.size
   @add_item(arrival.item, nowhere, arrival.accepted)
+  prove every slot: Slot {
+    @network.has_read(@node_of(slot)) == start.network.has_read(start.node_of(slot))
+  } by {
+    cases start.slots.has(slot)
+  }
+
+  prove @is_sound()
   if @network.first_with_room(piece) is some(to) {
     @network.follow([Step { piece, from: nowhere, to }])
   }
@@ -270,17 +296,40 @@ fn Draft.all_pieces(self) -> List<Int> {
 // Returns the draft's moves in a workable order. A piece only leaves its home for a cheaper node,
 // so going by the price of the destination puts every move out of a slot before any move into it.
 fn Draft.moves(self) -> List<Move<Item, Slot>> {
+  proved require @is_finished()
+  claim @is_listed_by(result) and @is_in_price_order(result)
+
   Network { pieces, places, prices, .. } = @network
   moved = @all_pieces()
     .filter(piece => pieces[piece].home != nowhere and pieces[piece].home != places[piece])
-  moved.sorted_by(piece => prices[places[piece]]).map(piece => Move {
+  prove moved.all_distinct(piece => piece)
+  prove every piece in 0..@items.size {
+    moved.has(piece) == @goal.rack.is_move(@items.key_at(piece), @place(@items.key_at(piece)))
+  } by {
+    prove @stands_for(pieces[piece], @items.key_at(piece))
+  }
+
+  spec unsorted = moved
+  in_order = moved.sorted_by(piece => prices[places[piece]])
+  prove in_order.all_distinct(piece => piece)
+  prove every piece: Int { in_order.has(piece) == unsorted.has(piece) }
+  moves = in_order.map(piece => Move<Item, Slot> {
     item: @items.key_at(piece),
     from: @slots.key_at(pieces[piece].home),
     to: @slots.key_at(places[piece]),
   })
+
+  prove every at, piece in in_order {
+    moves[at].item == @items.key_at(piece) and @price(moves[at].to) == prices[places[piece]]
+  }
+
+  moves
 }
 
 // Returns where the draft has one of its items, once none is waiting.
 fn Draft.slot_of(self, item: Item) -> Slot {
+  proved require @is_finished(), @items.has(item)
+  claim @place(item) == result
+
   @slots.key_at(@network.places[@items.position(item) else never])
 }

@@ -79,14 +79,37 @@ fn Rack.goal_of(self, revision: Revision<Item, Slot>) -> Goal<Item, Slot>
 }
 
 fn Goal.plan(self) -> Plan<Item, Slot> fails Shortage<Item, Slot> {
+  claim if succeeds {
+    @rack.can_follow(@revision, result) and @rack.keeps_preferences(@revision, result)
+  }
+
   var draft = Draft { goal: self }
-  for slot, _ in @capacities { draft.lift_surplus(slot) }
-  for arrival in @revision.arrivals { draft.seat(arrival) }
+  for slot, _ in @capacities {
+    invariant draft.is_sound() and identical(draft.goal, self)
+    invariant every item in draft.items { @rack.entries.has(item) }
+    invariant every other: Slot { _rest.has(other) or draft.quota(other) >= 0 }
+
+    draft.lift_surplus(slot)
+  }
+
+  for at, arrival in @revision.arrivals {
+    invariant draft.is_sound() and draft.has_no_surplus() and identical(draft.goal, self)
+    invariant every other, each in @revision.arrivals { draft.items.has(each.item) == (other < at) }
+
+    proof arrival_is_movable(self, at)
+    draft.seat(arrival)
+  }
+
   draft.house_all() catch NoRoom(stuck) { fail draft.shortage_in(stuck.nodes) }
-  Plan {
+  prove draft.is_finished()
+  plan = Plan {
     moves: draft.moves(),
     slots: @revision.arrivals.map(arrival => draft.slot_of(arrival.item)),
   }
+
+  proof plan_can_be_followed(draft, plan)
+  proof plan_keeps_preferences(draft, plan)
+  plan
 }
 
 // How many items a slot holds once the departures have gone.

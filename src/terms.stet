@@ -188,3 +188,68 @@ pub spec fn Rack.finds_no_mistake_in(self, revision: Revision<Item, Slot>) -> Bo
         and every slot in arrival.accepted { @new_capacity(revision, slot) is not none }
     }
 }
+
+// How many items a slot holds once the departures have gone.
+pub spec fn Rack.kept_load(self, revision: Revision<Item, Slot>, slot: Slot) -> Int {
+  @load(slot) - revision.departures.count(item => @slot_of(item) == slot)
+}
+
+// How many more it has room for under its new capacity, after these moves too. That's negative
+// while it has a surplus.
+pub spec fn Rack.room_after(
+  self,
+  revision: Revision<Item, Slot>,
+  moves: [Move<Item, Slot>],
+  slot: Slot,
+) -> Int {
+  (@new_capacity(revision, slot) else 0)
+    - @kept_load(revision, slot)
+    - moves.count(move => move.to == slot)
+    + moves.count(move => move.from == slot)
+}
+
+// How many of a slot's places end up free.
+pub spec fn Rack.final_room(
+  self,
+  revision: Revision<Item, Slot>,
+  plan: Plan<Item, Slot>,
+  slot: Slot,
+) -> Int {
+  @room_after(revision, plan.moves, slot) - plan.slots.count(each => each == slot)
+}
+
+// Whether the moves can be made in this order, once the departures have gone. Each takes a
+// different unpinned item to another slot that it accepts, and that's below its new capacity by
+// then.
+pub spec fn Rack.can_make(self, revision: Revision<Item, Slot>, moves: [Move<Item, Slot>]) -> Bool {
+  moves.all_distinct(move => move.item) and every at, move in moves {
+    @keeps(revision, move.item)
+      and not @is_pinned(move.item)
+      and @slot_of(move.item) == move.from
+      and move.to != move.from
+      and @accepts(move.item, move.to)
+      and @room_after(revision, moves[..at], move.to) > 0
+  }
+}
+
+// Whether a plan can be carried out. Each arrival gets a slot that it accepts, and no slot ends
+// over its new capacity.
+pub spec fn Rack.can_follow(self, revision: Revision<Item, Slot>, plan: Plan<Item, Slot>) -> Bool {
+  @can_make(revision, plan.moves)
+    and plan.slots.size == revision.arrivals.size
+    and (every at, arrival in revision.arrivals { arrival.accepted.has(plan.slots[at]) })
+    and every slot: Slot { @final_room(revision, plan, slot) >= 0 }
+}
+
+// Whether every slot that an arrival lists before its own ends up full.
+pub spec fn Rack.keeps_preferences(
+  self,
+  revision: Revision<Item, Slot>,
+  plan: Plan<Item, Slot>,
+) -> Bool {
+  plan.slots.size == revision.arrivals.size and every at, arrival in revision.arrivals {
+    every rank, slot in arrival.accepted {
+      @final_room(revision, plan, slot) == 0 or arrival.accepted[..rank + 1].has(plan.slots[at])
+    }
+  }
+}
