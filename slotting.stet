@@ -12,6 +12,7 @@ part proofs/network
 part proofs/search
 part proofs/draft
 part proofs/plan
+part proofs/shortage
 
 // Items and slots are both keys of the caller's own types.
 pub type Rack<Item: Key + Copy + Owned, Slot: Key + Copy + Owned> {
@@ -259,6 +260,8 @@ pub fn Rack.preview(self, revision: Revision<Item, Slot>) -> Plan<Item, Slot>
   claim if succeeds {
     @can_follow(revision, result) and @keeps_preferences(revision, result)
   }
+
+  claim if fails Shortage(shortage) { @explains_failed_revision(revision, shortage) }
 
   @goal_of(revision).plan()
 }

@@ -71,6 +71,21 @@ proof fn counts_line_up<T: Exact, U: Exact>(
   }
 }
 
+proof fn sums_line_up<T: Exact, U: Exact>(
+  xs: [T],
+  first: fn(T) -> Int,
+  ys: [U],
+  second: fn(U) -> Int,
+) {
+  require xs.size == ys.size, every at, x in xs { first(x) == second(ys[at]) }
+  decreases xs.size
+  claim xs.sum(first) == ys.sum(second)
+
+  if not xs.is_empty() {
+    sums_line_up(xs[..xs.size - 1], first, ys[..ys.size - 1], second)
+  }
+}
+
 // If each item passes as many of the first two tests as of the other three, so does the list.
 proof fn counts_balance<T: Exact>(
   xs: [T],

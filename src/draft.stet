@@ -127,11 +127,16 @@ fn Draft.lift_surplus(edit self, slot: Slot) fails Shortage<Item, Slot> {
   claim @is_sound() and @grows_from(start)
   claim every item in @items { start.items.has(item) or @goal.rack.entries.has(item) }
   claim if succeeds { @quota(slot) >= 0 }
+  claim if fails Shortage(shortage) {
+    start.goal.rack.explains_failed_revision(start.goal.revision, shortage)
+  }
 
   if @goal.kept_in(slot) <= @goal.capacity(slot) { return }
   node = @node_for(slot)
   @read_node(node)
   if @network.capacities[node] < 0 {
+    proof quota_is_open_places(self, slot)
+    prove @node_of(slot) == node and @goal.rack.new_open_places(@goal.revision, slot) < 0
     fail Shortage { items: @goal.pinned_in(slot), slots: [slot], places: @goal.capacity(slot) }
   }
 }

@@ -83,6 +83,8 @@ fn Goal.plan(self) -> Plan<Item, Slot> fails Shortage<Item, Slot> {
     @rack.can_follow(@revision, result) and @rack.keeps_preferences(@revision, result)
   }
 
+  claim if fails Shortage(shortage) { @rack.explains_failed_revision(@revision, shortage) }
+
   var draft = Draft { goal: self }
   for slot, _ in @capacities {
     invariant draft.is_sound() and identical(draft.goal, self)

@@ -5,18 +5,64 @@ part of slotting
 // Names the pieces that can go nowhere but the nodes that a search reached. Those that aren't
 // waiting have taken all of the places.
 fn Draft.shortage_in(self, nodes: [Int]) -> Shortage<Item, Slot> {
-  inside = Set.of(nodes)
-  trapped =
-    @all_pieces().filter(piece => @network.pieces[piece].choices.all(node => inside.has(node)))
-  Shortage {
-    items: trapped.map(piece => copy @items.key_at(piece)),
-    slots: nodes.map(node => copy @slots.key_at(node)),
-    places: trapped.count(piece => not @network.is_waiting(piece)),
+  proved require @is_sound(), @has_no_surplus(), @network.is_overcrowded(nodes)
+  claim @goal.rack.explains_failed_revision(@goal.revision, result)
+
+  trapped = @confined_to(nodes)
+  items = trapped.map(piece => copy @items.key_at(piece))
+  slots = nodes.map(node => copy @slots.key_at(node))
+  places = trapped.count(piece => not @network.is_waiting(piece))
+
+  prove every slot: Slot { @goal.rack.new_open_places(@goal.revision, slot) >= 0 } by {
+    quota_is_open_places(self, slot)
   }
+
+  prove every at, node in nodes {
+    @network.load(node) == @goal.rack.new_open_places(@goal.revision, slots[at])
+  } by {
+    quota_is_open_places(self, slots[at])
+    prove @node_of(slots[at]) == node
+  }
+
+  proof sums_line_up(
+    nodes,
+    node => @network.load(node),
+    slots,
+    slot => @goal.rack.new_open_places(@goal.revision, slot),
+  )
+  proof loads_add_up(@network, trapped, nodes)
+  prove places == trapped.count(piece => is_among(@network.places.get(piece), nodes))
+  prove places < trapped.size
+  prove every at, item in items {
+    @goal.is_movable(item) and every slot in @goal.accepted(item) { slots.has(slot) }
+  } by {
+    choices_are_accepted(self, trapped[at])
+    prove @stands_for(@network.pieces[trapped[at]], item)
+      and @network.is_confined(trapped[at], nodes)
+    prove every slot in @goal.accepted(item) { nodes.has(@node_of(slot)) }
+  }
+
+  Shortage { items, slots, places }
+}
+
+// Returns the pieces that accept only these nodes.
+fn Draft.confined_to(self, nodes: [Int]) -> List<Int> {
+  proved require @items.size == @network.pieces.size
+  claim result.all_distinct(piece => piece)
+  claim every piece: Int {
+    result.has(piece) == (@network.is_piece(piece) and @network.is_confined(piece, nodes))
+  }
+
+  inside = Set.of(nodes)
+  @all_pieces().filter(piece => @network.pieces[piece].choices.all(node => inside.has(node)))
 }
 
 // Returns the pinned items that a slot keeps.
 fn Goal.pinned_in(self, slot: Slot) -> List<Item> {
+  claim result == @rack.occupants(slot).filter(item => @rack.stays_pinned(@revision, item))
+  claim result.all_distinct(item => item)
+  claim result.size == @capacity(slot) - @rack.new_open_places(@revision, slot)
+
   (@rack.items_in(slot) else []).filter(item => @rack.is_pinned(item) and not @departures.has(item))
 }
 

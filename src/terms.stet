@@ -253,3 +253,70 @@ pub spec fn Rack.keeps_preferences(
     }
   }
 }
+
+// Whether an item is in the rack after the revision.
+pub spec fn Rack.will_have(self, revision: Revision<Item, Slot>, item: Item) -> Bool {
+  @keeps(revision, item) or revision.brings(item)
+}
+
+// Whether the revision could end with its items where this arrangement says: each in a slot that it
+// accepts, the pinned ones where they are now, and no slot over its new capacity. Any other items
+// in the arrangement are ignored.
+pub spec fn Rack.could_become(
+  self,
+  revision: Revision<Item, Slot>,
+  arrangement: Map<Item, Slot>,
+) -> Bool {
+  (every item: Item {
+    if @will_have(revision, item) {
+      arrangement.get(item) is some(slot)
+        and @accepted_by(revision, item).has(slot)
+        and (@slot_of(item) == slot or not @is_pinned(item))
+    }
+  })
+    and every slot: Slot {
+      arrangement.keys().count(item => @will_have(revision, item) and arrangement.get(item) == slot)
+        <= (@new_capacity(revision, slot) else 0)
+    }
+}
+
+// How many of the items that the revision keeps the arrangement has in another slot.
+pub spec fn Rack.count_rehoused(
+  self,
+  revision: Revision<Item, Slot>,
+  arrangement: Map<Item, Slot>,
+) -> Int {
+  @entries.keys().count(item => @keeps(revision, item) and arrangement.get(item) != @slot_of(item))
+}
+
+pub spec fn Rack.stays_pinned(self, revision: Revision<Item, Slot>, item: Item) -> Bool {
+  @is_pinned(item) and not revision.departures.has(item)
+}
+
+// How many of a slot's places under its new capacity aren't held by pinned items. That's negative
+// if it keeps too many of those.
+pub spec fn Rack.new_open_places(self, revision: Revision<Item, Slot>, slot: Slot) -> Int {
+  (@new_capacity(revision, slot) else 0)
+    - @occupants(slot).count(item => @stays_pinned(revision, item))
+}
+
+// Whether the shortage is a true reason to refuse this revision. If any slot would keep too many
+// pinned items, it has to be about one of those slots.
+pub spec fn Rack.explains_failed_revision(
+  self,
+  revision: Revision<Item, Slot>,
+  shortage: Shortage<Item, Slot>,
+) -> Bool {
+  shortage.is_short()
+    and if every slot: Slot { @new_open_places(revision, slot) >= 0 } {
+      shortage.places == shortage.slots.sum(slot => @new_open_places(revision, slot))
+        and every item in shortage.items {
+          @can_place(revision, item)
+            and every slot in @accepted_by(revision, item) { shortage.slots.has(slot) }
+        }
+    } else {
+      shortage.slots is [slot]
+        and @new_capacity(revision, slot) == shortage.places
+        and shortage.items == @occupants(slot).filter(item => @stays_pinned(revision, item))
+    }
+}
