@@ -12,6 +12,7 @@ part proofs/network
 part proofs/search
 part proofs/draft
 part proofs/plan
+part proofs/fewest
 part proofs/shortage
 
 // Items and slots are both keys of the caller's own types.
@@ -262,6 +263,15 @@ pub fn Rack.preview(self, revision: Revision<Item, Slot>) -> Plan<Item, Slot>
   }
 
   claim if fails Shortage(shortage) { @explains_failed_revision(revision, shortage) }
+  claim every arrangement: Map<Item, Slot> {
+    if @could_become(revision, arrangement) {
+      fails Mistake(_) or (succeeds and result.moves.size <= @count_rehoused(revision, arrangement))
+    }
+  } by {
+    if fails Shortage(shortage) {
+      shortage_rules_out_revision(self, revision, shortage, arrangement)
+    }
+  }
 
   @goal_of(revision).plan()
 }

@@ -84,6 +84,11 @@ fn Goal.plan(self) -> Plan<Item, Slot> fails Shortage<Item, Slot> {
   }
 
   claim if fails Shortage(shortage) { @rack.explains_failed_revision(@revision, shortage) }
+  claim every arrangement: Map<Item, Slot> {
+    if succeeds and @rack.could_become(@revision, arrangement) {
+      result.moves.size <= @rack.count_rehoused(@revision, arrangement)
+    }
+  }
 
   var draft = Draft { goal: self }
   for slot, _ in @capacities {
@@ -111,6 +116,14 @@ fn Goal.plan(self) -> Plan<Item, Slot> fails Shortage<Item, Slot> {
 
   proof plan_can_be_followed(draft, plan)
   proof plan_keeps_preferences(draft, plan)
+  prove every arrangement: Map<Item, Slot> {
+    if @rack.could_become(@revision, arrangement) {
+      plan.moves.size <= @rack.count_rehoused(@revision, arrangement)
+    }
+  } by {
+    plan_is_shortest(draft, plan.moves, arrangement)
+  }
+
   plan
 }
 
