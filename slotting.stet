@@ -13,6 +13,7 @@ part proofs/search
 part proofs/draft
 part proofs/plan
 part proofs/fewest
+part proofs/first_fit
 part proofs/shortage
 
 // Items and slots are both keys of the caller's own types.
@@ -270,6 +271,12 @@ pub fn Rack.preview(self, revision: Revision<Item, Slot>) -> Plan<Item, Slot>
   } by {
     if fails Shortage(shortage) {
       shortage_rules_out_revision(self, revision, shortage, arrangement)
+    }
+  }
+
+  claim every slots: List<Slot> {
+    if @is_first_fit(revision, slots) {
+      fails Mistake(_) or (succeeds and result.moves.is_empty() and result.slots == slots)
     }
   }
 

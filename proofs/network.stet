@@ -25,6 +25,10 @@ spec fn Network.has_read(self, node: Int) -> Bool { @is_read.get(node) else fals
 
 spec fn Network.count_waiting(self) -> Int { @places.count(place => place == nowhere) }
 
+spec fn Network.has_none_waiting(self) -> Bool {
+  every piece: Int { not @is_at(piece, nowhere) }
+}
+
 // The same as `cost`.
 spec fn Network.cost_for(self, piece: Int, node: Int) -> Int {
   if node == nowhere { 0 } else { Int(@pieces.get(piece)?.home != node) + @price(node) }

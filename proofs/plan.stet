@@ -7,7 +7,7 @@ spec fn Draft.is_finished(self) -> Bool {
   @is_sound()
     and @has_no_surplus()
     and (every arrival in @goal.revision.arrivals { @items.has(arrival.item) })
-    and every piece: Int { not @network.is_at(piece, nowhere) }
+    and @network.has_none_waiting()
 }
 
 // Where the draft has one of its items.

@@ -50,6 +50,7 @@ fn Draft.add_item(edit self, item: Item, home: Int, accepted: [Slot]) {
     @items.has(other) == (other == item or start.items.has(other))
   }
 
+  claim @network.pieces[start.items.size].home == home
   claim @network.is_at(
     start.items.size,
     if start.network.capacity(home) < 0 { nowhere } else { home },
@@ -127,6 +128,10 @@ fn Draft.lift_surplus(edit self, slot: Slot) fails Shortage<Item, Slot> {
   claim @is_sound() and @grows_from(start)
   claim every item in @items { start.items.has(item) or @goal.rack.entries.has(item) }
   claim if succeeds { @quota(slot) >= 0 }
+  claim if start.goal.kept(slot) <= start.goal.capacity(slot) {
+    succeeds and identical(self, start)
+  }
+
   claim if fails Shortage(shortage) {
     start.goal.rack.explains_failed_revision(start.goal.revision, shortage)
   }
@@ -155,18 +160,47 @@ fn Draft.seat(edit self, arrival: Arrival<Item, Slot>) {
     @items.has(item) == (item == arrival.item or start.items.has(item))
   }
 
+  claim @has_added(start, arrival)
+
   piece = @items.size
   @add_item(arrival.item, nowhere, arrival.accepted)
   prove every slot: Slot {
     @network.has_read(@node_of(slot)) == start.network.has_read(start.node_of(slot))
+      and @network.load(@node_of(slot)) == start.load(slot)
+      and @quota(slot) == start.quota(slot)
   } by {
-    cases start.slots.has(slot)
+    load_counts_pieces(start, slot)
+    prove start.slots.has(slot) or @node_of(slot) == nowhere or @node_of(slot) >= start.slots.size
   }
 
   prove @is_sound()
+  spec added = self
+  spec choices = @network.pieces[piece].choices
+  prove @items.key_at(piece) == arrival.item and @stands_for(@network.pieces[piece], arrival.item)
+  prove every at, node in choices {
+    @network.is_full(node)
+      == (start.load(arrival.accepted[at]) >= start.quota(arrival.accepted[at]))
+  } by {
+    prove @node_of(arrival.accepted[at]) == node
+  }
+
+  proof firsts_line_up(
+    choices,
+    node => not @network.is_full(node),
+    arrival.accepted,
+    slot => start.load(slot) < start.quota(slot),
+  )
+  prove every item in start.items { @place(item) == start.place(item) } by {
+    if start.items.position(item) is some(at) {
+      prove @items.keys()[at] == item and @items.position(item) == at
+    }
+  }
+
   if @network.first_with_room(piece) is some(to) {
     @network.follow([Step { piece, from: nowhere, to }])
   }
+
+  prove every item in start.items { @place(item) == added.place(item) }
 }
 
 // Finds a place for every piece that's waiting.
@@ -176,17 +210,15 @@ fn Draft.house_all(edit self) fails NoRoom {
   proved require start.is_sound(), start.has_no_surplus()
   claim terminates
   claim @is_sound() and @has_no_surplus() and @follows_from(start)
-  claim if succeeds {
-    every piece: Int { not @network.is_at(piece, nowhere) }
-  }
-
+  claim if succeeds { @network.has_none_waiting() }
+  claim if start.network.has_none_waiting() { succeeds and identical(self, start) }
   claim if fails NoRoom(stuck) { @network.is_overcrowded(stuck.nodes) }
 
   waiting = @all_pieces().filter(piece => @network.is_waiting(piece))
   var search = Search {}, round_effort = 0
   for at, piece in waiting {
     invariant @is_sound() and @has_no_surplus() and @follows_from(start)
-    invariant search.routes.size <= @slots.size
+    invariant search.routes.size <= @slots.size and (at > 0 or identical(self, start))
     invariant every done in waiting[..at] { not @network.is_at(done, nowhere) }
 
     // A round may have housed it already.

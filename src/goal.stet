@@ -90,12 +90,21 @@ fn Goal.plan(self) -> Plan<Item, Slot> fails Shortage<Item, Slot> {
     }
   }
 
+  claim every slots: List<Slot> {
+    if @rack.is_first_fit(@revision, slots) {
+      succeeds and result.moves.is_empty() and result.slots == slots
+    }
+  }
+
   var draft = Draft { goal: self }
   for slot, _ in @capacities {
     invariant draft.is_sound() and identical(draft.goal, self)
     invariant every item in draft.items { @rack.entries.has(item) }
     invariant every other: Slot { _rest.has(other) or draft.quota(other) >= 0 }
+    invariant draft.items.is_empty()
+      or any other: Slot { @rack.room_after(@revision, [], other) < 0 }
 
+    prove @rack.room_after(@revision, [], slot) == @capacity(slot) - @kept(slot)
     draft.lift_surplus(slot)
   }
 
@@ -103,8 +112,26 @@ fn Goal.plan(self) -> Plan<Item, Slot> fails Shortage<Item, Slot> {
     invariant draft.is_sound() and draft.has_no_surplus() and identical(draft.goal, self)
     invariant every other, each in @revision.arrivals { draft.items.has(each.item) == (other < at) }
 
+    invariant every slots: List<Slot> {
+      if @rack.is_first_fit(@revision, slots) { draft.has_seated(slots[..at]) }
+    }
+
+    spec earlier = draft
     proof arrival_is_movable(self, at)
     draft.seat(arrival)
+    prove every slots: List<Slot> {
+      if @rack.is_first_fit(@revision, slots) { draft.has_seated(slots[..at + 1]) }
+    } by {
+      seating_keeps_first_fit(earlier, draft, slots, at)
+    }
+  }
+
+  prove every slots: List<Slot> {
+    if @rack.is_first_fit(@revision, slots) {
+      draft.has_seated(slots) and draft.network.has_none_waiting()
+    }
+  } by {
+    seated_draft_is_finished(draft, slots)
   }
 
   draft.house_all() catch NoRoom(stuck) { fail draft.shortage_in(stuck.nodes) }
@@ -116,6 +143,12 @@ fn Goal.plan(self) -> Plan<Item, Slot> fails Shortage<Item, Slot> {
 
   proof plan_can_be_followed(draft, plan)
   proof plan_keeps_preferences(draft, plan)
+  prove every slots: List<Slot> {
+    if @rack.is_first_fit(@revision, slots) { plan.moves.is_empty() and plan.slots == slots }
+  } by {
+    seated_draft_moves_nothing(draft, plan, slots)
+  }
+
   prove every arrangement: Map<Item, Slot> {
     if @rack.could_become(@revision, arrangement) {
       plan.moves.size <= @rack.count_rehoused(@revision, arrangement)

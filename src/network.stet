@@ -129,6 +129,10 @@ fn Network.raise_prices(edit self, search: Search, free: Int) {
 // Returns none unless the piece is an arrival, and one of its choices has room.
 fn Network.first_with_room(self, piece: Int) -> Int? {
   proved require @is_sound(), @is_piece(piece)
+  claim if @pieces[piece].home == nowhere {
+    result == @pieces[piece].choices.first_where(node => not @is_full(node))
+  }
+
   claim if result is some(to) {
     @is_favored(piece, to) and @is_preferred(piece, to) and not @is_full(to)
   } else {
@@ -171,9 +175,18 @@ fn Network.follow(edit self, chain: [Step]) {
   proved require every step in chain { start.is_preferred(step.piece, step.to) }
   claim @is_sound() and identical(@prices, start.prices) and @follows_from(start)
   claim not @is_at(chain[0].piece, nowhere) and @count_waiting() == start.count_waiting() - 1
+  claim if chain is [only] { @places == start.places.with_item_at(only.piece, only.to) }
 
   for at, step in chain {
     invariant @is_cheapest() and identical(@prices, start.prices) and @follows_from(start)
+    invariant if at == 0 {
+      @places == start.places
+    } else if at == 1 {
+      @places == start.places.with_item_at(chain[0].piece, chain[0].to)
+    } else {
+      true
+    }
+
     invariant at == 0 or not @is_at(chain[0].piece, nowhere)
     invariant @count_waiting() == start.count_waiting() - Int(at > 0)
     invariant every piece, place in @places { place == nowhere or start.is_preferred(piece, place) }

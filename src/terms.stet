@@ -320,3 +320,15 @@ pub spec fn Rack.explains_failed_revision(
         and shortage.items == @occupants(slot).filter(item => @stays_pinned(revision, item))
     }
 }
+
+// Whether no slot has a surplus, and these are where the arrivals go if each in turn takes the
+// first of its slots that has room.
+pub spec fn Rack.is_first_fit(self, revision: Revision<Item, Slot>, slots: [Slot]) -> Bool {
+  (every slot: Slot { @room_after(revision, [], slot) >= 0 })
+    and slots.size == revision.arrivals.size
+    and every at, arrival in revision.arrivals {
+      arrival.accepted.first_where(
+        slot => slots[..at].count(each => each == slot) < @room_after(revision, [], slot)
+      ) == slots[at]
+    }
+}
