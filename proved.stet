@@ -1,6 +1,6 @@
 // A generic function is proved for the types that it's called with, so this file makes every call
 // with each kind of key. It has no "pub module" line, so the package's users can't import it.
-import ./slotting { Rack }
+import ./slotting { Rack, Revision }
 
 pub data Gear { name: Text, serial: Int }
 pub type Side = left | right
@@ -12,19 +12,29 @@ fn make_every_call<Item: Key + Copy + Owned, Slot: Key + Copy + Owned>(
   slots: [Slot],
   slot: Slot,
   capacity: Size,
+  revision: Revision<Item, Slot>,
 ) {
   rack.declare(slot, capacity) catch _ {}
   _ = rack.insert(item, slots) catch _ {}
   rack.pin(item) catch _ {}
   rack.unpin(item) catch _ {}
   _ = rack.close(slot) catch _ {}
+  _ = rack.preview(revision) catch _ {}
+  _ = rack.revise(revision) catch _ {}
   _ = (rack.is_pinned(item), rack.slot_of(item), rack.items_in(slot), rack.capacity_of(slot))
   _ = (rack.items(), rack.slots(), rack.remove(item))
   rack = Rack.new()
 }
 
-pub fn with_numbers(edit rack: Rack<Int, Int>, item: Int, slots: [Int], slot: Int, capacity: Size) {
-  make_every_call(edit rack, item, slots, slot, capacity)
+pub fn with_numbers(
+  edit rack: Rack<Int, Int>,
+  item: Int,
+  slots: [Int],
+  slot: Int,
+  capacity: Size,
+  revision: Revision<Int, Int>,
+) {
+  make_every_call(edit rack, item, slots, slot, capacity, revision)
 }
 
 pub fn with_letters(
@@ -33,8 +43,9 @@ pub fn with_letters(
   slots: [Char],
   slot: Char,
   capacity: Size,
+  revision: Revision<Text, Char>,
 ) {
-  make_every_call(edit rack, item, slots, slot, capacity)
+  make_every_call(edit rack, item, slots, slot, capacity, revision)
 }
 
 pub fn with_names(
@@ -43,8 +54,9 @@ pub fn with_names(
   slots: [Text],
   slot: Text,
   capacity: Size,
+  revision: Revision<Text, Text>,
 ) {
-  make_every_call(edit rack, item, slots, slot, capacity)
+  make_every_call(edit rack, item, slots, slot, capacity, revision)
 }
 
 pub fn with_gear(
@@ -53,6 +65,7 @@ pub fn with_gear(
   slots: [Socket],
   slot: Socket,
   capacity: Size,
+  revision: Revision<Gear, Socket>,
 ) {
-  make_every_call(edit rack, item, slots, slot, capacity)
+  make_every_call(edit rack, item, slots, slot, capacity, revision)
 }

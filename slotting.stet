@@ -15,6 +15,7 @@ part proofs/plan
 part proofs/fewest
 part proofs/first_fit
 part proofs/shortage
+part proofs/changes
 
 // Items and slots are both keys of the caller's own types.
 pub type Rack<Item: Key + Copy + Owned, Slot: Key + Copy + Owned> {
@@ -231,27 +232,87 @@ pub fn Rack.close(edit self, slot: Slot) -> List<Move<Item, Slot>>
 
   if not @bays.has(slot) { fail :unknown_slot(slot) }
 
-  @revise(Revision { capacities: [Capacity { slot, capacity: 0 }] }).moves
+  revision = Revision<Item, Slot> { capacities: [Capacity { slot, capacity: 0 }] }
+  proof closing_changes_one_capacity(start, revision, slot)
+  prove every arrangement: Map<Item, Slot> {
+    if start.vacates(arrangement, slot) {
+      start.could_become(revision, arrangement)
+        and start.count_rehoused(revision, arrangement) == start.count_moved(arrangement)
+    }
+  } by {
+    vacating_is_closing(start, revision, slot, arrangement)
+  }
+
+  plan = @revise(revision) catch Shortage(shortage) {
+    proof shortage_explains_closing(start, revision, slot, shortage)
+    fail shortage
+  }
+
+  proof closing_is_workable(start, revision, slot, plan.moves)
+  plan.moves
 }
 
 // Makes all of a revision's changes, or none of them. It moves as few items as possible, each of
 // them once.
 pub fn Rack.revise(edit self, revision: Revision<Item, Slot>) -> Plan<Item, Slot>
     fails Shortage<Item, Slot> | Mistake<Item, Slot> {
+  spec start = old self
+
+  claim terminates
+  claim never panics
+  claim fails Mistake(_) == not start.finds_no_mistake_in(revision)
+  claim if fails { identical(self, start) }
+  claim if succeeds {
+    start.can_follow(revision, result) and @is_revision_of(start, revision, result)
+  }
+
+  // Only the departures go, and no other pinned item moves.
+  claim every item: Item {
+    if start.keeps(revision, item) { @entries.has(item) }
+  }
+
+  claim every item: Item {
+    if start.stays_pinned(revision, item) { @slot_of(item) == start.slot_of(item) }
+  }
+
+  // No other way of making the revision moves fewer items, and it's only refused if there's none at
+  // all.
+  claim every arrangement: Map<Item, Slot> {
+    if start.could_become(revision, arrangement) {
+      fails Mistake(_)
+        or (succeeds and result.moves.size <= start.count_rehoused(revision, arrangement))
+    }
+  }
+
+  claim if fails Shortage(shortage) { start.explains_failed_revision(revision, shortage) }
+  claim if succeeds { start.keeps_preferences(revision, result) }
+  claim every slots: List<Slot> {
+    if start.is_first_fit(revision, slots) {
+      fails Mistake(_) or (succeeds and result.moves.is_empty() and result.slots == slots)
+    }
+  }
+
   plan = @preview(revision)
-  for item in revision.departures { _ = @remove(item) }
+  @take_out(revision.departures)
 
   // A slot that shrinks keeps room for its surplus until that has left.
-  for change in revision.capacities {
-    @resize(change.slot, max(change.capacity, @count_in(change.slot)))
-  }
-
+  @resize(revision)
+  proof moves_are_workable(start, revision, plan.moves, self)
   @carry_out(plan.moves)
-  for change in revision.capacities { @resize(change.slot, change.capacity) }
-  for at, arrival in revision.arrivals {
-    @put(arrival.item, Entry { slot: plan.slots[at], accepted: arrival.accepted })
+  prove every slot: Slot {
+    @load(slot)
+      == (start.new_capacity(revision, slot) else 0) - start.room_after(revision, plan.moves, slot)
   }
 
+  prove every slot: Slot {
+    start.room_after(revision, plan.moves, slot) >= plan.slots.count(each => each == slot)
+  } by {
+    prove start.final_room(revision, plan, slot) >= 0
+  }
+
+  @resize(revision)
+  prove every slot: Slot { @capacity_of(slot) == start.new_capacity(revision, slot) }
+  @put_in(revision.arrivals, plan.slots)
   plan
 }
 
@@ -291,6 +352,7 @@ pub fn Rack.remove(edit self, item: Item) -> Slot? {
   }
 
   claim every slot: Slot { @capacity_of(slot) == (old self).capacity_of(slot) }
+  claim every slot: Slot { @load(slot) == (old self).load(slot) - Int(result == slot) }
 
   entry = try @entries.swap_remove(item)
   @bays[entry.slot].occupants.swap_remove(item)

@@ -2,11 +2,122 @@ part of slotting
 
 // The changes that an insertion or a revision is made of.
 
-// Sets a slot's capacity, and declares the slot if it's new.
-fn Rack.resize(edit self, slot: Slot, capacity: Size) {
+fn Rack.take_out(edit self, items: [Item]) {
+  spec start = old self
+
+  proved require items.all_distinct(item => item)
+  claim every item: Item {
+    @entries.get(item) == if items.has(item) { none } else { start.entries.get(item) }
+  }
+
+  claim every slot: Slot {
+    @capacity_of(slot) == start.capacity_of(slot)
+      and @load(slot) == start.load(slot) - items.count(item => start.slot_of(item) == slot)
+  }
+
+  for at, item in items {
+    invariant every each: Item {
+      @entries.get(each) == if items[..at].has(each) { none } else { start.entries.get(each) }
+    }
+
+    invariant every slot: Slot {
+      @capacity_of(slot) == start.capacity_of(slot)
+        and @load(slot) == start.load(slot) - items[..at].count(each => start.slot_of(each) == slot)
+    }
+
+    prove not items[..at].has(item) and @slot_of(item) == start.slot_of(item)
+    _ = @remove(item)
+  }
+}
+
+// Gives each slot its new capacity, or as near to that as its occupants allow. Declares the new
+// ones.
+fn Rack.resize(edit self, revision: Revision<Item, Slot>) {
+  spec start = old self
+
+  proved require revision.capacities.all_distinct(change => change.slot)
+  claim identical(@entries, start.entries)
+  claim every slot: Slot {
+    @load(slot) == start.load(slot)
+      and @capacity_of(slot)
+        == start.new_capacity(revision, slot).map(capacity => max(capacity, start.load(slot)))
+  }
+
+  for at, change in revision.capacities {
+    invariant identical(@entries, start.entries)
+      and every slot: Slot { @load(slot) == start.load(slot) }
+    invariant every done in revision.capacities[..at] {
+      @capacity_of(done.slot) == max(done.capacity, start.load(done.slot))
+    }
+
+    invariant every slot: Slot {
+      @capacity_of(slot) == start.capacity_of(slot)
+        or any done in revision.capacities[..at] { done.slot == slot }
+    }
+
+    @set_capacity(change.slot, max(change.capacity, @count_in(change.slot)))
+  }
+}
+
+fn Rack.set_capacity(edit self, slot: Slot, capacity: Size) {
   proved require @load(slot) <= capacity
+  claim identical(@entries, old @entries)
+  claim every each: Slot {
+    @load(each) == (old self).load(each)
+      and @capacity_of(each)
+        == if each == slot { some(capacity) } else { (old self).capacity_of(each) }
+  }
 
   @bays.get_or_insert(slot, Bay { capacity, occupants: Set() }).capacity = capacity
+}
+
+// Puts each arrival in the slot at the same position.
+fn Rack.put_in(edit self, arrivals: [Arrival<Item, Slot>], slots: [Slot]) {
+  spec start = old self
+
+  proved require arrivals.all_distinct(arrival => arrival.item), slots.size == arrivals.size
+  proved require every at, arrival in arrivals {
+    not start.entries.has(arrival.item)
+      and arrival.accepted.has(slots[at])
+      and every slot in arrival.accepted { start.bays.has(slot) }
+  }
+
+  proved require every slot: Slot {
+    start.load(slot) + slots.count(each => each == slot) <= (start.capacity_of(slot) else 0)
+  }
+
+  claim every at, arrival in arrivals {
+    @entries.get(arrival.item) == Entry { slot: slots[at], accepted: arrival.accepted }
+  }
+
+  claim every item: Item {
+    @entries.get(item) == start.entries.get(item) or arrivals.any(arrival => arrival.item == item)
+  }
+
+  claim every slot: Slot {
+    @capacity_of(slot) == start.capacity_of(slot)
+      and @load(slot) == start.load(slot) + slots.count(each => each == slot)
+  }
+
+  for at, arrival in arrivals {
+    invariant every done in 0..at {
+      @entries.get(arrivals[done].item)
+        == Entry { slot: slots[done], accepted: arrivals[done].accepted }
+    }
+
+    invariant every item: Item {
+      @entries.get(item) == start.entries.get(item) or arrivals[..at].any(done => done.item == item)
+    }
+
+    invariant every slot: Slot {
+      @capacity_of(slot) == start.capacity_of(slot)
+        and @load(slot) == start.load(slot) + slots[..at].count(each => each == slot)
+    }
+
+    spec chosen = slots[at]
+    prove slots[..at].count(each => each == chosen) < slots.count(each => each == chosen)
+    @put(arrival.item, Entry { slot: slots[at], accepted: arrival.accepted })
+  }
 }
 
 fn Rack.put(edit self, item: Item, take entry: Entry<Slot>) {

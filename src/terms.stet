@@ -332,3 +332,28 @@ pub spec fn Rack.is_first_fit(self, revision: Revision<Item, Slot>, slots: [Slot
       ) == slots[at]
     }
 }
+
+// Whether this is the earlier rack once the revision has been made by this plan.
+pub spec fn Rack.is_revision_of(
+  self,
+  earlier: Rack<Item, Slot>,
+  revision: Revision<Item, Slot>,
+  plan: Plan<Item, Slot>,
+) -> Bool {
+  (every item: Item { @entries.has(item) == earlier.will_have(revision, item) })
+    and (every item: Item {
+      if earlier.keeps(revision, item) {
+        @has_same_terms(earlier, item) and @slot_of(item) == earlier.slot_after(plan.moves, item)
+      }
+    })
+    and (every at, arrival in revision.arrivals {
+      @entries.get(arrival.item) is some(entry)
+        and plan.slots.get(at) == entry.slot
+        and entry.accepted == arrival.accepted
+        and not entry.is_pinned
+    })
+    and every slot: Slot {
+      @capacity_of(slot) == earlier.new_capacity(revision, slot)
+        and @load(slot) == (@capacity_of(slot) else 0) - earlier.final_room(revision, plan, slot)
+    }
+}
