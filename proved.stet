@@ -1,6 +1,6 @@
 // A generic function is proved for the types that it's called with, so this file makes every call
 // with each kind of key. It has no "pub module" line, so the package's users can't import it.
-import ./slotting { Rack, Revision }
+import ./slotting { Mistake, Plan, Rack, Revision, Shortage }
 
 pub data Gear { name: Text, serial: Int }
 pub type Side = left | right
@@ -68,4 +68,30 @@ pub fn with_gear(
   revision: Revision<Gear, Socket>,
 ) {
   make_every_call(edit rack, item, slots, slot, capacity, revision)
+}
+
+type Answer<Item, Slot> =
+  | planned(Plan<Item, Slot>)
+  | short(Shortage<Item, Slot>)
+  | mistaken(Mistake<Item, Slot>)
+
+// A preview gives exactly the answer or failure that making the revision then does.
+pub fn preview_agrees(edit rack: Rack<Text, Text>, revision: Revision<Text, Text>) -> Bool {
+  claim result
+
+  previewed = Answer.planned(rack.preview(revision)) catch failure {
+    match failure {
+      Shortage(shortage) => Answer.short(shortage)
+      Mistake(mistake) => Answer.mistaken(mistake)
+    }
+  }
+
+  revised = Answer.planned(rack.revise(revision)) catch failure {
+    match failure {
+      Shortage(shortage) => Answer.short(shortage)
+      Mistake(mistake) => Answer.mistaken(mistake)
+    }
+  }
+
+  previewed == revised
 }

@@ -215,3 +215,39 @@ pub proof fn allows_any_rearrangement<Item: Key + Copy + Owned, Slot: Key + Copy
 
   allows_own_arrangement(other, arrangement)
 }
+
+// The same goes for a revision. Any rack will do, if it has the revision's items on their terms,
+// with the pinned ones in the same slots, and its slots are no larger than the revision makes them.
+pub proof fn could_become_any_rack<Item: Key + Copy + Owned, Slot: Key + Copy + Owned>(
+  rack: Rack<Item, Slot>,
+  revision: Revision<Item, Slot>,
+  other: Rack<Item, Slot>,
+  arrangement: Map<Item, Slot>,
+) {
+  require every item: Item { arrangement.get(item) == other.slot_of(item) }
+  require every item: Item {
+    if rack.will_have(revision, item) {
+      other.entries.get(item) is some(entry)
+        and entry.accepted == rack.accepted_by(revision, item)
+        and (other.slot_of(item) == rack.slot_of(item) or not rack.is_pinned(item))
+    }
+  }
+
+  require every slot: Slot {
+    (other.capacity_of(slot) else 0) <= (rack.new_capacity(revision, slot) else 0)
+  }
+
+  claim rack.could_become(revision, arrangement)
+
+  prove every slot: Slot {
+    arrangement.keys()
+        .count(item => rack.will_have(revision, item) and arrangement.get(item) == slot)
+      <= other.load(slot)
+  } by {
+    count_fits_in(
+      arrangement.keys(),
+      item => rack.will_have(revision, item) and arrangement.get(item) == slot,
+      other.occupants(slot),
+    )
+  }
+}
