@@ -116,9 +116,13 @@ spec fn Network.leads_to_room(self, steps: [Step]) -> Bool {
 spec fn Network.favors_exits(self, layers: Layers) -> Bool {
   layers.by_node.size == @held.size + 1
     and (every exit in layers.exits { @is_favored(exit.piece, exit.to) })
-    and every entry in layers.by_node {
-      if entry is some(layer) { layer.start <= layer.end <= layers.exits.size }
-    }
+    and layers.are_in_range()
+}
+
+spec fn Layers.are_in_range(self) -> Bool {
+  every entry in @by_node {
+    if entry is some(layer) { layer.start <= layer.end <= @exits.size }
+  }
 }
 
 spec fn Layers.depth_of(self, node: Int) -> Int? {

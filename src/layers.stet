@@ -148,6 +148,8 @@ fn Network.next_chain(self, edit layers: Layers) -> List<Step>? {
 
 // Takes the next step out of a node, if the node is at this depth.
 fn Layers.take_untried(edit self, from: Int, depth: Int) -> Exit? {
+  proved require nowhere <= from < @by_node.size - 1, @are_in_range()
+
   edit layer = @by_node[from + 1] else return none
   if layer.depth != depth or layer.start == layer.end { return none }
   layer.start += 1

@@ -90,13 +90,19 @@ fn Network.add_piece(edit self, home: Int, take choices: List<Int>) {
   proof extending_keeps_choices(start, self)
 }
 
-fn Network.has_room(self, node: Int) -> Bool { @held[node].size < @capacities[node] }
+fn Network.has_room(self, node: Int) -> Bool {
+  proved require @is_node(node)
 
-fn Network.is_waiting(self, piece: Int) -> Bool { @places[piece] == nowhere }
+  @held[node].size < @capacities[node]
+}
+
+fn Network.is_waiting(self, piece: Int) -> Bool { @places.get(piece) == nowhere }
 
 // What it costs for a piece to end up in a node: one move unless that's its home, plus the price.
 // An arrival pays that move wherever it goes, so it sways no choice.
 fn Network.cost(self, piece: Int, node: Int) -> Int {
+  proved require @is_piece(piece), node == nowhere or @is_node(node)
+
   if node == nowhere { 0 } else { Int(node != @pieces[piece].home) + @prices[node] }
 }
 

@@ -97,7 +97,11 @@ fn Search.cover(edit self, node_count: Size) {
   @routes.grow_to(node_count, none)
 }
 
-fn Search.route_to(self, node: Int) -> Route { @routes[node] else never }
+fn Search.route_to(self, node: Int) -> Route {
+  proved require route_at(@routes, node) is not none
+
+  @routes[node] else never
+}
 
 fn Search.add_effort(edit self, more: Size) { @effort = @effort.saturating_add(more) }
 
