@@ -346,18 +346,28 @@ fn Draft.moves(self) -> List<Move<Item, Slot>> {
     prove @stands_for(pieces[piece], @items.key_at(piece))
   }
 
-  spec unsorted = moved
-  in_order = moved.sorted_by(piece => prices[places[piece]])
-  prove in_order.all_distinct(piece => piece)
-  prove every piece: Int { in_order.has(piece) == unsorted.has(piece) }
-  moves = in_order.map(piece => Move<Item, Slot> {
+  var priced = moved.map(piece => (prices[places[piece]], piece))
+  prove priced.all_distinct(pair => pair.1)
+  prove every at, piece in moved { priced[at].1 == piece }
+  prove every piece in moved {
+    any pair in priced { pair.1 == piece }
+  }
+
+  priced.sort_by(pair => pair.0)
+  prove priced.all_distinct(pair => pair.1)
+  prove every pair in priced { moved.has(pair.1) and pair.0 == prices[places[pair.1]] }
+  prove every piece in moved {
+    any pair in priced { pair.1 == piece }
+  }
+
+  moves = priced.map(((_, piece)) => Move<Item, Slot> {
     item: @items.key_at(piece),
     from: @slots.key_at(pieces[piece].home),
     to: @slots.key_at(places[piece]),
   })
 
-  prove every at, piece in in_order {
-    moves[at].item == @items.key_at(piece) and @price(moves[at].to) == prices[places[piece]]
+  prove every at, pair in priced {
+    moves[at].item == @items.key_at(pair.1) and @price(moves[at].to) == pair.0
   }
 
   moves
