@@ -19,7 +19,7 @@ spec fn Draft.node_of(self, slot: Slot) -> Int { @slots.position(slot) else nowh
 
 // How many of the draft's items came from a slot.
 spec fn Draft.count_from(self, slot: Slot) -> Int {
-  @items.keys().count(item => @goal.rack.slot_of(item) == slot)
+  @items.count(item => @goal.rack.slot_of(item) == slot)
 }
 
 // How many places a slot has for the draft's items.
@@ -39,8 +39,9 @@ spec fn Draft.stands_for(self, piece: Piece, item: Item) -> Bool {
 // Whether each piece stands for its item, and each node for its slot.
 spec fn Draft.is_faithful(self) -> Bool {
   @items.size == @network.pieces.size
+    and @items.all_distinct(item => item)
     and @slots.size == @network.held.size
-    and (every at, piece in @network.pieces { @stands_for(piece, @items.key_at(at)) })
+    and (every at, piece in @network.pieces { @stands_for(piece, @items[at]) })
     and (every node in 0..@slots.size { @network.capacity(node) == @quota(@slots.key_at(node)) })
     and (every slot in @slots { @goal.is_declared(slot) })
     and every slot: Slot { @slots.has(slot) or @count_from(slot) == 0 }
@@ -67,6 +68,8 @@ spec fn Draft.grows_from(self, earlier: Draft<Item, Slot>) -> Bool {
   identical(@goal, earlier.goal)
     and earlier.slots.size <= @slots.size
     and (every node in 0..earlier.slots.size { @slots.key_at(node) == earlier.slots.key_at(node) })
+    and earlier.items.size <= @items.size
+    and (every piece, item in earlier.items { @items[piece] == item })
     and (every item in earlier.items { @items.has(item) })
     and every slot: Slot { @quota(slot) >= earlier.quota(slot) }
 }

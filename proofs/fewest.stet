@@ -33,14 +33,14 @@ proof fn filled_slots_earn_most<Item: Key + Copy + Owned, Slot: Key + Copy + Own
   require slots.all_distinct(slot => slot)
   require every slot in slots {
     draft.price(slot) >= 0
-      and draft.items.keys().count(item => arrangement.get(item) == slot) <= draft.load(slot)
+      and draft.items.count(item => arrangement.get(item) == slot) <= draft.load(slot)
   }
 
   decreases slots.size
-  claim draft.items.keys().sum(item => draft.price_among(arrangement.get(item), slots))
-    <= draft.items.keys().sum(item => draft.price_among(draft.place(item), slots))
+  claim draft.items.sum(item => draft.price_among(arrangement.get(item), slots))
+    <= draft.items.sum(item => draft.price_among(draft.place(item), slots))
 
-  items = draft.items.keys()
+  items = draft.items
   if slots.last() is some(slot) {
     rest = slots[..slots.size - 1]
     filled_slots_earn_most(draft, arrangement, rest)
@@ -95,7 +95,7 @@ proof fn plan_is_shortest<Item: Key + Copy + Owned, Slot: Key + Copy + Owned>(
 
   rack = draft.goal.rack
   revision = draft.goal.revision
-  items = draft.items.keys()
+  items = draft.items
   priced = draft.priced_slots()
   prove every item in items { draft.is_best_placed(item) } by { item_is_best_placed(draft, item) }
   prove every slot in priced {

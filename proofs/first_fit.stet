@@ -6,14 +6,14 @@ part of slotting
 spec fn Draft.has_seated(self, slots: [Slot]) -> Bool {
   arrivals = @goal.revision.arrivals
   @items.size == slots.size <= arrivals.size and every at, slot in slots {
-    @items.key_at(at) == arrivals[at].item and @place(arrivals[at].item) == slot
+    @items[at] == arrivals[at].item and @place(arrivals[at].item) == slot
   }
 }
 
 // Whether this is the earlier draft with one more arrival, which is in the first of its slots that
 // had room.
 spec fn Draft.has_added(self, earlier: Draft<Item, Slot>, arrival: Arrival<Item, Slot>) -> Bool {
-  @items.keys() == earlier.items.keys() + [arrival.item]
+  @items == earlier.items + [arrival.item]
     and (every item in earlier.items { @place(item) == earlier.place(item) })
     and @place(arrival.item)
       == arrival.accepted.first_where(slot => earlier.load(slot) < earlier.quota(slot))
@@ -45,7 +45,7 @@ proof fn seating_keeps_first_fit<Item: Key + Copy + Owned, Slot: Key + Copy + Ow
   rack = earlier.goal.rack
   revision = earlier.goal.revision
   seated = slots[..at]
-  items = earlier.items.keys()
+  items = earlier.items
   prove every item in items { rack.slot_of(item) is none }
   prove every slot: Slot {
     earlier.load(slot) == seated.count(each => each == slot)
@@ -63,7 +63,6 @@ proof fn seating_keeps_first_fit<Item: Key + Copy + Owned, Slot: Key + Copy + Ow
     slot => seated.count(each => each == slot) < rack.room_after(revision, [], slot),
   )
   prove later.place(revision.arrivals[at].item) == slots[at]
-  prove every done in 0..=at { later.items.key_at(done) == later.items.keys()[done] }
 }
 
 proof fn seated_draft_is_finished<Item: Key + Copy + Owned, Slot: Key + Copy + Owned>(
@@ -74,7 +73,7 @@ proof fn seated_draft_is_finished<Item: Key + Copy + Owned, Slot: Key + Copy + O
   claim draft.network.has_none_waiting()
 
   prove every piece in 0..slots.size { not draft.network.is_at(piece, nowhere) } by {
-    prove draft.place(draft.items.key_at(piece)) == slots[piece]
+    prove draft.place(draft.items[piece]) == slots[piece]
   }
 }
 
@@ -88,8 +87,8 @@ proof fn seated_draft_moves_nothing<Item: Key + Copy + Owned, Slot: Key + Copy +
     draft.is_written_in(plan)
   claim plan.moves.is_empty() and plan.slots == slots
 
-  prove every item in draft.items.keys() { draft.goal.rack.slot_of(item) is none }
+  prove every item in draft.items { draft.goal.rack.slot_of(item) is none }
 
-  if plan.moves.first() is some(move) { prove draft.items.keys().has(move.item) }
+  if plan.moves.first() is some(move) { prove draft.items.has(move.item) }
   prove every at, slot in slots { plan.slots[at] == slot }
 }

@@ -12,7 +12,7 @@ spec fn Draft.is_finished(self) -> Bool {
 
 // Where the draft has one of its items.
 spec fn Draft.place(self, item: Item) -> Slot? {
-  if @items.position(item) is some(piece) and @network.places.get(piece) is some(node) {
+  if @items.find(item) is some(piece) and @network.places.get(piece) is some(node) {
     @slot_at(node)
   } else {
     none
@@ -20,7 +20,7 @@ spec fn Draft.place(self, item: Item) -> Slot? {
 }
 
 // How many of its items the draft has in a slot.
-spec fn Draft.load(self, slot: Slot) -> Int { @items.keys().count(item => @place(item) == slot) }
+spec fn Draft.load(self, slot: Slot) -> Int { @items.count(item => @place(item) == slot) }
 
 spec fn Draft.price(self, slot: Slot) -> Int { @network.price(@node_of(slot)) }
 
@@ -76,16 +76,16 @@ proof fn choices_are_accepted<Item: Key + Copy + Owned, Slot: Key + Copy + Owned
 ) {
   require draft.is_faithful(), draft.network.is_piece(piece)
   claim every node in draft.network.pieces[piece].choices {
-    draft.slot_at(node) is some(slot) and draft.goal.accepted(draft.items.key_at(piece)).has(slot)
+    draft.slot_at(node) is some(slot) and draft.goal.accepted(draft.items[piece]).has(slot)
   }
 
-  claim every slot in draft.goal.accepted(draft.items.key_at(piece)) {
+  claim every slot in draft.goal.accepted(draft.items[piece]) {
     draft.slots.has(slot) and draft.network.accepts(piece, draft.node_of(slot))
   }
 
   choices = draft.network.pieces[piece].choices
-  prove draft.stands_for(draft.network.pieces[piece], draft.items.key_at(piece))
-  prove every at, slot in draft.goal.accepted(draft.items.key_at(piece)) {
+  prove draft.stands_for(draft.network.pieces[piece], draft.items[piece])
+  prove every at, slot in draft.goal.accepted(draft.items[piece]) {
     draft.slot_at(choices[at]) == slot and draft.node_of(slot) == choices[at]
   }
 }
@@ -97,7 +97,7 @@ proof fn item_is_best_placed<Item: Key + Copy + Owned, Slot: Key + Copy + Owned>
   require draft.is_finished(), draft.items.has(item)
   claim draft.is_best_placed(item)
 
-  if draft.items.position(item) is some(piece) {
+  if draft.items.find(item) is some(piece) {
     node = draft.network.places[piece]
     choices_are_accepted(draft, piece)
     prove draft.stands_for(draft.network.pieces[piece], item)
@@ -114,7 +114,7 @@ proof fn load_counts_pieces<Item: Key + Copy + Owned, Slot: Key + Copy + Owned>(
   draft: Draft<Item, Slot>,
   slot: Slot,
 ) {
-  require draft.items.size == draft.network.pieces.size, draft.slots.size == draft.network.held.size
+  require draft.is_faithful()
   claim draft.load(slot) == draft.network.load(draft.node_of(slot))
 
   if draft.slots.position(slot) is some(node) {
@@ -124,7 +124,7 @@ proof fn load_counts_pieces<Item: Key + Copy + Owned, Slot: Key + Copy + Owned>(
     }
 
     counts_line_up(
-      draft.items.keys(),
+      draft.items,
       item => draft.place(item) == slot,
       pieces,
       piece => draft.network.is_at(piece, node),
@@ -132,7 +132,7 @@ proof fn load_counts_pieces<Item: Key + Copy + Owned, Slot: Key + Copy + Owned>(
     counts_agree(
       pieces,
       piece => draft.network.is_at(piece, node),
-      draft.network.held[node].keys(),
+      draft.network.held[node],
       _ => true,
     )
   }
@@ -158,14 +158,14 @@ proof fn moves_count_items<Item: Key + Copy + Owned, Slot: Key + Copy + Owned>(
   moves: [Move<Item, Slot>],
   passes: fn(Item) -> Bool,
 ) {
-  require draft.is_listed_by(moves)
-  claim moves.count(move => passes(move.item)) == draft.items.keys()
-    .count(item => draft.goal.rack.is_move(item, draft.place(item)) and passes(item))
+  require draft.is_faithful(), draft.is_listed_by(moves)
+  claim moves.count(move => passes(move.item))
+    == draft.items.count(item => draft.goal.rack.is_move(item, draft.place(item)) and passes(item))
 
   counts_agree(
     moves.map(move => move.item),
     passes,
-    draft.items.keys(),
+    draft.items,
     item => draft.goal.rack.is_move(item, draft.place(item)) and passes(item),
   )
 }
@@ -177,11 +177,12 @@ proof fn slots_count_arrivals<Item: Key + Copy + Owned, Slot: Key + Copy + Owned
   slot: Slot,
 ) {
   require draft.is_finished(), draft.is_written_in(plan)
-  claim plan.slots.count(each => each == slot) == draft.items.keys()
-    .count(item => not draft.goal.rack.entries.has(item) and draft.place(item) == slot)
+  claim plan.slots.count(each => each == slot) == draft.items.count(
+    item => not draft.goal.rack.entries.has(item) and draft.place(item) == slot
+  )
 
   arrivals = draft.goal.revision.arrivals.map(arrival => arrival.item)
-  prove every item in draft.items.keys() { draft.goal.is_movable(item) } by {
+  prove every item in draft.items { draft.goal.is_movable(item) } by {
     item_is_best_placed(draft, item)
   }
 
@@ -189,7 +190,7 @@ proof fn slots_count_arrivals<Item: Key + Copy + Owned, Slot: Key + Copy + Owned
   counts_agree(
     arrivals,
     item => draft.place(item) == slot,
-    draft.items.keys(),
+    draft.items,
     item => not draft.goal.rack.entries.has(item) and draft.place(item) == slot,
   )
 }
@@ -205,7 +206,7 @@ proof fn plan_fills_as_drafted<Item: Key + Copy + Owned, Slot: Key + Copy + Owne
     == draft.quota(slot) - draft.load(slot)
 
   rack = draft.goal.rack
-  items = draft.items.keys()
+  items = draft.items
   count_same(plan.moves, move => move.to == slot, move => draft.place(move.item) == slot)
   count_same(plan.moves, move => move.from == slot, move => rack.slot_of(move.item) == slot)
   moves_count_items(draft, plan.moves, item => draft.place(item) == slot)
@@ -302,7 +303,7 @@ proof fn arrival_keeps_preference<Item: Key + Copy + Owned, Slot: Key + Copy + O
   arrival_is_movable(draft.goal, at)
   plan_fills_as_drafted(draft, plan, arrival.accepted[rank])
   load_is_within_quota(draft, arrival.accepted[rank])
-  if draft.items.position(arrival.item) is some(piece) {
+  if draft.items.find(arrival.item) is some(piece) {
     choices = draft.network.pieces[piece].choices
     node = draft.network.places[piece]
     prove draft.stands_for(draft.network.pieces[piece], arrival.item)

@@ -27,21 +27,21 @@ proof fn quota_is_open_places<Item: Key + Copy + Owned, Slot: Key + Copy + Owned
     item => goal.rack.stays_pinned(goal.revision, item),
     item => not goal.departures.has(item),
   )
-  prove every item in draft.items.keys() { goal.is_movable(item) } by {
-    if draft.items.position(item) is some(piece) {
+  prove every item in draft.items { goal.is_movable(item) } by {
+    if draft.items.find(item) is some(piece) {
       prove draft.stands_for(draft.network.pieces[piece], item)
     }
   }
 
   if draft.network.has_read(draft.node_of(slot)) {
     counts_agree(
-      draft.items.keys(),
+      draft.items,
       item => goal.rack.slot_of(item) == slot,
       occupants,
       item => goal.is_movable(item),
     )
   } else {
-    count_range(draft.items.keys(), item => goal.rack.slot_of(item) == slot)
+    count_range(draft.items, item => goal.rack.slot_of(item) == slot)
   }
 }
 
@@ -60,7 +60,7 @@ proof fn loads_add_up(network: Network, pieces: [Int], nodes: [Int]) {
     prove not rest.has(node)
     prove every other: Int { nodes.has(other) == (other == node or rest.has(other)) }
     loads_add_up(network, pieces, rest)
-    counts_agree(pieces, piece => network.is_at(piece, node), network.held[node].keys(), _ => true)
+    counts_agree(pieces, piece => network.is_at(piece, node), network.held[node], _ => true)
     count_either(
       pieces,
       piece => network.is_at(piece, node),

@@ -10,7 +10,7 @@ part of slotting
 type Draft<Item: Key + Copy + Owned, Slot: Key + Copy + Owned> {
   goal: read Goal<Item, Slot>,
   // An item's position here is its piece's number, and a slot's is its node's.
-  items: Set<Item> = Set(),
+  items: List<Item> = [],
   slots: Set<Slot> = Set(),
   network: Network = Network {},
 }
@@ -46,7 +46,7 @@ fn Draft.add_item(edit self, item: Item, home: Int, accepted: [Slot]) {
     home == nowhere or (start.network.is_node(home) and not start.network.has_read(home))
   claim @is_faithful() and @network.is_sound() and @grows_from(start)
   claim @network.extends(start.network) and @has_read_like(start)
-  claim @items.keys() == start.items.keys() + [item] and every other: Item {
+  claim @items == start.items + [item] and every other: Item {
     @items.has(other) == (other == item or start.items.has(other))
   }
 
@@ -72,7 +72,7 @@ fn Draft.add_item(edit self, item: Item, home: Int, accepted: [Slot]) {
   }
 
   spec ready = self
-  @items.add(item)
+  @items.push(item)
   @network.add_piece(home, choices)
   proof extending_adds_up(start.network, ready.network, @network)
   prove every slot: Slot {
@@ -137,13 +137,16 @@ fn Draft.lift_surplus(edit self, slot: Slot) fails Shortage<Item, Slot> {
   }
 
   if @goal.kept_in(slot) <= @goal.capacity(slot) { return }
+
+  pinned = @goal.pinned_in(slot)
+  if pinned.size > @goal.capacity(slot) {
+    fail Shortage { items: pinned, slots: [slot], places: @goal.capacity(slot) }
+  }
+
   node = @node_for(slot)
   @read_node(node)
-  if @network.capacities[node] < 0 {
-    proof quota_is_open_places(self, slot)
-    prove @node_of(slot) == node and @goal.rack.new_open_places(@goal.revision, slot) < 0
-    fail Shortage { items: @goal.pinned_in(slot), slots: [slot], places: @goal.capacity(slot) }
-  }
+  prove @node_of(slot) == node
+  proof quota_is_open_places(self, slot)
 }
 
 // Puts an arrival in the first of its slots that has room, or else leaves it waiting.
@@ -176,7 +179,7 @@ fn Draft.seat(edit self, arrival: Arrival<Item, Slot>) {
   prove @is_sound()
   spec added = self
   spec choices = @network.pieces[piece].choices
-  prove @items.key_at(piece) == arrival.item and @stands_for(@network.pieces[piece], arrival.item)
+  prove @items[piece] == arrival.item and @stands_for(@network.pieces[piece], arrival.item)
   prove every at, node in choices {
     @network.is_full(node)
       == (start.load(arrival.accepted[at]) >= start.quota(arrival.accepted[at]))
@@ -191,9 +194,7 @@ fn Draft.seat(edit self, arrival: Arrival<Item, Slot>) {
     slot => start.load(slot) < start.quota(slot),
   )
   prove every item in start.items { @place(item) == start.place(item) } by {
-    if start.items.position(item) is some(at) {
-      prove @items.keys()[at] == item and @items.position(item) == at
-    }
+    if start.items.find(item) is some(at) { prove @items[at] == item and @items.find(item) == at }
   }
 
   if @network.first_with_room(piece) is some(to) {
@@ -314,9 +315,9 @@ fn Draft.find_room(edit self, waiting: [Int], edit search: Search) -> Int? {
 
     spec known = search.routes
     spec cost_so_far = cost_to(known, node)
-    @network.explore(node, @network.held[node].keys(), edit search)
+    @network.explore(node, @network.held[node], edit search)
     prove every piece: Int {
-      if @network.is_at(piece, node) { @network.held[node].keys().has(piece) }
+      if @network.is_at(piece, node) { @network.held[node].has(piece) }
     }
 
     proof exploring_keeps_search(@network, known, search.routes, waiting, node)
@@ -341,9 +342,9 @@ fn Draft.moves(self) -> List<Move<Item, Slot>> {
     .filter(piece => pieces[piece].home != nowhere and pieces[piece].home != places[piece])
   prove moved.all_distinct(piece => piece)
   prove every piece in 0..@items.size {
-    moved.has(piece) == @goal.rack.is_move(@items.key_at(piece), @place(@items.key_at(piece)))
+    moved.has(piece) == @goal.rack.is_move(@items[piece], @place(@items[piece]))
   } by {
-    prove @stands_for(pieces[piece], @items.key_at(piece))
+    prove @stands_for(pieces[piece], @items[piece])
   }
 
   var priced = moved.map(piece => (prices[places[piece]], piece))
@@ -361,22 +362,34 @@ fn Draft.moves(self) -> List<Move<Item, Slot>> {
   }
 
   moves = priced.map(((_, piece)) => Move<Item, Slot> {
-    item: @items.key_at(piece),
+    item: @items[piece],
     from: @slots.key_at(pieces[piece].home),
     to: @slots.key_at(places[piece]),
   })
 
   prove every at, pair in priced {
-    moves[at].item == @items.key_at(pair.1) and @price(moves[at].to) == pair.0
+    moves[at].item == @items[pair.1] and @price(moves[at].to) == pair.0
   }
 
   moves
 }
 
-// Returns where the draft has one of its items, once none is waiting.
-fn Draft.slot_of(self, item: Item) -> Slot {
-  proved require @is_finished(), @items.has(item)
-  claim @place(item) == result
+// Returns the arrivals' slots, given the piece that the first of them is.
+fn Draft.arrival_slots(self, first: Int) -> List<Slot> {
+  spec arrivals = @goal.revision.arrivals
 
-  @slots.key_at(@network.places[@items.position(item) else never])
+  proved require @is_finished(), 0 <= first <= @items.size - arrivals.size
+  proved require every at, arrival in arrivals { @items[first + at] == arrival.item }
+  claim result.size == arrivals.size
+    and every at, arrival in arrivals { @place(arrival.item) == result[at] }
+
+  var slots = List<Slot>()
+  for at in 0..@goal.revision.arrivals.size {
+    invariant slots.size == at and every done, slot in slots { @place(arrivals[done].item) == slot }
+
+    prove @items.find(arrivals[at].item) == first + at and not @network.is_at(first + at, nowhere)
+    slots.push(@slots.key_at(@network.places[first + at]))
+  }
+
+  slots
 }

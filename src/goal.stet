@@ -108,7 +108,10 @@ fn Goal.plan(self) -> Plan<Item, Slot> fails Shortage<Item, Slot> {
     draft.lift_surplus(slot)
   }
 
+  first = draft.items.size
   for at, arrival in @revision.arrivals {
+    invariant draft.items.size == first + at
+      and every done in 0..at { draft.items[first + done] == @revision.arrivals[done].item }
     invariant draft.is_sound() and draft.has_no_surplus() and identical(draft.goal, self)
     invariant every other, each in @revision.arrivals { draft.items.has(each.item) == (other < at) }
 
@@ -136,10 +139,7 @@ fn Goal.plan(self) -> Plan<Item, Slot> fails Shortage<Item, Slot> {
 
   draft.house_all() catch NoRoom(stuck) { fail draft.shortage_in(stuck.nodes) }
   prove draft.is_finished()
-  plan = Plan {
-    moves: draft.moves(),
-    slots: @revision.arrivals.map(arrival => draft.slot_of(arrival.item)),
-  }
+  plan = Plan { moves: draft.moves(), slots: draft.arrival_slots(first) }
 
   proof plan_can_be_followed(draft, plan)
   proof plan_keeps_preferences(draft, plan)

@@ -67,7 +67,7 @@ fn Network.layers_from(self, waiting: [Int]) -> Layers {
     if from == nowhere {
       @add_exits(waiting, depth + 1, edit layers)
     } else {
-      @add_exits(@held[from].keys(), depth + 1, edit layers)
+      @add_exits(@held[from], depth + 1, edit layers)
     }
 
     layers.by_node[from + 1] = Layer { depth, start, end: layers.exits.size }

@@ -21,15 +21,17 @@ type Step { piece: Int, from: Int, to: Int }
 type Network {
   pieces: List<Piece> = [],
   places: List<Int> = [],
+  // Where each piece is in the list of those that its node holds.
+  ranks: List<Int> = [],
   // The rest are by node. Its capacity leaves out the places of occupants that aren't pieces, so
   // it's negative if they alone are too many.
   capacities: List<Int> = [],
-  held: List<Set<Int>> = [],
+  held: List<List<Int>> = [],
   prices: List<Size> = [],
   // Whether all of its occupants that may move are pieces.
   is_read: List<Bool> = [],
 }
-  claim @places.size == @pieces.size
+  claim @places.size == @ranks.size == @pieces.size
   claim @capacities.size == @held.size == @prices.size == @is_read.size
   claim every capacity in @capacities { capacity <= Size.largest() + @pieces.size }
   claim every piece in @pieces {
@@ -38,10 +40,11 @@ type Network {
   }
   // Where a piece is and what a node holds agree.
   claim every piece, place in @places {
-    place == nowhere or (@pieces[piece].choices.has(place) and @held[place].has(piece))
+    place == nowhere
+      or (@pieces[piece].choices.has(place) and @held[place].get(@ranks[piece]) == piece)
   }
   claim every node, held in @held {
-    every piece in held { 0 <= piece < @places.size and @places[piece] == node }
+    every rank, piece in held { @places.get(piece) == node and @ranks[piece] == rank }
   }
 
 fn Network.add_node(edit self, capacity: Int) {
@@ -55,7 +58,7 @@ fn Network.add_node(edit self, capacity: Int) {
   }
 
   @capacities.push(capacity)
-  @held.push(Set())
+  @held.push([])
   @prices.push(0)
   @is_read.push(false)
   proof extending_keeps_choices(start, self)
@@ -82,6 +85,7 @@ fn Network.add_piece(edit self, home: Int, take choices: List<Int>) {
   piece = @pieces.size
   @pieces.push(Piece { home, choices })
   @places.push(nowhere)
+  @ranks.push(0)
   if home != nowhere {
     @capacities[home] += 1
     if @has_room(home) { @send(Step { piece, from: nowhere, to: home }) }
@@ -219,7 +223,14 @@ fn Network.send(edit self, step: Step) {
       == start.load(node) + Int(node == step.to) - Int(node == step.from and node != nowhere)
   }
 
-  if step.from != nowhere { @held[step.from].swap_remove(step.piece) }
-  @held[step.to].add(step.piece)
+  if step.from != nowhere {
+    edit held = @held[step.from]
+    rank = @ranks[step.piece]
+    @ranks[held[held.size - 1]] = rank
+    _ = held.swap_remove(rank)
+  }
+
+  @ranks[step.piece] = @held[step.to].size
+  @held[step.to].push(step.piece)
   @places[step.piece] = step.to
 }

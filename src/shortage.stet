@@ -9,7 +9,7 @@ fn Draft.shortage_in(self, nodes: [Int]) -> Shortage<Item, Slot> {
   claim @goal.rack.explains_failed_revision(@goal.revision, result)
 
   trapped = @confined_to(nodes)
-  items = trapped.map(piece => copy @items.key_at(piece))
+  items = trapped.map(piece => copy @items[piece])
   slots = nodes.map(node => copy @slots.key_at(node))
   places = trapped.count(piece => not @network.is_waiting(piece))
 
