@@ -2,6 +2,7 @@
 
 ## Open questions about the spec
 - **Who is a bystander, in a refused revision?** I take it to be an item whose absence wouldn't ease the shortage. So a shortage names every unpinned item that can go nowhere but its slots, and may be short of several places. The alternative is to name only one item more than there are places, which would hide how many have to go.
+- **Must "seconds at most" hold for every rack?** It does where large full slots are in the way. It doesn't where a revision takes nearly the last place in a long row of small slots, by very long chains, and README.md has the times. A cure would probably need another method, such as cost scaling, with new proofs.
 
 ## Rules that must always hold
 1. Every item sits in exactly one slot, and it's a slot that the item accepts.

@@ -32,44 +32,92 @@ demo/main.stet is a longer example, which hands out a menu's shortcut letters.
 | `declare(slot, capacity)` | Adds a slot, or reopens a closed one. |
 | `insert(item, accepted)` | Returns the item's `slot`, and the `moves` to make first, in order. If several of its slots have room, it takes the one that's listed first. |
 | `close(slot)` | Rehouses the slot's occupants with as few moves as possible, and sets its capacity to 0. Returns the moves in order. |
+| `revise(revision)` | Takes items out, changes capacities and brings items in, all at once or not at all. See below. |
+| `preview(revision)` | Returns what `revise` would, or fails as it would, and changes nothing. |
 | `remove(item)` | Takes an item out, and returns the slot that it was in. Nothing else moves. |
-| `pin(item)`, `unpin(item)`, `is_pinned(item)` | No insertion or closing moves a pinned item. |
+| `pin(item)`, `unpin(item)`, `is_pinned(item)` | No insertion, closing or revision moves a pinned item. |
 | `slot_of(item)`, `items_in(slot)`, `capacity_of(slot)` | Return none for an unknown item or slot. |
 | `items()`, `slots()` | List them all. |
 
 Items and slots can be of any type that can be a Map's key. A call can fail in two ways, and neither changes anything:
-- A `Shortage` means that there's no room. Its `items` can go nowhere but its `slots`, which have only `places` places for them. A place that a pinned item holds isn't counted, and nor is one in a slot that's being closed.
-- A `Mistake` means that the call named an unknown item or slot, or added one twice.
+- A `Shortage` means that there's no room. Its `items` can go nowhere but its `slots`, which have only `places` places for them. A place that a pinned item holds isn't counted, and nor is one in a slot that's being closed. A revision's shortage goes by the new capacities. If a slot would keep more pinned items than its new capacity, it names those items and that slot, and its `places` are that capacity.
+- A `Mistake` means that the call named an unknown item or slot, or added or listed one twice. It comes before any shortage.
+
+## Revisions
+Changes that are made in turn can waste moves, and a delivery that doesn't fit is left half in. A revision makes them together, with as few moves as possible. It's also the way to resize an open slot.
+
+```stet
+import local/slotting { Arrival, Capacity, Rack, Revision }
+
+fn main() {
+  var bays = Rack<Text, Text>.new()
+  bays.declare("cold", 2)
+  bays.declare("dry", 1)
+  _ = bays.insert("apples", ["cold", "dry"])
+  _ = bays.insert("flour", ["dry"])
+
+  // Any of the three lists can be left out.
+  plan = bays.revise(Revision {
+    departures: ["flour"],
+    capacities: [Capacity { slot: "cold", capacity: 1 }, Capacity { slot: "ice", capacity: 1 }],
+    arrivals: [
+      Arrival { item: "milk", accepted: ["cold"] },
+      Arrival { item: "fish", accepted: ["ice", "cold"] },
+    ],
+  })
+
+  // Prints "move apples from cold to dry" and "the arrivals go in [cold, ice]".
+  for move in plan.moves { Console.print("move {move.item} from {move.from} to {move.to}") }
+  Console.print("the arrivals go in [{plan.slots.join(", ")}]")
+}
+```
+
+- `departures` leave, pinned or not.
+- `capacities` can grow, shrink, close (with 0), reopen or declare a slot. New slots are declared in the order listed.
+- `arrivals` start unpinned, and may accept slots that the revision declares. An arrival can't be in the rack already, even as a departure.
+
+Take out the departures, make the plan's `moves` in order, and then put each arrival in the slot at the same position in its `slots`. Every move goes to a slot that's below its new capacity by then, though a shrinking slot may stay above its own until its surplus has left.
+
+No arrival is left in a slot while one that it lists earlier has a free place. If no slot has a surplus, and the arrivals all fit by taking in turn the first of their slots that has room, that's where they go.
 
 ## Speed
-An insertion looks through each item's slots at most once, or twice if it's refused, and stops at the first free place. But it may read all of each full slot on its way, so many insertions into a very large full slot are slow. Closing a slot makes a search for each occupant, and rehouses many together when those searches keep reading the same slots. test/large.stet measures these, with Int keys:
+An insertion looks through each item's slots at most once, or twice if it's refused, and stops at the first free place. But it may read all of each full slot on its way, so many insertions into a very large full slot are slow. Make those as one revision.
+
+A closing or a revision reads only the slots that have a surplus, or that a search finds full. It makes a search for each item that needs a place, and houses many together when those searches keep reading the same slots. test/large.stet measures these, with Int keys:
 
 | Job | Time |
 |-|-|
-| Insert 950,000 items, which accept five slots each, in a million slots | 1.2 s |
-| Insert one item by a chain of a million moves | 0.3 s |
-| Insert 10,000 items in a full slot of 10,000 | 0.3 s |
-| Close a slot of a million whose occupants can only go to another full one | 1.2 s |
+| Insert 950,000 items, which accept five slots each, in a million slots | 1.5 s |
+| Insert one item by a chain of a million moves | 0.4 s |
+| Insert 10,000 items in a full slot of 10,000 | 0.4 s |
+| Close a slot of a million whose occupants can only go to another full one | 0.9 s |
+| Revise with 100,000 arrivals into a full slot of 100,000 | 0.1 s |
+| The same, where the room is spread along a row of 20 such slots | 2 s |
+| Revise with 100,000 arrivals and 10,000 closings, in 220,000 slots of one | 1 s |
+
+A revision is slowest when it leaves almost no place free in very many small slots, since each different length of chain may take another pass over them. 100,000 arrivals that filled 99% of a million slots took 9 s. The worst that was found was a row of 200,000 slots of one, in which each item could only be in its own slot or a little further along. Filling 98% of it took 4 s, 99.5% took 15 s, and filling it by its one possible arrangement took 80 s.
 
 ## What's proved
 - Every item sits in one slot, which it accepts, and no slot is over capacity. `slot_of`, `items_in` and `items()` agree.
-- The moves that an insertion or a closing returns are exactly what it did to the other items. No call moves a pinned item, and only `remove` takes an item out.
-- Those moves can be made in their order: each finds room in a slot that its item accepts.
-- No other way of fitting the new item in, or of emptying the slot that's being closed, moves fewer items while leaving the pinned ones alone.
-- An insertion or a closing fails with a `Shortage` only if there's no such way, and the items that it names do outnumber the places open to them.
+- The moves that an insertion, a closing or a revision returns are exactly what it did to the items that it neither added nor took out. No call moves a pinned item, and an item only leaves by `remove` or as a revision's departure.
+- Those moves can be made in their order: each finds room in a slot that its item accepts, going by a revision's new capacities. A closing or a revision moves no item twice.
+- No other way of fitting the new item in, of emptying the slot that's being closed, or of making the revision, moves fewer items while leaving the pinned ones alone.
+- Those calls fail with a `Shortage` only if there's no such way, and the items that it names do outnumber the places open to them. It never names a departure. If a slot would keep too many pinned items, it names those of one such slot.
 - A new item takes the first of its slots that has room, if any has.
+- A revision that succeeds has made all of its changes and no others, and its arrivals keep their preferences in both of the ways above. It fails with a `Mistake` just when it has one.
+- A preview gives the same answer or failure as the revision. That's proved for Text items in Text slots.
 - A call that fails changes nothing.
-- An insertion or a closing always ends, and no call panics. So nothing is left to a check at run time.
+- An insertion, a closing or a revision always ends, and no call panics. So nothing is left to a check at run time.
 
 The terms that the claims use are in src/terms.stet, and the lemmas are in proofs/.
 
 **Where the proofs stop.** Stet proves generic code for particular types. proved.stet has every call proved for Int items in Int slots, Text items in Char slots, Text items in Text slots, and record items in slots that are an enum's cases. Other keys run the same code. To have a rule proved for yours, claim it on your own function that makes the call. The proofs say nothing about how long a call takes, or about running out of memory.
 
-**Only tested.** Which `Mistake` a call fails with, the failures' messages, the order of `slots()`, and that a `Shortage` leaves out the items and slots that have no part in it.
+**Only tested.** Which `Mistake` a call fails with, the failures' messages, the order of `slots()`, and that a `Shortage` leaves out bystanders, which are the items and slots that have no part in it.
 
 ## Other checks
 These don't use the claims' terms, so they would notice a claim that says the wrong thing.
-- tests/model.tests compares small racks with a model that tries every arrangement, and racks of a few hundred items with a least-cost flow from Stet's graph library. Both have pinned items.
+- tests/model.tests compares small racks with a model that tries every arrangement, and racks of a few hundred items with a least-cost flow from Stet's graph library. Both have pinned items and revisions. For small racks, it also checks that taking away any item that a shortage names would ease it.
 - test/fewest_moves.stet compares closings of a thousand occupants, in a rack of some 15,000 items, with that flow.
-- tests/growth.tests checks that closings of up to 30,000 occupants stay quick, in racks of many shapes.
+- tests/growth.tests checks that closings of up to 30,000 occupants, and revisions with up to 100,000 arrivals, stay quick, in racks of many shapes.
 - tests/keys.tests checks that a rack does the same with Text, record, enum and optional keys as with numbers.

@@ -42,6 +42,25 @@ test "the README's example" {
     and "{shortage}" == "1 place for 2 items: fish, milk"
 }
 
+test "the README's revision" {
+  var bays = Rack<Text, Text>.new()
+  bays.declare("cold", 2)
+  bays.declare("dry", 1)
+  _ = bays.insert("apples", ["cold", "dry"])
+  _ = bays.insert("flour", ["dry"])
+  plan = bays.revise(Revision {
+    departures: ["flour"],
+    capacities: [Capacity { slot: "cold", capacity: 1 }, Capacity { slot: "ice", capacity: 1 }],
+    arrivals: [
+      Arrival { item: "milk", accepted: ["cold"] },
+      Arrival { item: "fish", accepted: ["ice", "cold"] },
+    ],
+  })
+
+  expect plan.moves == [Move { item: "apples", from: "cold", to: "dry" }]
+  expect plan.slots == ["cold", "ice"]
+}
+
 const slot_count = 7
 const item_count = 16
 

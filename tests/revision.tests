@@ -202,6 +202,13 @@ test "a refusal counts a slot that its revision would declare" {
     == Shortage { items: ["p", "q", "x"], slots: ['n', 'a'], places: 2 }
 }
 
+test "capacities can be as large as a size" {
+  var rack = rack_with([('a', 1)], [("x", "a")])
+  capacities: List<Capacity<Char>> = [set('a', Size.largest()), set('b', Size.largest())]
+  expect revise(edit rack, Revision { capacities, arrivals: [arrival("y", "ba")] }).slots == ['b']
+  expect revise(edit rack, Revision { capacities: [set('b', 0)] }).moves == [move("y", 'b', 'a')]
+}
+
 test "an arrival that accepts nothing has no place" {
   expect shortage_of(rack_with([('a', 1)], []), Revision { arrivals: [arrival("x", "")] })
     == Shortage { items: ["x"], slots: [], places: 0 }
