@@ -306,10 +306,9 @@ pub fn Rack.revise(edit self, revision: Revision<Item, Slot>) -> Plan<Item, Slot
 
   prove every slot: Slot {
     start.room_after(revision, plan.moves, slot) >= plan.slots.count(each => each == slot)
-  } by {
-    prove start.final_room(revision, plan, slot) >= 0
   }
 
+  // Now it has, so every slot can take its new capacity.
   @resize(revision)
   prove every slot: Slot { @capacity_of(slot) == start.new_capacity(revision, slot) }
   @put_in(revision.arrivals, plan.slots)

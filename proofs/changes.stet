@@ -42,8 +42,6 @@ proof fn moves_are_workable<Item: Key + Copy + Owned, Slot: Key + Copy + Owned>(
     }
   }
 
-  single_moves_arrive(rack, moves)
-  single_moves_arrive(start, moves)
   prove every at in 0..moves.size {
     rack.slot_after(moves[..at], moves[at].item) == moves[at].from
   } by {
@@ -86,7 +84,6 @@ proof fn closing_is_workable<Item: Key + Copy + Owned, Slot: Key + Copy + Owned>
   require revision.only_closes(closing), rack.can_make(revision, moves)
   claim rack.is_workable(moves)
 
-  closing_changes_one_capacity(rack, revision, closing)
   moves_are_workable(rack, revision, moves, rack)
 }
 
@@ -101,21 +98,10 @@ proof fn vacating_is_closing<Item: Key + Copy + Owned, Slot: Key + Copy + Owned>
   claim rack.could_become(revision, arrangement)
     and rack.count_rehoused(revision, arrangement) == rack.count_moved(arrangement)
 
-  closing_changes_one_capacity(rack, revision, closing)
   prove every slot: Slot {
     arrangement.keys()
         .count(item => rack.will_have(revision, item) and arrangement.get(item) == slot)
       <= (rack.new_capacity(revision, slot) else 0)
-  } by {
-    count_at_most(
-      arrangement.keys(),
-      item => rack.will_have(revision, item) and arrangement.get(item) == slot,
-      item => arrangement.get(item) == slot,
-    )
-    count_range(
-      arrangement.keys(),
-      item => rack.will_have(revision, item) and arrangement.get(item) == slot,
-    )
   }
 }
 
@@ -128,25 +114,11 @@ proof fn shortage_explains_closing<Item: Key + Copy + Owned, Slot: Key + Copy + 
   require revision.only_closes(closing), rack.explains_failed_revision(revision, shortage)
   claim rack.explains_staying_open(shortage, closing)
 
-  closing_changes_one_capacity(rack, revision, closing)
-  prove every slot: Slot {
-    slot == closing or rack.new_open_places(revision, slot) == rack.open_places(slot)
-  } by {
-    count_same(
-      rack.occupants(slot),
-      item => rack.stays_pinned(revision, item),
-      item => rack.is_pinned(item),
-    )
-  }
-
   if every slot: Slot { rack.new_open_places(revision, slot) >= 0 } {
     sum_same(
       shortage.slots,
       slot => rack.new_open_places(revision, slot),
       slot => if slot == closing { 0 } else { rack.open_places(slot) },
     )
-  } else if shortage.slots is [slot] {
-    prove rack.new_open_places(revision, slot) < 0
-    prove slot == closing
   }
 }

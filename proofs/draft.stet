@@ -121,10 +121,6 @@ proof fn only_declared_slots_are_nodes<Item: Key + Copy + Owned, Slot: Key + Cop
   claim draft.slots.size <= draft.goal.rack.bays.size + draft.goal.capacities.size
 
   declared = draft.goal.rack.bays.keys() + draft.goal.capacities.keys()
-  prove every slot in draft.slots.keys() { declared.has(slot) } by {
-    prove draft.goal.is_declared(slot)
-  }
-
   pigeonhole(draft.slots.keys(), slot => slot, declared)
 }
 
@@ -151,11 +147,5 @@ proof fn kept_counts_occupants<Item: Key + Copy + Owned, Slot: Key + Copy + Owne
     item => goal.rack.slot_of(item) == slot,
     occupants,
     item => goal.departures.has(item),
-  )
-  count_either(
-    occupants,
-    item => goal.departures.has(item),
-    item => not goal.departures.has(item),
-    _ => true,
   )
 }

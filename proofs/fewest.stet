@@ -44,8 +44,6 @@ proof fn filled_slots_earn_most<Item: Key + Copy + Owned, Slot: Key + Copy + Own
   if slots.last() is some(slot) {
     rest = slots[..slots.size - 1]
     filled_slots_earn_most(draft, arrangement, rest)
-    prove not rest.has(slot)
-    prove every other: Slot { slots.has(other) == (other == slot or rest.has(other)) }
     sum_with_charge(
       items,
       item => arrangement.get(item) == slot,
@@ -58,15 +56,6 @@ proof fn filled_slots_earn_most<Item: Key + Copy + Owned, Slot: Key + Copy + Own
       item => draft.place(item) == slot,
       draft.price(slot),
       item => draft.price_among(draft.place(item), rest),
-      item => draft.price_among(draft.place(item), slots),
-    )
-    prove items.count(item => arrangement.get(item) == slot) <= draft.load(slot)
-    prove draft.price(slot) * items.count(item => arrangement.get(item) == slot)
-      <= draft.price(slot) * draft.load(slot)
-  } else {
-    sum_same(
-      items,
-      item => draft.price_among(arrangement.get(item), slots),
       item => draft.price_among(draft.place(item), slots),
     )
   }

@@ -71,10 +71,6 @@ proof fn seated_draft_is_finished<Item: Key + Copy + Owned, Slot: Key + Copy + O
 ) {
   require draft.is_faithful(), draft.has_seated(slots)
   claim draft.network.has_none_waiting()
-
-  prove every piece in 0..slots.size { not draft.network.is_at(piece, nowhere) } by {
-    prove draft.place(draft.items[piece]) == slots[piece]
-  }
 }
 
 proof fn seated_draft_moves_nothing<Item: Key + Copy + Owned, Slot: Key + Copy + Owned>(
@@ -86,9 +82,4 @@ proof fn seated_draft_moves_nothing<Item: Key + Copy + Owned, Slot: Key + Copy +
     slots.size == draft.goal.revision.arrivals.size,
     draft.is_written_in(plan)
   claim plan.moves.is_empty() and plan.slots == slots
-
-  prove every item in draft.items { draft.goal.rack.slot_of(item) is none }
-
-  if plan.moves.first() is some(move) { prove draft.items.has(move.item) }
-  prove every at, slot in slots { plan.slots[at] == slot }
 }

@@ -82,12 +82,6 @@ proof fn choices_are_accepted<Item: Key + Copy + Owned, Slot: Key + Copy + Owned
   claim every slot in draft.goal.accepted(draft.items[piece]) {
     draft.slots.has(slot) and draft.network.accepts(piece, draft.node_of(slot))
   }
-
-  choices = draft.network.pieces[piece].choices
-  prove draft.stands_for(draft.network.pieces[piece], draft.items[piece])
-  prove every at, slot in draft.goal.accepted(draft.items[piece]) {
-    draft.slot_at(choices[at]) == slot and draft.node_of(slot) == choices[at]
-  }
 }
 
 proof fn item_is_best_placed<Item: Key + Copy + Owned, Slot: Key + Copy + Owned>(
@@ -100,12 +94,7 @@ proof fn item_is_best_placed<Item: Key + Copy + Owned, Slot: Key + Copy + Owned>
   if draft.items.find(item) is some(piece) {
     node = draft.network.places[piece]
     choices_are_accepted(draft, piece)
-    prove draft.stands_for(draft.network.pieces[piece], item)
     prove not draft.network.is_at(piece, nowhere) and draft.network.is_best(piece, node)
-    prove every other in draft.goal.accepted(item) {
-      draft.network.cost_for(piece, draft.node_of(other))
-        == Int(draft.goal.rack.slot_of(item) != other) + draft.price(other)
-    }
   }
 }
 
@@ -119,9 +108,7 @@ proof fn load_counts_pieces<Item: Key + Copy + Owned, Slot: Key + Copy + Owned>(
 
   if draft.slots.position(slot) is some(node) {
     pieces = range_list(0, draft.items.size)
-    prove every piece in 0..draft.items.size { pieces.has(piece) } by {
-      prove pieces[piece] == piece
-    }
+    prove every piece in 0..draft.items.size { pieces.has(piece) }
 
     counts_line_up(
       draft.items,
@@ -182,11 +169,7 @@ proof fn slots_count_arrivals<Item: Key + Copy + Owned, Slot: Key + Copy + Owned
   )
 
   arrivals = draft.goal.revision.arrivals.map(arrival => arrival.item)
-  prove every item in draft.items { draft.goal.is_movable(item) } by {
-    item_is_best_placed(draft, item)
-  }
 
-  counts_line_up(plan.slots, each => each == slot, arrivals, item => draft.place(item) == slot)
   counts_agree(
     arrivals,
     item => draft.place(item) == slot,
@@ -275,7 +258,6 @@ proof fn plan_can_be_followed<Item: Key + Copy + Owned, Slot: Key + Copy + Owned
   }
 
   prove every at in 0..plan.slots.size { revision.arrivals[at].accepted.has(plan.slots[at]) } by {
-    arrival_is_movable(draft.goal, at)
     item_is_best_placed(draft, revision.arrivals[at].item)
   }
 

@@ -172,7 +172,6 @@ proof fn offer_extends_routes(network: Network, known: Routes, routes: Routes, s
 
   claim network.are_extended(known, routes, step.from)
 
-  prove network.cost_for(step.piece, step.from) <= network.cost_for(step.piece, step.to)
   prove not is_settled_at(known, step.to) and step.to != step.from
   prove every node: Int {
     if node == nowhere or is_settled_at(known, node) {
@@ -181,18 +180,6 @@ proof fn offer_extends_routes(network: Network, known: Routes, routes: Routes, s
   }
 
   prove network.are_linked(routes)
-  prove network.are_costed(routes)
-}
-
-proof fn extensions_add_up(
-  network: Network,
-  first: Routes,
-  second: Routes,
-  third: Routes,
-  from: Int,
-) {
-  require network.are_extended(first, second, from), network.are_extended(second, third, from)
-  claim network.are_extended(first, third, from)
 }
 
 // Settling the cheapest route leaves its node as the only one to explore.
@@ -209,11 +196,6 @@ proof fn settling_keeps_search(
     is_next_settled(known, routes, settled)
   claim network.has_searched(routes, waiting, settled)
   claim if settled is some(node) { network.are_ready(routes, node) and network.is_node(node) }
-
-  prove every node: Int {
-    cost_to(routes, node) == cost_to(known, node)
-      and length_to(routes, node) == length_to(known, node)
-  }
 
   prove network.are_linked(routes)
   prove network.are_costed(routes)

@@ -57,8 +57,6 @@ proof fn loads_add_up(network: Network, pieces: [Int], nodes: [Int]) {
 
   if nodes.last() is some(node) {
     rest = nodes[..nodes.size - 1]
-    prove not rest.has(node)
-    prove every other: Int { nodes.has(other) == (other == node or rest.has(other)) }
     loads_add_up(network, pieces, rest)
     counts_agree(pieces, piece => network.is_at(piece, node), network.held[node], _ => true)
     count_either(
@@ -67,8 +65,6 @@ proof fn loads_add_up(network: Network, pieces: [Int], nodes: [Int]) {
       piece => is_among(network.places.get(piece), rest),
       piece => is_among(network.places.get(piece), nodes),
     )
-  } else {
-    count_range(pieces, piece => is_among(network.places.get(piece), nodes))
   }
 }
 
@@ -87,26 +83,7 @@ proof fn slots_take_at_most<Item: Key, Slot: Key>(
   if slots.last() is some(slot) {
     rest = slots[..slots.size - 1]
     slots_take_at_most(items, place, rest, room)
-    prove every other: Slot { slots.has(other) == (other == slot or rest.has(other)) }
-    count_any_of(
-      items,
-      item => place(item) == slot,
-      item => is_among(place(item), rest),
-      item => is_among(place(item), slots),
-    )
-  } else {
-    count_range(items, item => is_among(place(item), slots))
   }
-}
-
-proof fn count_any_of<T: Exact>(
-  xs: [T],
-  first: fn(T) -> Bool,
-  second: fn(T) -> Bool,
-  either: fn(T) -> Bool,
-) {
-  require every x in xs { either(x) == (first(x) or second(x)) }
-  claim xs.count(either) <= xs.count(first) + xs.count(second)
 }
 
 // No arrangement puts more unpinned items in a slot than it has open places.
@@ -159,6 +136,7 @@ pub proof fn shortage_rules_out_revision<Item: Key + Copy + Owned, Slot: Key + C
     prove every slot in shortage.slots {
       items.count(item => arrangement.get(item) == slot) <= rack.new_open_places(revision, slot)
     } by {
+      // Each of the shortage's slots takes no more of its items than it has open places.
       open_places_suffice(rack, revision, arrangement, items, slot)
     }
 
@@ -168,6 +146,5 @@ pub proof fn shortage_rules_out_revision<Item: Key + Copy + Owned, Slot: Key + C
       shortage.slots,
       slot => rack.new_open_places(revision, slot),
     )
-    prove every item in items { is_among(arrangement.get(item), shortage.slots) }
   }
 }

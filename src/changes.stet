@@ -20,11 +20,6 @@ fn Rack.take_out(edit self, items: [Item]) {
       @entries.get(each) == if items[..at].has(each) { none } else { start.entries.get(each) }
     }
 
-    invariant every slot: Slot {
-      @capacity_of(slot) == start.capacity_of(slot)
-        and @load(slot) == start.load(slot) - items[..at].count(each => start.slot_of(each) == slot)
-    }
-
     prove not items[..at].has(item) and @slot_of(item) == start.slot_of(item)
     _ = @remove(item)
   }

@@ -219,7 +219,6 @@ fn Draft.house_all(edit self) fails NoRoom {
   var search = Search {}, round_effort = 0
   for at, piece in waiting {
     invariant @is_sound() and @has_no_surplus() and @follows_from(start)
-    invariant search.routes.size <= @slots.size and (at > 0 or identical(self, start))
     invariant every done in waiting[..at] { not @network.is_at(done, nowhere) }
 
     // A round may have housed it already.
@@ -296,6 +295,8 @@ fn Draft.find_room(edit self, waiting: [Int], edit search: Search) -> Int? {
   spec var cost_so_far = 0
   loop {
     invariant @is_sound() and @has_no_surplus() and @follows_from(start)
+
+    // Every settled node has been explored, and no route that's left is cheaper than theirs.
     invariant @network.has_searched(search.routes, waiting, none)
       and are_split_at(search.routes, cost_so_far)
     decreases @goal.rack.bays.size + @goal.capacities.size - count_settled(search.routes)
@@ -387,7 +388,6 @@ fn Draft.arrival_slots(self, first: Int) -> List<Slot> {
   for at in 0..@goal.revision.arrivals.size {
     invariant slots.size == at and every done, slot in slots { @place(arrivals[done].item) == slot }
 
-    prove @items.find(arrivals[at].item) == first + at and not @network.is_at(first + at, nowhere)
     slots.push(@slots.key_at(@network.places[first + at]))
   }
 

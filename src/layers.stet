@@ -30,14 +30,11 @@ fn Network.house_in_layers(edit self, take waiting: List<Int>) -> Int {
 
   var effort = 0
   loop {
-    invariant @is_sound() and @follows_from(start)
-    invariant every piece in waiting { @is_piece(piece) }
     decreases waiting.size
 
     var layers = @layers_from(waiting)
     effort = effort.saturating_add(layers.effort)
     while @next_chain(edit layers) is some(chain) {
-      invariant @is_sound() and @follows_from(start) and @favors_exits(layers)
       decreases @count_waiting()
 
       @follow(@cut_short(chain))
@@ -93,8 +90,6 @@ fn Network.add_exits(self, pieces: [Int], depth: Size, edit layers: Layers) {
     layers.effort = layers.effort.saturating_add(choices.size)
     least = @least_cost(piece)
     for to in choices {
-      invariant @favors_exits(layers) and layers.is_listed() and layers.extends(start)
-
       if to == @places[piece] or @cost(piece, to) != least { continue }
       if layers.by_node[to + 1] is none {
         layers.by_node[to + 1] = Layer { depth }

@@ -61,7 +61,6 @@ fn Network.add_node(edit self, capacity: Int) {
   @held.push([])
   @prices.push(0)
   @is_read.push(false)
-  proof extending_keeps_choices(start, self)
 }
 
 // Adds a piece, which stays at home unless that has a surplus. It doesn't matter which ones are
@@ -90,8 +89,6 @@ fn Network.add_piece(edit self, home: Int, take choices: List<Int>) {
     @capacities[home] += 1
     if @has_room(home) { @send(Step { piece, from: nowhere, to: home }) }
   }
-
-  proof extending_keeps_choices(start, self)
 }
 
 fn Network.has_room(self, node: Int) -> Bool {
@@ -124,7 +121,6 @@ fn Network.raise_prices(edit self, search: Search, free: Int) {
 
   final_cost = search.route_to(free).cost
   for at, node in search.reached {
-    invariant @prices.size == start.prices.size
     invariant every each: Int {
       @price(each)
         == start.price(each)
@@ -164,9 +160,6 @@ fn Network.cut_short(self, take chain: List<Step>) -> List<Step> {
   claim every step in result { @is_preferred(step.piece, step.to) }
 
   for at in 0..chain.size {
-    invariant identical(chain, whole)
-    invariant every step in chain[..at] { @is_preferred(step.piece, step.to) }
-
     if @first_with_room(chain[at].piece) is some(to) {
       chain.truncate(at + 1)
       chain[at].to = to
@@ -189,13 +182,6 @@ fn Network.follow(edit self, chain: [Step]) {
 
   for at, step in chain {
     invariant @is_cheapest() and identical(@prices, start.prices) and @follows_from(start)
-    invariant if at == 0 {
-      @places == start.places
-    } else if at == 1 {
-      @places == start.places.with_item_at(chain[0].piece, chain[0].to)
-    } else {
-      true
-    }
 
     invariant at == 0 or not @is_at(chain[0].piece, nowhere)
     invariant @count_waiting() == start.count_waiting() - Int(at > 0)

@@ -76,7 +76,6 @@ fn Search.restart(edit self) {
   claim @routes.size == (old @routes).size and every node: Int { route_at(@routes, node) is none }
 
   for at, node in @reached {
-    invariant @routes.size == (old @routes).size
     invariant every other: Int {
       route_at(@routes, other) is none or @reached[at..].has(other)
     }
@@ -120,20 +119,7 @@ fn Network.explore(self, from: Int, pieces: [Int], edit search: Search) {
     }
   }
 
-  for at, piece in pieces {
-    invariant @are_extended(known, search.routes, from)
-    invariant every done in pieces[..at] { @is_offered(search.routes, done, from) }
-    invariant every node: Int {
-      if route_at(search.routes, node) is some(route) {
-        route_at(known, node) == route or pieces.has(route.step.piece)
-      }
-    }
-
-    spec earlier = search.routes
-    @offer_routes(piece, from, edit search)
-    proof extensions_add_up(self, known, earlier, search.routes, from)
-    proof offers_stay_made(self, earlier, search.routes)
-  }
+  for piece in pieces { @offer_routes(piece, from, edit search) }
 }
 
 // Extends the route to a piece's place by each step that the piece could take, and keeps those that
@@ -156,11 +142,6 @@ fn Network.offer_routes(self, piece: Int, from: Int, edit search: Search) {
   cost_of_leaving = cost_so_far - @cost(piece, from)
   for at, to in choices {
     invariant @are_extended(known, search.routes, from)
-    invariant every node: Int {
-      if route_at(search.routes, node) is some(route) {
-        route_at(known, node) == route or route.step.piece == piece
-      }
-    }
 
     invariant every done in choices[..at] {
       route_at(search.routes, done) is some(route)
@@ -174,7 +155,6 @@ fn Network.offer_routes(self, piece: Int, from: Int, edit search: Search) {
     step = Step { piece, from, to }
     search.offer(Route { cost, step, length }, not @has_room(to))
     proof offer_extends_routes(self, earlier, search.routes, step)
-    proof extensions_add_up(self, known, earlier, search.routes, from)
   }
 }
 
@@ -207,15 +187,6 @@ fn Search.settle_cheapest(edit self) -> Int? {
 
   while @queue.pop((a, b) => a < b) is some(candidate) {
     invariant identical(@routes, known) and is_heap(@queue.items(), (a, b) => a < b)
-    invariant every waiting in @queue.items() {
-      route_at(@routes, waiting.node) is some(route) and route.cost <= waiting.cost
-    }
-
-    invariant every node: Int {
-      if route_at(@routes, node) is some(route) and not route.is_settled {
-        any waiting in @queue.items() { waiting.node == node and waiting.cost == route.cost }
-      }
-    }
 
     decreases @queue.size
 
