@@ -37,6 +37,7 @@ demo/main.stet is a longer example, which hands out a menu's shortcut letters.
 | `remove(item)` | Takes an item out, and returns the slot that it was in. Nothing else moves. |
 | `pin(item)`, `unpin(item)`, `is_pinned(item)` | No insertion, closing or revision moves a pinned item. |
 | `slot_of(item)`, `items_in(slot)`, `capacity_of(slot)` | Return none for an unknown item or slot. |
+| `accepted_of(item)` | Returns the item's list of slots just as it was last given, or none for an unknown item. |
 | `items()`, `slots()` | List them all. |
 
 Items and slots can be of any type that can be a Map's key. A call can fail in two ways, and neither changes anything:

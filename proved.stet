@@ -22,7 +22,7 @@ fn make_every_call<Item: Key + Copy + Owned, Slot: Key + Copy + Owned>(
   _ = rack.preview(revision) catch _ {}
   _ = rack.revise(revision) catch _ {}
   _ = (rack.is_pinned(item), rack.slot_of(item), rack.items_in(slot), rack.capacity_of(slot))
-  _ = (rack.items(), rack.slots(), rack.remove(item))
+  _ = (rack.accepted_of(item), rack.items(), rack.slots(), rack.remove(item))
   rack = Rack.new()
 }
 

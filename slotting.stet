@@ -385,6 +385,14 @@ pub fn Rack.is_pinned(self, item: Item) -> Bool {
 // Returns where an item is, or none if it isn't in the rack.
 pub fn Rack.slot_of(self, item: Item) -> Slot? { @entries.get(item)?.slot }
 
+// Returns the slots that an item accepts, just as they were last given, or none if it isn't in the
+// rack.
+pub fn Rack.accepted_of(self, item: Item) -> List<Slot>? {
+  claim result == @entries.get(item)?.accepted
+
+  (try @entries.get(item)).accepted
+}
+
 // Returns what a slot holds, or none if it hasn't been declared.
 pub fn Rack.items_in(self, slot: Slot) -> List<Item>? {
   claim (result is none) == (@capacity_of(slot) is none)

@@ -37,6 +37,15 @@ test "a slot that was never declared isn't mistaken for an empty one" {
   expect rack.items_in('z') is none and rack.capacity_of('z') is none
 }
 
+test "an item's list reads back as it was given, for as long as it's in the rack" {
+  var rack = rack_with("abc", ["bab"])
+  _ = rack.revise(Revision { arrivals: [Arrival { item: "cca", accepted: ['c', 'c', 'a'] }] })
+  _ = rack.close('b')
+  expect rack.accepted_of("bab") == ['b', 'a', 'b'] and rack.accepted_of("cca") == ['c', 'c', 'a']
+  _ = rack.remove("bab")
+  expect rack.accepted_of("bab") is none and rack.accepted_of("ghost") is none
+}
+
 test "removing an item frees its place" {
   var rack = rack_of("a")
   _ = rack.insert("one", ['a'])

@@ -121,6 +121,7 @@ fn Model.expect_matches(self, rack: Rack<Int, Int>) {
   for piece in @pieces {
     expect rack.slot_of(piece.id) == piece.slot and piece.accepted.has(piece.slot)
     expect rack.is_pinned(piece.id) == piece.is_pinned
+    expect rack.accepted_of(piece.id) == piece.accepted
   }
 
   for slot, capacity in @capacities {
