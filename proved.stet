@@ -16,6 +16,7 @@ fn make_every_call<Item: Key + Copy + Owned, Slot: Key + Copy + Owned>(
 ) {
   rack.declare(slot, capacity) catch _ {}
   _ = rack.insert(item, slots) catch _ {}
+  _ = rack.set_accepted(item, slots) catch _ {}
   rack.pin(item) catch _ {}
   rack.unpin(item) catch _ {}
   _ = rack.close(slot) catch _ {}

@@ -58,7 +58,8 @@ type Entry<Slot> { slot: Slot, accepted: List<Slot>, is_pinned: Bool = false }
 
 pub data Move<Item, Slot> { item: Item, from: Slot, to: Slot }
 
-// What an insertion did. Make the moves in order, and then the slot has room for the new item.
+// What an insertion or a change of list did. With the item out of the rack, make the moves in
+// order, and then the slot has room for it.
 pub data Placement<Item, Slot> { moves: List<Move<Item, Slot>>, slot: Slot }
 
 // Changes that are made together, or not at all.
@@ -186,6 +187,31 @@ pub fn Rack.insert(edit self, item: Item, accepted: [Slot]) -> Placement<Item, S
 
   placement = @shortest_chain(item, accepted)
   proof chain_is_workable(self, placement.moves, placement.slot)
+  @carry_out(placement.moves)
+  @put(item, Entry { slot: placement.slot, accepted: copy accepted })
+  placement
+}
+
+// Gives an item a new list of slots, in place of its old one. It stays where it is if that's on the
+// list, and otherwise is placed as an insertion would place it. Take it out before making the
+// moves, since they may use the place that it leaves.
+pub fn Rack.set_accepted(edit self, item: Item, accepted: [Slot]) -> Placement<Item, Slot>
+    fails Shortage<Item, Slot> | Mistake<Item, Slot> {
+  home = @slot_of(item) else fail :unknown_item(item)
+  if accepted.first_where(slot => not @bays.has(slot)) is some(slot) { fail :unknown_slot(slot) }
+
+  if accepted.has(home) {
+    @entries[item].accepted = copy accepted
+    return Placement { moves: [], slot: home }
+  }
+
+  // It can't stay and it can't move, so no slot is open to it.
+  if @is_pinned(item) {
+    fail Shortage<Item, Slot> { items: [item], slots: [], places: 0 }
+  }
+
+  placement = @shortest_chain(item, accepted)
+  _ = @remove(item)
   @carry_out(placement.moves)
   @put(item, Entry { slot: placement.slot, accepted: copy accepted })
   placement

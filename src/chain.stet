@@ -1,10 +1,11 @@
 part of slotting
 
-// Finds the shortest chain of moves that makes room for a new item, by a breadth-first search over
-// slots. It only reads the rack.
+// Finds the shortest chain of moves that makes room for an item, by a breadth-first search over
+// slots. It only reads the rack. The item is either new, or is leaving a slot that it no longer
+// accepts, and then the place that it vacates counts as free.
 
 // How a search reached a slot: the number of moves in the chain, and its move into this slot.
-// There's none if the new item can go there itself.
+// There's none if the item can go there itself.
 type Link<Item, Slot> { distance: Size, move: Move<Item, Slot>? }
 
 // The slots that a search has reached, in the order it reached them.
@@ -32,6 +33,7 @@ fn Rack.shortest_chain(self, item: Item, accepted: [Slot]) -> Placement<Item, Sl
     return Placement { moves: [], slot }
   }
 
+  vacated = @slot_of(item)
   var reached = Reached<Item, Slot>(), next = 0
   for at, slot in accepted {
     invariant every start in accepted[..at] { reached.has(start) }
@@ -60,7 +62,7 @@ fn Rack.shortest_chain(self, item: Item, accepted: [Slot]) -> Placement<Item, Sl
 
     proof pigeonhole(reached.keys(), slot => slot, @bays.keys())
     from = copy reached.key_at(next)
-    if @explore(from, edit reached) is some(free) {
+    if @explore(from, vacated, edit reached) is some(free) {
       prove @is_tree(reached, accepted)
       prove @is_walled_in(reached, reached[free].distance)
       prove every arrangement: Map<Item, Slot> {
@@ -94,9 +96,9 @@ fn Rack.shortest_chain(self, item: Item, accepted: [Slot]) -> Placement<Item, Sl
   fail Shortage { items: [item] + rivals, slots, places: rivals.size }
 }
 
-// Reaches the slots that this one's occupants could move to. It stops at the first that has room,
-// and returns it.
-fn Rack.explore(self, from: Slot, edit reached: Reached<Item, Slot>) -> Slot? {
+// Reaches the slots that this one's occupants could move to. It stops at the first that has room
+// or is being vacated, and returns it.
+fn Rack.explore(self, from: Slot, vacated: Slot?, edit reached: Reached<Item, Slot>) -> Slot? {
   spec known = old reached
 
   proved require @bays.has(from), known.has(from), known[from].distance < known.size
@@ -129,7 +131,7 @@ fn Rack.explore(self, from: Slot, edit reached: Reached<Item, Slot>) -> Slot? {
 
       if reached.has(to) { continue }
       reached[to] = Link { distance, move: Move { item, from, to } }
-      if @has_room(to) { return to }
+      if @has_room(to) or vacated == to { return to }
     }
   }
 
