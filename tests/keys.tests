@@ -79,7 +79,7 @@ fn history<Item: Key + Copy + Owned, Slot: Key + Copy + Owned>(
     accepted = List.filled_by(2 + rng.below(2), _ => slots[rng.below(slots.size)])
     var moves = List<Move<Item, Slot>>()
     {
-      match rng.below(12) {
+      match rng.below(14) {
         0 => _ = rack.remove(item)
         1 => if rack.is_pinned(item) { rack.unpin(item) } else { rack.pin(item) }
         2 => moves = rack.close(slot)
@@ -89,6 +89,7 @@ fn history<Item: Key + Copy + Owned, Slot: Key + Copy + Owned>(
           capacities: [Capacity { slot, capacity: rng.below(4) }],
           arrivals: [Arrival { item, accepted }],
         }).moves
+        7 | 8 => moves = rack.set_accepted(item, accepted).moves
         else => moves = rack.insert(item, accepted).moves
       }
     } catch failure {

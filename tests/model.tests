@@ -12,8 +12,9 @@ type Model { capacities: List<Int>, pieces: List<Piece> = [], is_large: Bool = f
 // The slot of a piece that's waiting to be inserted.
 const outside = -1
 
+// A pinned piece has none if it's given a list without its slot.
 fn Piece.choices(self) -> List<Int> {
-  if @is_pinned { [@slot] } else { @accepted }
+  if @is_pinned { @accepted.filter(slot => slot == @slot) } else { @accepted }
 }
 
 fn Model.position(self, id: Int) -> Int {
@@ -159,6 +160,37 @@ fn Pair.insert(edit self, accepted: [Int]) {
   @model = wanted
 }
 
+fn Pair.set_accepted(edit self, at: Int, accepted: [Int]) {
+  id = @model.pieces[at].id
+  home = @model.pieces[at].slot
+  before = copy @rack
+  var wanted = copy @model
+  wanted.pieces[at].accepted = copy accepted
+  fewest = wanted.fewest_changes()
+
+  placement = @rack.set_accepted(id, accepted) catch Shortage(shortage) {
+    expect fewest is none and @rack == before and shortage.items.has(id)
+    wanted.expect_shortage(shortage)
+    return
+  }
+
+  expect fewest == placement.moves.size + Int(placement.slot != home)
+  if accepted.has(home) {
+    expect placement.slot == home
+  } else if accepted.first_where(slot => wanted.load(slot) < wanted.capacities[slot])
+      is some(free) {
+    expect placement.slot == free
+  }
+
+  if placement.slot != home {
+    expect not wanted.pieces[at].is_pinned
+    wanted.pieces[at].slot = outside
+    wanted.carry_out(placement.moves + [Move { item: id, from: outside, to: placement.slot }])
+  }
+
+  @model = wanted
+}
+
 fn Pair.close(edit self, slot: Int) {
   before = copy @rack
   var wanted = copy @model
@@ -294,6 +326,21 @@ test "revisions agree with trying every arrangement" (seed: u32) {
   }
 }
 
+test "changes of list agree with trying every arrangement" (seed: u32) {
+  var rng = random.new(seed)
+  capacities: [Size; 6] = [0, 1, 1, 1, 1, 2]
+  var pair = Pair(List.filled_by(2 + rng.below(6), _ => capacities[rng.below(6)]))
+  for step in 0..30 {
+    pair.take_random_step(edit rng)
+    if step % 10 == 9 { pair.revise(pair.random_revision(edit rng)) }
+    if pair.model.pieces.is_empty() { continue }
+
+    accepted = List.filled_by(rng.below(4), _ => rng.below(pair.model.capacities.size))
+    pair.set_accepted(rng.below(pair.model.pieces.size), accepted)
+    pair.model.expect_matches(pair.rack)
+  }
+}
+
 // Returns a rack whose slot 0 is crowded, and whose other slots are mostly taken.
 fn crowded_pair(edit rng: random.Rng) -> Pair {
   crowd = 2 + rng.below(5)
@@ -379,6 +426,17 @@ test "closing large slots agrees with a least-cost flow" (seed: u32) {
   }
 
   pair.close(slot)
+  pair.model.expect_matches(pair.rack)
+}
+
+test "changes of list in a large rack agree with a least-cost flow" (seed: u32) {
+  var rng = random.new(seed)
+  var pair = row_pair(edit rng)
+  pair.pin_some_outside(0, 10, edit rng)
+  for _ in 0..4 {
+    pair.set_accepted(rng.below(pair.model.pieces.size), [1 + rng.below(25)])
+  }
+
   pair.model.expect_matches(pair.rack)
 }
 
