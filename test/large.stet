@@ -59,6 +59,39 @@ fn shift_everything(length: Int) {
   )
 }
 
+// The rack is full, so the chain has to end in the place that the item leaves.
+fn change_round_a_ring(length: Int) {
+  var rack = rack_of(length + 1, 1)
+  for item in 0..=length { _ = rack.insert(item, [item, (item + 1) % (length + 1)]) }
+  timed("change a list by a chain of {length} moves", () => {
+    insist(rack.set_accepted(0, [1]).moves.size == length, "every other item to move")
+  })
+}
+
+// Gives some items five new slots at random, and then does that to others by inserting them again.
+// With this seed, they all fit.
+fn change_lists(slot_count: Int, item_count: Int, changes: Int) {
+  var rack = rack_of(slot_count, 1), rng = random.new(1)
+  for item in 0..item_count {
+    _ = rack.insert(item, List.filled_by(5, _ => rng.below(slot_count)))
+  }
+
+  timed("change {changes} lists among {item_count} items in {slot_count} slots of 1", () => {
+    for item in 0..changes {
+      _ = rack.set_accepted(item, List.filled_by(5, _ => rng.below(slot_count)))
+    }
+  })
+
+  timed("remove and insert as many of those items", () => {
+    for item in changes..2 * changes {
+      _ = rack.remove(item)
+      _ = rack.insert(item, List.filled_by(5, _ => rng.below(slot_count)))
+    }
+  })
+
+  insist(rack.items().size == item_count, "no item to be lost")
+}
+
 // Returns a rack in which slots 0 and 1 are full. An item that goes to slot 1 has to push one of
 // that slot's items on to slot 2.
 fn crowded_rack(size: Size) -> Rack<Int, Int> {
@@ -137,6 +170,8 @@ fn main() {
   fill_and_close(1_000_000, 1, 950_000, 10_000)
   fill_and_close(1_000, 1_000, 950_000, 40)
   shift_everything(1_000_000)
+  change_round_a_ring(1_000_000)
+  change_lists(1_000_000, 950_000, 100_000)
   close_into_full_slot(1_000_000)
   insert_into_full_slot(10_000)
   deliver_into_full_slot(100_000)

@@ -193,3 +193,20 @@ test "a small revision doesn't read a large slot that it has no need to" {
     expect rack.revise(swap).slots == [0]
   }
 }
+
+test "nor does a change of list, whether its item stays, swaps or is refused" {
+  var rack = Rack<Int, Int>.new()
+  rack.declare(-1, crowd)
+  rack.declare(-2, 0)
+  for item in 0..crowd {
+    rack.declare(item, 1)
+    _ = rack.insert(item, [-1])
+    _ = rack.insert(crowd + item, [item, -1])
+  }
+
+  for item in 0..crowd {
+    expect rack.set_accepted(item, [item, -1]).slot == -1
+    expect rack.set_accepted(item, [-2]) fails Shortage { places: 0, .. }
+    expect rack.set_accepted(item, [item]).moves.size == 1
+  }
+}
