@@ -197,6 +197,63 @@ pub fn Rack.insert(edit self, item: Item, accepted: [Slot]) -> Placement<Item, S
 // moves, since they may use the place that it leaves.
 pub fn Rack.set_accepted(edit self, item: Item, accepted: [Slot]) -> Placement<Item, Slot>
     fails Shortage<Item, Slot> | Mistake<Item, Slot> {
+  spec start = old self
+
+  claim terminates
+  claim never panics
+  claim fails Mistake(_)
+    == (not start.entries.has(item) or accepted.any(slot => not start.bays.has(slot)))
+  claim if fails { identical(self, start) }
+  claim every slot: Slot { @capacity_of(slot) == start.capacity_of(slot) }
+
+  // The item has its new list and is where the result says. The others keep their lists, and are
+  // where its moves take them.
+  claim if succeeds {
+    start.is_workable_without(item, result.moves)
+      and @accepted_of(item) == accepted
+      and @slot_of(item) == result.slot
+      and accepted.has(result.slot)
+      and @is_pinned(item) == start.is_pinned(item)
+  }
+
+  claim if succeeds {
+    every other: Item {
+      other == item
+        or (@has_same_terms(start, other)
+          and @slot_of(other) == start.slot_after(result.moves, other))
+    }
+  }
+
+  claim every each: Item {
+    if start.is_pinned(each) { @slot_of(each) == start.slot_of(each) }
+  }
+
+  // No other way of making the change moves fewer items, counting this one, and it's only refused
+  // if there's no way at all.
+  claim every arrangement: Map<Item, Slot> {
+    if start.makes_room(arrangement, item, accepted) {
+      fails Mistake(_)
+        or (succeeds
+          and result.moves.size + Int(start.slot_of(item) != result.slot)
+            <= start.count_moved(arrangement))
+    }
+  }
+
+  // It stays if it can, and otherwise takes the first of its new slots that has room.
+  claim if start.slot_of(item) is some(slot) and accepted.has(slot) {
+    fails Mistake(_) or (succeeds and result.slot == slot and result.moves.is_empty())
+  } else if succeeds and accepted.first_where(slot => not start.is_full(slot)) is some(free) {
+    result.slot == free and result.moves.is_empty()
+  }
+
+  claim if fails Shortage(shortage) {
+    if start.is_pinned(item) {
+      shortage.items == [item] and shortage.slots.is_empty() and shortage.places == 0
+    } else {
+      start.explains_refusal(shortage, item, accepted)
+    }
+  }
+
   home = @slot_of(item) else fail :unknown_item(item)
   if accepted.first_where(slot => not @bays.has(slot)) is some(slot) { fail :unknown_slot(slot) }
 
@@ -212,6 +269,7 @@ pub fn Rack.set_accepted(edit self, item: Item, accepted: [Slot]) -> Placement<I
 
   placement = @shortest_chain(item, accepted)
   _ = @remove(item)
+  proof chain_survives_removal(start, self, item, placement.moves, placement.slot)
   @carry_out(placement.moves)
   @put(item, Entry { slot: placement.slot, accepted: copy accepted })
   placement

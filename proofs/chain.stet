@@ -7,15 +7,20 @@ spec fn Rack.permits(self, move: Move<Item, Slot>) -> Bool {
   @slot_of(move.item) == move.from and not @is_pinned(move.item) and @accepts(move.item, move.to)
 }
 
+// Whether a slot is full, even once an item has left the one that's being vacated.
+spec fn Rack.stays_full(self, slot: Slot, vacated: Slot?) -> Bool {
+  @is_full(slot) and vacated != slot
+}
+
 // Whether the moves pass a free place along, until it's in the given slot. They never come back to
-// a slot.
-spec fn Rack.is_chain(self, moves: [Move<Item, Slot>], end: Slot) -> Bool {
+// a slot, or take anything out of one that's being vacated.
+spec fn Rack.is_chain(self, moves: [Move<Item, Slot>], end: Slot, vacated: Slot?) -> Bool {
   (if moves.is_empty() {
-    not @is_full(end)
+    not @stays_full(end, vacated)
   } else {
-    not @is_full(moves[0].to) and moves[moves.size - 1].from == end
+    not @stays_full(moves[0].to, vacated) and moves[moves.size - 1].from == end
   })
-    and (every move in moves { @permits(move) and move.to != end })
+    and (every move in moves { @permits(move) and move.to != end and vacated != move.from })
     and (every at in 1..moves.size { moves[at].to == moves[at - 1].from })
     and moves.all_distinct(move => move.to)
 }
@@ -26,7 +31,7 @@ proof fn chain_is_workable<Item: Key + Copy + Owned, Slot: Key + Copy + Owned>(
   moves: [Move<Item, Slot>],
   end: Slot,
 ) {
-  require rack.is_chain(moves, end)
+  require rack.is_chain(moves, end, none)
   decreases moves.size
   claim rack.is_workable(moves) and rack.load_after(moves, end) < (rack.capacity_of(end) else 0)
   claim every item: Item {
@@ -39,6 +44,57 @@ proof fn chain_is_workable<Item: Key + Copy + Owned, Slot: Key + Copy + Owned>(
     prove every move in earlier { move.item != last.item }
     prove moves.count(move => move.to == end) == 0
   }
+}
+
+// A chain that counts on an item's place can be followed once that item has been removed.
+proof fn chain_survives_removal<Item: Key + Copy + Owned, Slot: Key + Copy + Owned>(
+  rack: Rack<Item, Slot>,
+  rest: Rack<Item, Slot>,
+  item: Item,
+  moves: [Move<Item, Slot>],
+  end: Slot,
+) {
+  require rack.is_chain(moves, end, rack.slot_of(item))
+  require every other: Item {
+    other == item or rest.entries.get(other) == rack.entries.get(other)
+  }
+
+  require every slot: Slot {
+    rest.capacity_of(slot) == rack.capacity_of(slot)
+      and rest.load(slot) == rack.load(slot) - Int(rack.slot_of(item) == slot)
+  }
+
+  claim rest.is_workable(moves) and rest.load_after(moves, end) < (rest.capacity_of(end) else 0)
+  claim rack.is_workable_without(item, moves)
+  claim every other: Item {
+    other == item or rest.slot_after(moves, other) == rack.slot_after(moves, other)
+  }
+
+  prove every move in moves { move.item != item }
+
+  chain_is_workable(rest, moves, end)
+  others_end_alike(rack, rest, item, moves)
+  prove every at, move in moves {
+    rest.slot_after(moves[..at], move.item) == rack.slot_after(moves[..at], move.item)
+  } by {
+    others_end_alike(rack, rest, item, moves[..at])
+  }
+}
+
+// If two racks only differ in where one item is, moves take the others to the same slots in both.
+proof fn others_end_alike<Item: Key + Copy + Owned, Slot: Key + Copy + Owned>(
+  rack: Rack<Item, Slot>,
+  rest: Rack<Item, Slot>,
+  item: Item,
+  moves: [Move<Item, Slot>],
+) {
+  require every other: Item { other == item or rest.slot_of(other) == rack.slot_of(other) }
+  decreases moves.size
+  claim every other: Item {
+    other == item or rest.slot_after(moves, other) == rack.slot_after(moves, other)
+  }
+
+  if not moves.is_empty() { others_end_alike(rack, rest, item, moves[..moves.size - 1]) }
 }
 
 // Whether each link's move is permitted, and comes from a slot that's one move nearer.
@@ -104,16 +160,17 @@ spec fn Rack.is_extended(
     }
 }
 
-// Whether the slots nearer than this distance form rings of walls. They're all full, and no item
+// Whether the slots nearer than this distance form rings of walls. They all stay full, and no item
 // can get past more than one wall.
-spec fn Rack.is_walled_in(self, reached: Reached<Item, Slot>, walls: Int) -> Bool {
+spec fn Rack.is_walled_in(self, reached: Reached<Item, Slot>, walls: Int, vacated: Slot?) -> Bool {
   every slot, link in reached {
-    (link.distance >= walls or (@bays.has(slot) and @is_full(slot)))
+    (link.distance >= walls or (@bays.has(slot) and @stays_full(slot, vacated)))
       and (link.distance + 1 >= walls or @is_explored(slot, reached))
   }
 }
 
-// To fit a new item inside the walls, a different item has to cross each of them.
+// To fit an item inside the walls, a different item has to cross each of them. If it's in the rack
+// already, it moves too.
 proof fn one_move_per_wall<Item: Key + Copy + Owned, Slot: Key + Copy + Owned>(
   rack: Rack<Item, Slot>,
   reached: Reached<Item, Slot>,
@@ -121,11 +178,22 @@ proof fn one_move_per_wall<Item: Key + Copy + Owned, Slot: Key + Copy + Owned>(
   item: Item,
   walls: Int,
 ) {
-  require rack.allows(arrangement), not rack.entries.has(item), rack.is_walled_in(reached, walls)
-  require arrangement.get(item) is some(slot) and is_within(reached, slot, 0)
-  claim walls <= rack.count_moved(arrangement)
+  require rack.allows_relisting(arrangement, item),
+    rack.is_walled_in(reached, walls, rack.slot_of(item))
+  require walls > 0, arrangement.get(item) is some(slot) and is_within(reached, slot, 0)
+  claim walls + Int(rack.entries.has(item)) <= rack.count_moved(arrangement)
 
-  if walls > 0 { moved_within(rack, reached, arrangement, item, walls - 1) }
+  moved_within(rack, reached, arrangement, item, walls - 1)
+  prove not rack.is_moved_within(reached, arrangement, item, walls - 1)
+  prove if rack.entries.has(item) {
+    rack.entries.keys().has(item) and arrangement.get(item) != rack.slot_of(item)
+  }
+
+  count_at_most(
+    rack.entries.keys(),
+    other => rack.is_moved_within(reached, arrangement, other, walls - 1),
+    other => arrangement.get(other) != rack.slot_of(other),
+  )
 }
 
 spec fn Rack.is_moved_within(
@@ -147,9 +215,8 @@ proof fn moved_within<Item: Key + Copy + Owned, Slot: Key + Copy + Owned>(
   item: Item,
   distance: Int,
 ) {
-  require rack.allows(arrangement),
-    not rack.entries.has(item),
-    rack.is_walled_in(reached, distance + 1)
+  require rack.allows_relisting(arrangement, item),
+    rack.is_walled_in(reached, distance + 1, rack.slot_of(item))
   require arrangement.get(item) is some(slot) and is_within(reached, slot, 0)
   decreases distance + 1
   claim rack.entries.keys()

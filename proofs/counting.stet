@@ -107,9 +107,10 @@ spec fn is_among<Slot: Key>(slot: Slot?, slots: [Slot]) -> Bool {
 proof fn full_slots_gain_nothing<Item: Key + Copy + Owned, Slot: Key + Copy + Owned>(
   rack: Rack<Item, Slot>,
   arrangement: Map<Item, Slot>,
+  relisted: Item,
   slots: [Slot],
 ) {
-  require rack.allows(arrangement),
+  require rack.allows_relisting(arrangement, relisted),
     every slot in slots { rack.bays.has(slot) and rack.is_full(slot) }
   decreases slots.size
   claim arrangement.keys().count(item => is_among(arrangement.get(item), slots))
@@ -127,7 +128,7 @@ proof fn full_slots_gain_nothing<Item: Key + Copy + Owned, Slot: Key + Copy + Ow
 
   slot = slots[0]
   rest = slots[1..]
-  full_slots_gain_nothing(rack, arrangement, rest)
+  full_slots_gain_nothing(rack, arrangement, relisted, rest)
   prove every other: Slot { slots.has(other) == (other == slot or rest.has(other)) }
   if rest.has(slot) {
     count_same(
@@ -157,21 +158,21 @@ proof fn full_slots_gain_nothing<Item: Key + Copy + Owned, Slot: Key + Copy + Ow
   }
 }
 
-// If a new item goes into some full slots, one of their occupants has to leave them.
+// If an item goes into some full slots from outside, one of their occupants has to leave them.
 proof fn someone_leaves<Item: Key + Copy + Owned, Slot: Key + Copy + Owned>(
   rack: Rack<Item, Slot>,
   arrangement: Map<Item, Slot>,
   item: Item,
   slots: [Slot],
 ) {
-  require rack.allows(arrangement),
+  require rack.allows_relisting(arrangement, item),
     every slot in slots { rack.bays.has(slot) and rack.is_full(slot) }
-  require not rack.entries.has(item), is_among(arrangement.get(item), slots)
+  require not is_among(rack.slot_of(item), slots), is_among(arrangement.get(item), slots)
   claim any other, entry in rack.entries {
     slots.has(entry.slot) and not is_among(arrangement.get(other), slots)
   }
 
-  full_slots_gain_nothing(rack, arrangement, slots)
+  full_slots_gain_nothing(rack, arrangement, item, slots)
 }
 
 // The claims about the fewest moves would say nothing if `allows` asked too much. It doesn't, since
@@ -212,6 +213,31 @@ pub proof fn allows_any_rearrangement<Item: Key + Copy + Owned, Slot: Key + Copy
   }
 
   claim rack.allows(arrangement)
+
+  allows_own_arrangement(other, arrangement)
+}
+
+// The same goes for giving an item a list. The other rack can have it in any slot on that list,
+// unless it's pinned.
+pub proof fn any_rack_makes_room<Item: Key + Copy + Owned, Slot: Key + Copy + Owned>(
+  rack: Rack<Item, Slot>,
+  item: Item,
+  accepted: [Slot],
+  other: Rack<Item, Slot>,
+  arrangement: Map<Item, Slot>,
+) {
+  require every each: Item { arrangement.get(each) == other.slot_of(each) }
+  require other.slot_of(item) is some(slot) and accepted.has(slot)
+  require every each in rack.items() {
+    (each == item or rack.has_same_terms(other, each))
+      and (other.slot_of(each) == rack.slot_of(each) or not rack.is_pinned(each))
+  }
+
+  require every slot in rack.slots() {
+    other.capacity_of(slot) is some(capacity) and capacity <= (rack.capacity_of(slot) else 0)
+  }
+
+  claim rack.makes_room(arrangement, item, accepted)
 
   allows_own_arrangement(other, arrangement)
 }

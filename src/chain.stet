@@ -13,9 +13,9 @@ type Reached<Item, Slot: Key> = Map<Slot, Link<Item, Slot>>
 
 fn Rack.shortest_chain(self, item: Item, accepted: [Slot]) -> Placement<Item, Slot>
     fails Shortage<Item, Slot> {
-  proved require not @entries.has(item), every slot in accepted { @bays.has(slot) }
+  proved require not is_among(@slot_of(item), accepted), every slot in accepted { @bays.has(slot) }
   claim if succeeds {
-    @is_chain(result.moves, result.slot) and accepted.has(result.slot)
+    @is_chain(result.moves, result.slot, @slot_of(item)) and accepted.has(result.slot)
   }
 
   claim if accepted.first_where(slot => not @is_full(slot)) is some(free) {
@@ -25,7 +25,7 @@ fn Rack.shortest_chain(self, item: Item, accepted: [Slot]) -> Placement<Item, Sl
   claim if fails Shortage(shortage) { @explains_refusal(shortage, item, accepted) }
   claim every arrangement: Map<Item, Slot> {
     if @makes_room(arrangement, item, accepted) {
-      succeeds and result.moves.size <= @count_moved(arrangement)
+      succeeds and result.moves.size + Int(@entries.has(item)) <= @count_moved(arrangement)
     }
   }
 
@@ -48,7 +48,7 @@ fn Rack.shortest_chain(self, item: Item, accepted: [Slot]) -> Placement<Item, Sl
     invariant 0 <= next <= reached.size
     invariant @is_tree(reached, accepted)
     invariant every i in 0..reached.size { reached.value_at(i).distance <= i }
-    invariant every slot, _ in reached { @is_full(slot) }
+    invariant every slot, _ in reached { @stays_full(slot, vacated) }
     invariant every i in 0..next { @is_explored(reached.key_at(i), reached) }
     invariant every j in 0..reached.size {
       every i in 0..j { reached.value_at(i).distance <= reached.value_at(j).distance }
@@ -64,22 +64,22 @@ fn Rack.shortest_chain(self, item: Item, accepted: [Slot]) -> Placement<Item, Sl
     from = copy reached.key_at(next)
     if @explore(from, vacated, edit reached) is some(free) {
       prove @is_tree(reached, accepted)
-      prove @is_walled_in(reached, reached[free].distance)
+      prove @is_walled_in(reached, reached[free].distance, vacated)
       prove every arrangement: Map<Item, Slot> {
         if @makes_room(arrangement, item, accepted) {
-          reached[free].distance <= @count_moved(arrangement)
+          reached[free].distance + Int(@entries.has(item)) <= @count_moved(arrangement)
         }
       } by {
         one_move_per_wall(self, reached, arrangement, item, reached[free].distance)
       }
 
-      return @chain_to(free, reached)
+      return @chain_to(free, proof_only(vacated), reached)
     }
 
     next += 1
   }
 
-  prove @is_walled_in(reached, @entries.size + 1)
+  prove @is_walled_in(reached, @entries.size + 1, vacated)
   prove every arrangement: Map<Item, Slot> { not @makes_room(arrangement, item, accepted) } by {
     if @makes_room(arrangement, item, accepted) {
       one_move_per_wall(self, reached, arrangement, item, @entries.size + 1)
@@ -93,6 +93,9 @@ fn Rack.shortest_chain(self, item: Item, accepted: [Slot]) -> Placement<Item, Sl
   }
 
   rivals = @confined_to(slots)
+  prove not is_among(vacated, slots)
+  prove not @is_confined(item, slots)
+  prove not rivals.has(item)
   fail Shortage { items: [item] + rivals, slots, places: rivals.size }
 }
 
@@ -104,9 +107,12 @@ fn Rack.explore(self, from: Slot, vacated: Slot?, edit reached: Reached<Item, Sl
   proved require @bays.has(from), known.has(from), known[from].distance < known.size
   proved require every _, link in known { link.distance <= known[from].distance + 1 }
   claim @is_extended(known, reached, from)
-  claim every slot, _ in reached { known.has(slot) or result == slot or @is_full(slot) }
+  claim every slot, _ in reached {
+    known.has(slot) or result == slot or @stays_full(slot, vacated)
+  }
+
   claim if result is some(free) {
-    reached.has(free) and not known.has(free) and not @is_full(free)
+    reached.has(free) and not known.has(free) and not @stays_full(free, vacated)
   } else {
     @is_explored(from, reached)
   }
@@ -115,7 +121,7 @@ fn Rack.explore(self, from: Slot, vacated: Slot?, edit reached: Reached<Item, Sl
   occupants = @bays[from].occupants
   for item in occupants {
     invariant @is_extended(known, reached, from)
-    invariant every slot, _ in reached { known.has(slot) or @is_full(slot) }
+    invariant every slot, _ in reached { known.has(slot) or @stays_full(slot, vacated) }
     invariant every done in occupants {
       _rest.has(done) or @is_pinned(done) or every to in @entries[done].accepted { reached.has(to) }
     }
@@ -125,7 +131,7 @@ fn Rack.explore(self, from: Slot, vacated: Slot?, edit reached: Reached<Item, Sl
     spec earlier = reached
     for at, to in entry.accepted {
       invariant @is_extended(known, reached, from)
-      invariant every slot, _ in reached { known.has(slot) or @is_full(slot) }
+      invariant every slot, _ in reached { known.has(slot) or @stays_full(slot, vacated) }
       invariant every slot, _ in earlier { reached.has(slot) }
       invariant every slot in entry.accepted[..at] { reached.has(slot) }
 
@@ -140,9 +146,16 @@ fn Rack.explore(self, from: Slot, vacated: Slot?, edit reached: Reached<Item, Sl
 
 // Follows the moves back from a slot that has room. That's also the order to make them in, since
 // each one frees the place that the next one needs.
-fn Rack.chain_to(self, free: Slot, reached: Reached<Item, Slot>) -> Placement<Item, Slot> {
-  proved require @are_linked(reached), reached.has(free), not @is_full(free)
-  claim @is_chain(result.moves, result.slot) and result.moves.size == reached[free].distance
+fn Rack.chain_to(
+  self,
+  free: Slot,
+  vacated: ProofOnly<Slot?>,
+  reached: Reached<Item, Slot>,
+) -> Placement<Item, Slot> {
+  proved require @are_linked(reached), reached.has(free), not @stays_full(free, vacated)
+  proved require every slot, _ in reached { slot == free or vacated != slot }
+  claim @is_chain(result.moves, result.slot, vacated)
+    and result.moves.size == reached[free].distance
   claim reached.get(result.slot) is some(link) and link.move is none
 
   var moves = List<Move<Item, Slot>>(), slot = free
@@ -150,7 +163,7 @@ fn Rack.chain_to(self, free: Slot, reached: Reached<Item, Slot>) -> Placement<It
     invariant reached.has(slot) and moves.size + reached[slot].distance == reached[free].distance
 
     // The moves so far bring the free place to this slot.
-    invariant @is_chain(moves, slot)
+    invariant @is_chain(moves, slot, vacated)
     invariant every made in moves {
       reached.has(made.to) and reached[made.to].distance > reached[slot].distance
     }

@@ -60,13 +60,30 @@ pub spec fn Rack.is_workable(self, moves: [Move<Item, Slot>]) -> Bool {
   }
 }
 
+// The same, once this item has been taken out. The moves are of other items, and may use its place.
+pub spec fn Rack.is_workable_without(self, item: Item, moves: [Move<Item, Slot>]) -> Bool {
+  every at, move in moves {
+    move.item != item
+      and not @is_pinned(move.item)
+      and @slot_after(moves[..at], move.item) == move.from
+      and @accepts(move.item, move.to)
+      and @load_after(moves[..at], move.to) - Int(@slot_of(item) == move.to)
+        < (@capacity_of(move.to) else 0)
+  }
+}
+
 // Whether the rack's items could be put where this arrangement says: each in a slot that it
 // accepts, the pinned ones where they are now, and no slot over capacity. It may have other items
 // too.
 pub spec fn Rack.allows(self, arrangement: Map<Item, Slot>) -> Bool {
+  @allows_relisting(arrangement, none)
+}
+
+// The same, but an item that's getting a new list isn't held to its old one.
+pub spec fn Rack.allows_relisting(self, arrangement: Map<Item, Slot>, relisted: Item?) -> Bool {
   (every item, entry in @entries {
     arrangement.get(item) is some(slot)
-      and entry.accepted.has(slot)
+      and (entry.accepted.has(slot) or relisted == item)
       and (slot == entry.slot or not entry.is_pinned)
   })
     and every slot, bay in @bays {
@@ -74,14 +91,17 @@ pub spec fn Rack.allows(self, arrangement: Map<Item, Slot>) -> Bool {
     }
 }
 
-// Whether the rack allows the arrangement, and it has this new item in one of these slots.
+// Whether the rack allows the arrangement, and it has this item in one of these slots. The item is
+// new, or these slots are its new list.
 pub spec fn Rack.makes_room(
   self,
   arrangement: Map<Item, Slot>,
   item: Item,
   accepted: [Slot],
 ) -> Bool {
-  @allows(arrangement) and arrangement.get(item) is some(slot) and accepted.has(slot)
+  @allows_relisting(arrangement, item)
+    and arrangement.get(item) is some(slot)
+    and accepted.has(slot)
 }
 
 // Whether the rack allows the arrangement, and it has none of the rack's items in this slot.
@@ -114,7 +134,7 @@ pub spec fn Shortage.is_short<Item: Key, Slot: Key>(self) -> Bool {
   @items.all_distinct(item => item) and @slots.all_distinct(slot => slot) and @places < @items.size
 }
 
-// Whether the shortage is a true reason to refuse this new item.
+// Whether the shortage is a true reason to refuse this item, going by this list.
 pub spec fn Rack.explains_refusal(
   self,
   shortage: Shortage<Item, Slot>,
