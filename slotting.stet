@@ -324,6 +324,7 @@ pub fn Rack.close(edit self, slot: Slot) -> List<Move<Item, Slot>>
         and start.count_rehoused(revision, arrangement) == start.count_moved(arrangement)
     }
   } by {
+    // Any way of emptying the slot is a way of making that revision.
     vacating_is_closing(start, revision, slot, arrangement)
   }
 

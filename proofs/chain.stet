@@ -73,28 +73,9 @@ proof fn chain_survives_removal<Item: Key + Copy + Owned, Slot: Key + Copy + Own
   prove every move in moves { move.item != item }
 
   chain_is_workable(rest, moves, end)
-  others_end_alike(rack, rest, item, moves)
   prove every at, move in moves {
     rest.slot_after(moves[..at], move.item) == rack.slot_after(moves[..at], move.item)
-  } by {
-    others_end_alike(rack, rest, item, moves[..at])
   }
-}
-
-// If two racks only differ in where one item is, moves take the others to the same slots in both.
-proof fn others_end_alike<Item: Key + Copy + Owned, Slot: Key + Copy + Owned>(
-  rack: Rack<Item, Slot>,
-  rest: Rack<Item, Slot>,
-  item: Item,
-  moves: [Move<Item, Slot>],
-) {
-  require every other: Item { other == item or rest.slot_of(other) == rack.slot_of(other) }
-  decreases moves.size
-  claim every other: Item {
-    other == item or rest.slot_after(moves, other) == rack.slot_after(moves, other)
-  }
-
-  if not moves.is_empty() { others_end_alike(rack, rest, item, moves[..moves.size - 1]) }
 }
 
 // Whether each link's move is permitted, and comes from a slot that's one move nearer.
@@ -185,15 +166,6 @@ proof fn one_move_per_wall<Item: Key + Copy + Owned, Slot: Key + Copy + Owned>(
 
   moved_within(rack, reached, arrangement, item, walls - 1)
   prove not rack.is_moved_within(reached, arrangement, item, walls - 1)
-  prove if rack.entries.has(item) {
-    rack.entries.keys().has(item) and arrangement.get(item) != rack.slot_of(item)
-  }
-
-  count_at_most(
-    rack.entries.keys(),
-    other => rack.is_moved_within(reached, arrangement, other, walls - 1),
-    other => arrangement.get(other) != rack.slot_of(other),
-  )
 }
 
 spec fn Rack.is_moved_within(

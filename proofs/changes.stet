@@ -97,12 +97,6 @@ proof fn vacating_is_closing<Item: Key + Copy + Owned, Slot: Key + Copy + Owned>
   require revision.only_closes(closing), rack.vacates(arrangement, closing)
   claim rack.could_become(revision, arrangement)
     and rack.count_rehoused(revision, arrangement) == rack.count_moved(arrangement)
-
-  prove every slot: Slot {
-    arrangement.keys()
-        .count(item => rack.will_have(revision, item) and arrangement.get(item) == slot)
-      <= (rack.new_capacity(revision, slot) else 0)
-  }
 }
 
 proof fn shortage_explains_closing<Item: Key + Copy + Owned, Slot: Key + Copy + Owned>(
@@ -135,7 +129,6 @@ pub proof fn shortage_rules_out_closing<Item: Key + Copy + Owned, Slot: Key + Co
 
   if rack.vacates(arrangement, closing) {
     revision = Revision<Item, Slot> { capacities: [Capacity { slot: closing, capacity: 0 }] }
-    closing_changes_one_capacity(rack, revision, closing)
     vacating_is_closing(rack, revision, closing, arrangement)
     prove every slot: Slot {
       rack.new_open_places(revision, slot)
@@ -144,11 +137,6 @@ pub proof fn shortage_rules_out_closing<Item: Key + Copy + Owned, Slot: Key + Co
       open_places_suffice(rack, revision, arrangement, [], slot)
     }
 
-    sum_same(
-      shortage.slots,
-      slot => rack.new_open_places(revision, slot),
-      slot => if slot == closing { 0 } else { rack.open_places(slot) },
-    )
     shortage_rules_out_revision(rack, revision, shortage, arrangement)
   }
 }

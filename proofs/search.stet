@@ -198,7 +198,6 @@ proof fn settling_keeps_search(
   claim if settled is some(node) { network.are_ready(routes, node) and network.is_node(node) }
 
   prove network.are_linked(routes)
-  prove network.are_costed(routes)
   prove every piece: Int {
     every from: Int {
       if network.is_offered(known, piece, from) { network.is_offered(routes, piece, from) }

@@ -33,6 +33,9 @@ fn Rack.shortest_chain(self, item: Item, accepted: [Slot]) -> Placement<Item, Sl
     return Placement { moves: [], slot }
   }
 
+  // From here on, there's no slot with room for the item to prefer.
+  prove accepted.first_where(slot => not @is_full(slot)) is none
+
   vacated = @slot_of(item)
   var reached = Reached<Item, Slot>(), next = 0
   for at, slot in accepted {
@@ -64,6 +67,13 @@ fn Rack.shortest_chain(self, item: Item, accepted: [Slot]) -> Placement<Item, Sl
     from = copy reached.key_at(next)
     if @explore(from, vacated, edit reached) is some(free) {
       prove @is_tree(reached, accepted)
+
+      // The slots that are nearer than this one were all explored before it.
+      prove every i in 0..reached.size {
+        reached.value_at(i).distance + 1 >= reached[free].distance or i < next
+      }
+
+      prove every i in 0..next { @is_explored(reached.key_at(i), reached) }
       prove @is_walled_in(reached, reached[free].distance, vacated)
       prove every arrangement: Map<Item, Slot> {
         if @makes_room(arrangement, item, accepted) {
@@ -90,6 +100,12 @@ fn Rack.shortest_chain(self, item: Item, accepted: [Slot]) -> Placement<Item, Sl
   prove every slot in slots { @is_full(slot) and @is_explored(slot, reached) }
   prove every other, entry in @entries {
     if slots.has(entry.slot) and not entry.is_pinned { @is_confined(other, slots) }
+  } by {
+    // Its slot has been explored, so the search reached all that it accepts.
+    prove if slots.has(entry.slot) { @is_explored(entry.slot, reached) }
+    prove if slots.has(entry.slot) and not entry.is_pinned {
+      every to in entry.accepted { reached.has(to) }
+    }
   }
 
   rivals = @confined_to(slots)
