@@ -31,11 +31,12 @@ demo/main.stet is a longer example, which hands out a menu's shortcut letters.
 |-|-|
 | `declare(slot, capacity)` | Adds a slot, or reopens a closed one. |
 | `insert(item, accepted)` | Returns the item's `slot`, and the `moves` to make first, in order. If several of its slots have room, it takes the one that's listed first. |
+| `set_accepted(item, accepted)` | Gives an item a new list of slots, and returns what an insertion does. See below. |
 | `close(slot)` | Rehouses the slot's occupants with as few moves as possible, and sets its capacity to 0. Returns the moves in order. |
 | `revise(revision)` | Takes items out, changes capacities and brings items in, all at once or not at all. See below. |
 | `preview(revision)` | Returns what `revise` would, or fails as it would, and changes nothing. |
 | `remove(item)` | Takes an item out, and returns the slot that it was in. Nothing else moves. |
-| `pin(item)`, `unpin(item)`, `is_pinned(item)` | No insertion, closing or revision moves a pinned item. |
+| `pin(item)`, `unpin(item)`, `is_pinned(item)` | No call moves a pinned item. |
 | `slot_of(item)`, `items_in(slot)`, `capacity_of(slot)` | Return none for an unknown item or slot. |
 | `accepted_of(item)` | Returns the item's list of slots just as it was last given, or none for an unknown item. |
 | `items()`, `slots()` | List them all. |
@@ -43,6 +44,34 @@ demo/main.stet is a longer example, which hands out a menu's shortcut letters.
 Items and slots can be of any type that can be a Map's key. A call can fail in two ways, and neither changes anything:
 - A `Shortage` means that there's no room. Its `items` can go nowhere but its `slots`, which have only `places` places for them. A place that a pinned item holds isn't counted, and nor is one in a slot that's being closed. A revision's shortage goes by the new capacities. If a slot would keep more pinned items than its new capacity, it names those items and that slot, and its `places` are that capacity.
 - A `Mistake` means that the call named an unknown item or slot, or added or listed one twice. It comes before any shortage.
+
+## Changing an item's list
+`set_accepted` replaces the list of an item that's in the rack. If its slot is on the new list, nothing moves. Otherwise it takes the first slot on that list that has room, or others shift along the shortest chain that makes some. If it's refused, the item keeps its slot and its old list.
+
+```stet
+import local/slotting { Rack }
+
+fn main() {
+  var bays = Rack<Text, Text>.new()
+  bays.declare("cold", 1)
+  bays.declare("dry", 1)
+  _ = bays.insert("apples", ["cold"])
+  _ = bays.insert("honey", ["dry"])
+
+  // Adds a slot to the list that the apples have. They stay in "cold".
+  accepted = bays.accepted_of("apples") else return
+  _ = bays.set_accepted("apples", accepted + ["dry"])
+
+  // Prints "move apples from cold to dry" and "put honey in cold".
+  placement = bays.set_accepted("honey", ["cold"])
+  for move in placement.moves { Console.print("move {move.item} from {move.from} to {move.to}") }
+  Console.print("put honey in {placement.slot}")
+}
+```
+
+Take the item out of its old slot first, make the `moves` in order, and then put it in its `slot`. The moves are only of other items, and one may use the place that it left, as the apples do here.
+
+A shortage includes the item, and goes by its new list. A pinned item can be given any list that has its slot, and stays pinned. Any other list is refused, with a shortage of 0 places that names just that item and no slot, so unpin it first.
 
 ## Revisions
 Changes that are made in turn can waste moves, and a delivery that doesn't fit is left half in. A revision makes them together, with as few moves as possible. It's also the way to resize an open slot.
@@ -82,7 +111,7 @@ Take out the departures, make the plan's `moves` in order, and then put each arr
 No arrival is left in a slot while one that it lists earlier has a free place. If no slot has a surplus, and the arrivals all fit by taking in turn the first of their slots that has room, that's where they go.
 
 ## Speed
-An insertion looks through each item's slots at most once, or twice if it's refused, and stops at the first free place. But it may read all of each full slot on its way, so many insertions into a very large full slot are slow. Make those as one revision.
+An insertion looks through each item's slots at most once, or twice if it's refused, and stops at the first free place. But it may read all of each full slot on its way, so many insertions into a very large full slot are slow. Make those as one revision. A change of list makes the same search, and takes about as long.
 
 A closing or a revision reads only the slots that have a surplus, or that a search finds full. It makes a search for each item that needs a place, and houses many together when those searches keep reading the same slots. test/large.stet measures these, with Int keys:
 
@@ -91,6 +120,8 @@ A closing or a revision reads only the slots that have a surplus, or that a sear
 | Insert 950,000 items, which accept five slots each, in a million slots | 1.5 s |
 | Insert one item by a chain of a million moves | 0.4 s |
 | Insert 10,000 items in a full slot of 10,000 | 0.4 s |
+| Change 100,000 lists in that rack of 950,000 items, or remove and insert as many | 1.3 s |
+| Change one list by a chain of a million moves | 0.4 s |
 | Close a slot of a million whose occupants can only go to another full one | 0.9 s |
 | Revise with 100,000 arrivals into a full slot of 100,000 | 0.1 s |
 | The same, where the room is spread along a row of 20 such slots | 2 s |
@@ -100,15 +131,16 @@ A revision is slowest when it leaves almost no place free in very many small slo
 
 ## What's proved
 - Every item sits in one slot, which it accepts, and no slot is over capacity. `slot_of`, `items_in` and `items()` agree.
-- The moves that an insertion, a closing or a revision returns are exactly what it did to the items that it neither added nor took out. No call moves a pinned item, and an item only leaves by `remove` or as a revision's departure.
-- Those moves can be made in their order: each finds room in a slot that its item accepts, going by a revision's new capacities. A closing or a revision moves no item twice.
-- No other way of fitting the new item in, of emptying the slot that's being closed, or of making the revision, moves fewer items while leaving the pinned ones alone.
-- Those calls fail with a `Shortage` only if there's no such way, and the items that it names do outnumber the places open to them. It never names a departure. If a slot would keep too many pinned items, it names those of one such slot.
+- The moves that an insertion, a change of list, a closing or a revision returns are exactly what it did to the items other than those that it added, took out or gave a list. No call moves a pinned item, and an item only leaves by `remove` or as a revision's departure.
+- Those moves can be made in their order: each finds room in a slot that its item accepts, going by a revision's new capacities, and once an item whose list changes has been taken out. A closing or a revision moves no item twice.
+- No other way of fitting the new item in, of changing the list, of emptying the slot that's being closed, or of making the revision, moves fewer items while leaving the pinned ones alone.
+- Those calls fail with a `Shortage` only if there's no such way, and the items that it names do outnumber the places open to them. It never names a departure. If a slot would keep too many pinned items, it names those of one such slot. If a pinned item's new list lacks its slot, it names just that item.
 - A new item takes the first of its slots that has room, if any has.
+- After a change of list, the item is in a slot on its new list, and `accepted_of` returns that list. Every other list, and every pin and capacity, is as it was. The item stays if its slot is on the list, and otherwise takes the first that has room, if any has. The change fails with a `Mistake` just when the item or a slot is unknown.
 - A revision that succeeds has made all of its changes and no others, and its arrivals keep their preferences in both of the ways above. It fails with a `Mistake` just when it has one.
 - A preview gives the same answer or failure as the revision. That's proved for Text items in Text slots.
 - A call that fails changes nothing.
-- An insertion, a closing or a revision always ends, and no call panics. So nothing is left to a check at run time.
+- An insertion, a change of list, a closing or a revision always ends, and no call panics. So nothing is left to a check at run time.
 
 The terms that the claims use are in src/terms.stet, and the lemmas are in proofs/.
 
@@ -118,7 +150,7 @@ The terms that the claims use are in src/terms.stet, and the lemmas are in proof
 
 ## Other checks
 These don't use the claims' terms, so they would notice a claim that says the wrong thing.
-- tests/model.tests compares small racks with a model that tries every arrangement, and racks of a few hundred items with a least-cost flow from Stet's graph library. Both have pinned items and revisions. For small racks, it also checks that taking away any item that a shortage names would ease it.
+- tests/model.tests compares small racks with a model that tries every arrangement, and racks of a few hundred items with a least-cost flow from Stet's graph library. Both have pinned items, changes of list and revisions. For small racks, it also checks that taking away any item that a shortage names would ease it.
 - test/fewest_moves.stet compares closings of a thousand occupants, in a rack of some 15,000 items, with that flow.
-- tests/growth.tests checks that closings of up to 30,000 occupants, and revisions with up to 100,000 arrivals, stay quick, in racks of many shapes.
+- tests/growth.tests checks that closings of up to 30,000 occupants, and revisions with up to 100,000 arrivals, stay quick, in racks of many shapes. It also checks that a change of list doesn't read a large slot that it has no need to.
 - tests/keys.tests checks that a rack does the same with Text, record, enum and optional keys as with numbers.

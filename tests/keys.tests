@@ -42,6 +42,18 @@ test "the README's example" {
     and "{shortage}" == "1 place for 2 items: fish, milk"
 }
 
+test "the README's change of list" {
+  var bays = Rack<Text, Text>.new()
+  bays.declare("cold", 1)
+  bays.declare("dry", 1)
+  _ = bays.insert("apples", ["cold"])
+  _ = bays.insert("honey", ["dry"])
+  accepted = bays.accepted_of("apples") else panic("the apples are in the rack")
+  expect bays.set_accepted("apples", accepted + ["dry"]) == Placement { moves: [], slot: "cold" }
+  expect bays.set_accepted("honey", ["cold"])
+    == Placement { moves: [Move { item: "apples", from: "cold", to: "dry" }], slot: "cold" }
+}
+
 test "the README's revision" {
   var bays = Rack<Text, Text>.new()
   bays.declare("cold", 2)
