@@ -131,22 +131,26 @@ A revision is slowest when it leaves almost no place free in very many small slo
 
 ## What's proved
 - Every item sits in one slot, which it accepts, and no slot is over capacity. `slot_of`, `items_in` and `items()` agree.
-- The moves that an insertion, a change of list, a closing or a revision returns are exactly what it did to the items other than those that it added, took out or gave a list. No call moves a pinned item, and an item only leaves by `remove` or as a revision's departure.
-- Those moves can be made in their order: each finds room in a slot that its item accepts, going by a revision's new capacities, and once an item whose list changes has been taken out. A closing or a revision moves no item twice.
+- An insertion, a change of list, a closing or a revision returns exactly the moves that it made. Adding an item, taking one out and placing the one whose list changes aren't among those moves.
+- No call moves a pinned item, and an item only leaves by `remove` or as a revision's departure.
+- The moves can be made in their order, and each finds room in a slot that its item accepts. For a revision, take out the departures first and go by the new capacities. For a change of list, take out its item first. A closing or a revision moves no item twice.
 - No other way of fitting the new item in, of changing the list, of emptying the slot that's being closed, or of making the revision, moves fewer items while leaving the pinned ones alone.
-- Those calls fail with a `Shortage` only if there's no such way, and the items that it names do outnumber the places open to them. It never names a departure. If a slot would keep too many pinned items, it names those of one such slot. If a pinned item's new list lacks its slot, it names just that item.
-- A new item takes the first of its slots that has room, if any has.
+- Those four calls fail with a `Shortage` only if there's no such way, and the items that it names do outnumber the places open to them. It never names a departure. If a revision would leave too many pinned items in a slot, it names the pinned items of one such slot. If a pinned item's new list lacks its slot, it names just that item.
+- An inserted item takes the first of its slots that has room, if any has.
 - After a change of list, the item is in a slot on its new list, and `accepted_of` returns that list. Every other list, and every pin and capacity, is as it was. The item stays if its slot is on the list, and otherwise takes the first that has room, if any has. The change fails with a `Mistake` just when the item or a slot is unknown.
-- A revision that succeeds has made all of its changes and no others, and its arrivals keep their preferences in both of the ways above. It fails with a `Mistake` just when it has one.
+- A revision that succeeds has made all of its changes and no others. It fails with a `Mistake` just when it has one.
+- No arrival is left in a slot while one that it lists earlier has a free place. If no slot is over its new capacity, and the arrivals all fit by taking in turn the first of their slots that has room, that's where they go.
 - A preview gives the same answer or failure as the revision. That's proved for Text items in Text slots.
 - A call that fails changes nothing.
-- An insertion, a change of list, a closing or a revision always ends, and no call panics. So nothing is left to a check at run time.
+- An insertion, a change of list, a closing or a revision always ends, and no call panics.
 
 The terms that the claims use are in src/terms.stet, and the lemmas are in proofs/.
 
-**Where the proofs stop.** Stet proves generic code for particular types. proved.stet has every call proved for Int items in Int slots, Text items in Char slots, Text items in Text slots, and record items in slots that are an enum's cases. Other keys run the same code. To have a rule proved for yours, claim it on your own function that makes the call. The proofs say nothing about how long a call takes, or about running out of memory.
+**Where the proofs stop.** Stet proves generic code for particular types. proved.stet has every call proved for Int items in Int slots, Text items in Char slots, Text items in Text slots, and record items in slots that are an enum's cases. Other keys run the same code. The proofs say nothing about how long a call takes, or about running out of memory.
 
-**Only tested.** Which `Mistake` a call fails with, the failures' messages, the order of `slots()`, and that a `Shortage` leaves out bystanders, which are the items and slots that have no part in it.
+**In your own project.** The proofs pass here, but don't all carry over to a program that imports the package. At present `stet release` rejects such a program, even the examples above, though `stet run` and `stet build` work. To have a rule proved for your own keys, claim it on your own function that makes the call. That has worked for `set_accepted`, but fails for `close`. REVIEWS.md has the details.
+
+**Only tested.** Which `Mistake` a call fails with, the failures' messages, the order of `slots()`, that a closing which is blocked by pinned items names just those, and that a `Shortage` leaves out bystanders, which are the items and slots that have no part in it.
 
 ## Other checks
 These don't use the claims' terms, so they would notice a claim that says the wrong thing.
