@@ -1,13 +1,12 @@
 # Notes
 
 ## Open questions about the spec
-- **May a change of list move a pinned item?** The ticket says that an item whose slot isn't on its new list goes to another, and doesn't mention pins. Rule 3 says that a pinned item never moves, so I keep that rule and refuse the change. Unpin the item first. The alternative is to let a change move the item that it names, which would need an exception in rule 3.
-- **May a change of list use the place that its item leaves?** I take it that it may, so two items can swap, since rules 4 and 5 would otherwise be broken. Rule 2 then needs the item to be taken out before the moves are made, and put in its new slot after them.
+None.
 
 ## Rules that must always hold
 1. Every item sits in exactly one slot, and it's a slot that the item accepts.
-2. No slot holds more than its capacity, even partway through a list of moves that's carried out in order. An item whose list changes is taken out before those moves. A slot that a revision shrinks may stay above its new capacity until its surplus has left, but nothing moves into it until it's below that.
-3. A pinned item never moves, and no item is lost or moves without my being told. A revision takes out only its departures.
+2. No slot holds more than its capacity, even partway through a list of moves that's carried out in order. An item whose list changes is taken out before those moves, which may use the place that it leaves. A slot that a revision shrinks may stay above its new capacity until its surplus has left, but nothing moves into it until it's below that.
+3. A pinned item never moves, even for a change of its own list, and no item is lost or moves without my being told. A revision takes out only its departures.
 4. An insertion, a change of list, a closing or a revision moves as few items as possible. Arrivals and departures don't count as moves.
 5. I'm refused for lack of room only if no arrangement would work, and I'm told a set of items that outnumber the places open to them. It never has a departure or a bystander in it. A bystander is an item whose absence wouldn't ease the shortage.
 6. A refusal changes nothing, so a revision happens whole or not at all, and a refused change of list keeps the old list.
