@@ -148,7 +148,7 @@ The terms that the claims use are in src/terms.stet, and the lemmas are in proof
 
 **Where the proofs stop.** Stet proves generic code for particular types. proved.stet has every call proved for Int items in Int slots, Text items in Char slots, Text items in Text slots, and record items in slots that are an enum's cases. Other keys run the same code. The proofs say nothing about how long a call takes, or about running out of memory.
 
-**In your own project.** The proofs pass here, but don't all carry over to a program that imports the package. At present `stet release` rejects such a program, even the examples above, though `stet run` and `stet build` work. To have a rule proved for your own keys, claim it on your own function that makes the call. That has worked for `set_accepted`, but fails for `close`. REVIEWS.md has the details.
+**In your own project.** Your first `stet release` proves part of the package again, which takes about a minute if you close or revise. To have a rule proved for your own keys, claim it on your own function that makes the call. That goes for `claim never panics` too. Stet can't yet use that claim for the line `must not panic`, so in a file that inserts, changes a list, closes or revises, write `must only panic explicitly` instead. The guards that `stet add` reports are the ones that the claims rule out.
 
 **Only tested.** Which `Mistake` a call fails with, the failures' messages, the order of `slots()`, that a closing which is blocked by pinned items names just those, and that a `Shortage` leaves out bystanders, which are the items and slots that have no part in it.
 
@@ -158,3 +158,4 @@ These don't use the claims' terms, so they would notice a claim that says the wr
 - test/fewest_moves.stet compares closings of a thousand occupants, in a rack of some 15,000 items, with that flow.
 - tests/growth.tests checks that closings of up to 30,000 occupants, and revisions with up to 100,000 arrivals, stay quick, in racks of many shapes. It also checks that a change of list doesn't read a large slot that it has no need to.
 - tests/keys.tests checks that a rack does the same with Text, record, enum and optional keys as with numbers.
+- test/release.sh and slow/release.sh release this page's examples and the demo, each in a new project. slow/every_call.sh does so for each call, and for several kinds of key. Run the scripts in slow/ by hand, from this folder.

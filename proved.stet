@@ -2,6 +2,11 @@
 // with each kind of key. It has no "pub module" line, so the package's users can't import it.
 import ./slotting { Mistake, Plan, Rack, Revision, Shortage }
 
+// This covers all of the package. It can't go in slotting.stet, because a user's release would then
+// have to prove the generic code's guards, and fails to where they rest on a `proved require`. Each
+// call claims that it never panics instead.
+must not panic
+
 pub data Gear { name: Text, serial: Int }
 pub type Side = left | right
 pub type Socket = head | hand(Side) | pocket(Int)

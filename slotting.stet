@@ -2,8 +2,6 @@
 
 pub module
 
-must not panic
-
 part src/chain, src/goal, src/draft, src/network, src/search, src/layers, src/shortage
 part src/changes, src/terms
 part proofs/chain
@@ -85,6 +83,8 @@ pub data Shortage<Item, Slot> { items: List<Item>, slots: List<Slot>, places: Si
 
 Shortage<Item: Shown, Slot> is Shown {
   fn text(self) -> Text {
+    claim never panics
+
     places = @places.with_noun("place", "places")
     names = @items.map(item => "{item}").join(", ")
     "{places} for {@items.size.with_noun("item", "items")}: {names}"
@@ -103,6 +103,8 @@ pub type Mistake<Item, Slot> =
 
 Mistake<Item: Shown, Slot: Shown> is Shown {
   fn text(self) -> Text {
+    claim never panics
+
     match self {
       :unknown_slot(slot) => "slot {slot} hasn't been declared"
       :duplicate_slot(slot) => "slot {slot} is already open"
@@ -116,6 +118,7 @@ Mistake<Item: Shown, Slot: Shown> is Shown {
 }
 
 pub fn Rack.new() -> Rack<Item, Slot> {
+  claim never panics
   claim result.bays.is_empty() and result.entries.is_empty()
 
   Rack { bays: Map(), entries: Map() }
@@ -123,6 +126,7 @@ pub fn Rack.new() -> Rack<Item, Slot> {
 
 // Adds a slot that can hold this many items, or reopens one that's closed.
 pub fn Rack.declare(edit self, slot: Slot, capacity: Size) fails Mistake<Item, Slot> {
+  claim never panics
   claim fails == (((old self).capacity_of(slot) else 0) > 0)
   claim if fails { identical(self, old self) } else { @capacity_of(slot) == capacity }
   claim every other: Slot {
@@ -403,6 +407,7 @@ pub fn Rack.revise(edit self, revision: Revision<Item, Slot>) -> Plan<Item, Slot
 // Returns what `revise` would, or fails as it would, and changes nothing.
 pub fn Rack.preview(self, revision: Revision<Item, Slot>) -> Plan<Item, Slot>
     fails Shortage<Item, Slot> | Mistake<Item, Slot> {
+  claim never panics
   claim fails Mistake(_) == not @finds_no_mistake_in(revision)
   claim if succeeds {
     @can_follow(revision, result) and @keeps_preferences(revision, result)
@@ -430,6 +435,7 @@ pub fn Rack.preview(self, revision: Revision<Item, Slot>) -> Plan<Item, Slot>
 
 // Takes an item out, even if it's pinned, and returns the slot that it was in. Nothing else moves.
 pub fn Rack.remove(edit self, item: Item) -> Slot? {
+  claim never panics
   claim result == (old self).slot_of(item) and @slot_of(item) is none
   claim every other: Item {
     other == item or @entries.get(other) == (old @entries).get(other)
@@ -445,6 +451,7 @@ pub fn Rack.remove(edit self, item: Item) -> Slot? {
 
 // Keeps an item in its slot until it's unpinned or removed.
 pub fn Rack.pin(edit self, item: Item) fails Mistake<Item, Slot> {
+  claim never panics
   claim fails == not (old @entries).has(item)
   claim if fails { identical(self, old self) } else { @is_pinned(item) }
   claim @is_same_but_for_pin(old self, item)
@@ -454,6 +461,7 @@ pub fn Rack.pin(edit self, item: Item) fails Mistake<Item, Slot> {
 }
 
 pub fn Rack.unpin(edit self, item: Item) fails Mistake<Item, Slot> {
+  claim never panics
   claim fails == not (old @entries).has(item)
   claim if fails { identical(self, old self) } else { not @is_pinned(item) }
   claim @is_same_but_for_pin(old self, item)
@@ -464,15 +472,22 @@ pub fn Rack.unpin(edit self, item: Item) fails Mistake<Item, Slot> {
 
 // Whether the item is in the rack and is pinned.
 pub fn Rack.is_pinned(self, item: Item) -> Bool {
+  claim never panics
+
   @entries.get(item) is some(entry) and entry.is_pinned
 }
 
 // Returns where an item is, or none if it isn't in the rack.
-pub fn Rack.slot_of(self, item: Item) -> Slot? { @entries.get(item)?.slot }
+pub fn Rack.slot_of(self, item: Item) -> Slot? {
+  claim never panics
+
+  @entries.get(item)?.slot
+}
 
 // Returns the slots that an item accepts, just as they were last given, or none if it isn't in the
 // rack.
 pub fn Rack.accepted_of(self, item: Item) -> List<Slot>? {
+  claim never panics
   claim result == @entries.get(item)?.accepted
 
   (try @entries.get(item)).accepted
@@ -480,6 +495,7 @@ pub fn Rack.accepted_of(self, item: Item) -> List<Slot>? {
 
 // Returns what a slot holds, or none if it hasn't been declared.
 pub fn Rack.items_in(self, slot: Slot) -> List<Item>? {
+  claim never panics
   claim (result is none) == (@capacity_of(slot) is none)
   claim if result is some(items) {
     items.size == @load(slot) and every item: Item { items.has(item) == (@slot_of(item) == slot) }
@@ -489,10 +505,15 @@ pub fn Rack.items_in(self, slot: Slot) -> List<Item>? {
 }
 
 // Returns how many items a slot can hold, or none if it hasn't been declared.
-pub fn Rack.capacity_of(self, slot: Slot) -> Size? { @bays.get(slot)?.capacity }
+pub fn Rack.capacity_of(self, slot: Slot) -> Size? {
+  claim never panics
+
+  @bays.get(slot)?.capacity
+}
 
 // Returns every slot, in the order they were declared.
 pub fn Rack.slots(self) -> List<Slot> {
+  claim never panics
   claim result.all_distinct(slot => slot)
   claim every slot: Slot { result.has(slot) == (@capacity_of(slot) is not none) }
 
@@ -500,6 +521,7 @@ pub fn Rack.slots(self) -> List<Slot> {
 }
 
 pub fn Rack.items(self) -> List<Item> {
+  claim never panics
   claim result.all_distinct(item => item)
   claim every item: Item { result.has(item) == (@slot_of(item) is not none) }
 

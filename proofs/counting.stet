@@ -29,7 +29,7 @@ proof fn filter_leaves_the_rest<T: Exact>(xs: [T], kept: fn(T) -> Bool, left: fn
 
 // A list without repeats, whose items all pass a test, is no longer than the count of those that
 // do.
-proof fn count_at_least<T: Key>(xs: [T], some_of: [T], passes: fn(T) -> Bool) {
+proof fn count_at_least<T: Exact>(xs: [T], some_of: [T], passes: fn(T) -> Bool) {
   require some_of.all_distinct(x => x), every x in some_of { xs.has(x) and passes(x) }
   claim some_of.size <= xs.count(passes)
 
@@ -38,7 +38,7 @@ proof fn count_at_least<T: Key>(xs: [T], some_of: [T], passes: fn(T) -> Bool) {
 
 // If a list has no repeats, and the items that pass a test are all in another, they can't outnumber
 // it.
-proof fn count_fits_in<T: Key>(xs: [T], passes: fn(T) -> Bool, others: [T]) {
+proof fn count_fits_in<T: Exact>(xs: [T], passes: fn(T) -> Bool, others: [T]) {
   require xs.all_distinct(x => x), every x in xs { not passes(x) or others.has(x) }
   claim xs.count(passes) <= others.size
 
@@ -46,7 +46,7 @@ proof fn count_fits_in<T: Key>(xs: [T], passes: fn(T) -> Bool, others: [T]) {
 }
 
 // If two lists have no repeats, and the same items pass a test of each, the counts are the same.
-proof fn counts_agree<T: Key>(xs: [T], first: fn(T) -> Bool, ys: [T], second: fn(T) -> Bool) {
+proof fn counts_agree<T: Exact>(xs: [T], first: fn(T) -> Bool, ys: [T], second: fn(T) -> Bool) {
   require xs.all_distinct(x => x), every x in xs { not first(x) or (ys.has(x) and second(x)) }
   require ys.all_distinct(y => y), every y in ys { not second(y) or (xs.has(y) and first(y)) }
   claim xs.count(first) == ys.count(second)

@@ -24,18 +24,18 @@ items()'
 sed -n 's/^pub fn Rack\.\([a-z_]*\)(.*self.*/\1/p' slotting.stet > "$projects/calls"
 echo "$calls" | cut -d '(' -f 1 | diff - "$projects/calls"
 
-# Takes an item's type and value, a slot's type and value, the calls to make, and any line for the
-# top of the program.
+# Takes an item's type and value, a slot's type and value, the calls to make, and any claim to make
+# of them.
 program() {
   cat <<END
 import local/slotting
-
-${6:-}
 
 pub data Crate { label: Text, lot: u16 }
 pub type Place = dock | shelf(Int)
 
 pub fn call(edit rack: slotting.Rack<$1, $3>, item: $1, slot: $3) {
+  ${6:-}
+
 $(echo "$5" | sed 's/.*/  _ = rack.&/')
 }
 
@@ -48,7 +48,7 @@ END
 }
 
 program Int 1 Int 2 "$calls" | expect_release numbers done
-program Int 1 Int 2 "$calls" 'must not panic' | expect_release no_panics done
+program Int 1 Int 2 "$calls" 'claim never panics' | expect_release no_panics done
 echo "$calls" | while read -r call; do
   program Int 1 Int 2 "$call" | expect_release "only_${call%%(*}" done
 done
