@@ -146,16 +146,23 @@ test "a large delivery is quick, whatever the sizes of the slots in its way" {
   expect rack.revise(delivery(crowd, _ => [0])).moves.size == full_rows * crowd
 }
 
+// Returns a row of slots that ends in an empty one. Each of the others has this much room, and its
+// items can only move one slot along.
+fn row_with_room(length: Int, size: Size, room: Int) -> Rack<Int, Int> {
+  var rack = Rack<Int, Int>.new()
+  for slot in 0..=length { rack.declare(slot, size) }
+  for slot in 0..length {
+    for place in room..size { _ = rack.insert(slot * size + place, [slot, slot + 1]) }
+  }
+
+  rack
+}
+
 test "so is one into a row of large slots that each have a little room" {
   rows = 30
   size = 6_000
   room = size / rows
-  var rack = Rack<Int, Int>.new()
-  for slot in 0..=rows { rack.declare(slot, size) }
-  for slot in 0..rows {
-    for place in room..size { _ = rack.insert(slot * size + place, [slot, slot + 1]) }
-  }
-
+  var rack = row_with_room(rows, size, room)
   expect rack.revise(delivery(size, _ => [0])).moves.size == room * rows * (rows - 1) / 2
 }
 
@@ -208,5 +215,16 @@ test "nor does a change of list, whether its item stays, swaps or is refused" {
     expect rack.set_accepted(item, [item, -1]).slot == -1
     expect rack.set_accepted(item, [-2]) fails Shortage { places: 0, .. }
     expect rack.set_accepted(item, [item]).moves.size == 1
+  }
+}
+
+test "nor does refusing an arrival that can go nowhere, wherever it's listed" {
+  size = 2_000
+  var rack = row_with_room(100, size, size / 100)
+  rack.declare(-1, 0)
+  for stranded in reverse 0..size by 4 {
+    expect rack.revise(delivery(size, at => [if at == stranded { -1 } else { 0 }])) fails Shortage(
+      shortage
+    ) and shortage == Shortage { items: [-1 - stranded], slots: [-1], places: 0 }
   }
 }

@@ -214,6 +214,32 @@ test "an arrival that accepts nothing has no place" {
     == Shortage { items: ["x"], slots: [], places: 0 }
 }
 
+test "the first arrival that lists no open slot is named alone" {
+  var rack = rack_with([('a', 1), ('c', 0)], [("x", "a")])
+  expect shortage_of(rack, Revision { arrivals: [arrival("y", "a"), arrival("z", "")] })
+    == Shortage { items: ["z"], slots: [], places: 0 }
+  expect shortage_of(rack, Revision {
+    arrivals: [arrival("y", "ac"), arrival("z", "cc"), arrival("w", "")],
+  }) == Shortage { items: ["z"], slots: ['c'], places: 0 }
+
+  expect shortage_of(rack, Revision { capacities: [set('a', 0)], arrivals: [arrival("z", "a")] })
+    == Shortage { items: ["z"], slots: ['a'], places: 0 }
+  expect revise(edit rack, Revision { capacities: [set('c', 1)], arrivals: [arrival("z", "c")] })
+    == Plan { moves: [], slots: ['c'] }
+}
+
+test "a mistake, and then too many pinned items, come before such an arrival" {
+  var rack = rack_with([('a', 1)], [("x", "a")])
+  rack.pin("x")
+  expect shortage_of(rack, Revision { capacities: [set('a', 0)], arrivals: [arrival("z", "")] })
+    == Shortage { items: ["x"], slots: ['a'], places: 0 }
+  expect_mistake(
+    rack,
+    Revision { arrivals: [arrival("z", ""), arrival("y", "n")] },
+    "slot n hasn't been declared",
+  )
+}
+
 test "an arrival has to be new, listed once, and accept only declared slots" {
   rack = rack_with([('a', 1)], [("x", "a")])
   expect_mistake(
