@@ -25,6 +25,7 @@ None.
 - A pinned item can be removed or depart, and its pin goes with it. Pinning or unpinning twice is harmless.
 - A pinned item's list can be changed to any that has its slot, and it stays pinned. Any other list is refused with a shortage of 0 places, which names just that item and no slot.
 - If a closing or a revision would leave a slot more pinned items than its capacity, the shortage names just those items and that slot, with that capacity as its places. That comes before any other shortage.
+- Next, if an arrival lists no slot that's open under the new capacities, the shortage has 0 places, and names just the first such arrival and the slots that it lists. That refusal doesn't wait for any other item to be placed.
 - A shortage's slots include any closed ones that its unpinned items accept. A refused change goes by the item's new list.
 - A refused closing or revision names one set of competing items. There may be others, so making room for those may not be enough.
 - A revision with several mistakes fails with the first, going through its departures, then its capacities, and then its arrivals.

@@ -374,6 +374,7 @@ pub fn Rack.revise(edit self, revision: Revision<Item, Slot>) -> Plan<Item, Slot
   }
 
   claim if fails Shortage(shortage) { start.explains_failed_revision(revision, shortage) }
+  claim if fails Shortage(shortage) { start.singles_out_stranded(revision, shortage) }
   claim if succeeds { start.keeps_preferences(revision, result) }
   claim every slots: List<Slot> {
     if start.is_first_fit(revision, slots) {
@@ -414,6 +415,7 @@ pub fn Rack.preview(self, revision: Revision<Item, Slot>) -> Plan<Item, Slot>
   }
 
   claim if fails Shortage(shortage) { @explains_failed_revision(revision, shortage) }
+  claim if fails Shortage(shortage) { @singles_out_stranded(revision, shortage) }
   claim every arrangement: Map<Item, Slot> {
     if @could_become(revision, arrangement) {
       fails Mistake(_) or (succeeds and result.moves.size <= @count_rehoused(revision, arrangement))

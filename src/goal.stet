@@ -84,6 +84,7 @@ fn Goal.plan(self) -> Plan<Item, Slot> fails Shortage<Item, Slot> {
   }
 
   claim if fails Shortage(shortage) { @rack.explains_failed_revision(@revision, shortage) }
+  claim if fails Shortage(shortage) { @rack.singles_out_stranded(@revision, shortage) }
   claim every arrangement: Map<Item, Slot> {
     if succeeds and @rack.could_become(@revision, arrangement) {
       result.moves.size <= @rack.count_rehoused(@revision, arrangement)

@@ -341,6 +341,29 @@ pub spec fn Rack.explains_failed_revision(
     }
 }
 
+// Whether an arrival lists no slot that's open under the new capacities.
+pub spec fn Rack.strands(
+  self,
+  revision: Revision<Item, Slot>,
+  arrival: Arrival<Item, Slot>,
+) -> Bool {
+  every slot in arrival.accepted { (@new_capacity(revision, slot) else 0) == 0 }
+}
+
+// Whether the shortage names just the first such arrival and the slots that it lists, if there is
+// one and no slot would keep too many pinned items.
+pub spec fn Rack.singles_out_stranded(
+  self,
+  revision: Revision<Item, Slot>,
+  shortage: Shortage<Item, Slot>,
+) -> Bool {
+  first = revision.arrivals.first_where(arrival => @strands(revision, arrival)) else return true
+  (any slot: Slot { @new_open_places(revision, slot) < 0 })
+    or (shortage.items == [first.item]
+      and shortage.places == 0
+      and every slot: Slot { shortage.slots.has(slot) == first.accepted.has(slot) })
+}
+
 // Whether no slot has a surplus, and these are where the arrivals go if each in turn takes the
 // first of its slots that has room.
 pub spec fn Rack.is_first_fit(self, revision: Revision<Item, Slot>, slots: [Slot]) -> Bool {

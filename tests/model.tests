@@ -94,6 +94,11 @@ fn Model.expect_shortage(self, shortage: Shortage<Int, Int>) {
     return
   }
 
+  stranded = @pieces.first_where(
+    piece => piece.slot == outside and piece.accepted.all(slot => @capacities[slot] == 0)
+  )
+  if stranded is some(piece) { expect shortage.items == [piece.id] }
+
   open = Set.of(shortage.items.flat_map(id => @pieces[@position(id)].choices()))
   places = open.keys().sum(slot => @open_places(slot))
   expect Set.of(shortage.items).size == shortage.items.size
