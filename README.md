@@ -42,7 +42,7 @@ demo/main.stet is a longer example, which hands out a menu's shortcut letters.
 | `items()`, `slots()` | List them all. |
 
 Items and slots can be of any type that can be a Map's key. A call can fail in two ways, and neither changes anything:
-- A `Shortage` means that there's no room. Its `items` can go nowhere but its `slots`, which have only `places` places for them. A place that a pinned item holds isn't counted, and nor is one in a slot that's being closed. A revision's shortage goes by the new capacities. If a slot would keep more pinned items than its new capacity, it names those items and that slot, and its `places` are that capacity.
+- A `Shortage` means that there's no room. Its `items` can go nowhere but its `slots`, which have only `places` places for them. A place that a pinned item holds isn't counted, and nor is one in a slot that's being closed. A revision's shortage goes by the new capacities. If a slot would keep more pinned items than its new capacity, it names those items and that slot, and its `places` are that capacity. Otherwise, if an arrival lists no open slot, it has 0 places, and names just the first such arrival and the slots that it lists.
 - A `Mistake` means that the call named an unknown item or slot, or added or listed one twice. It comes before any shortage.
 
 ## Changing an item's list
@@ -135,7 +135,7 @@ A revision is slowest when it leaves almost no place free in very many small slo
 - No call moves a pinned item, and an item only leaves by `remove` or as a revision's departure.
 - The moves can be made in their order, and each finds room in a slot that its item accepts. For a revision, take out the departures first and go by the new capacities. For a change of list, take out its item first. A closing or a revision moves no item twice.
 - No other way of fitting the new item in, of changing the list, of emptying the slot that's being closed, or of making the revision, moves fewer items while leaving the pinned ones alone.
-- Those four calls fail with a `Shortage` only if there's no such way, and the items that it names do outnumber the places open to them. It never names a departure. If a revision would leave too many pinned items in a slot, it names the pinned items of one such slot. If a pinned item's new list lacks its slot, it names just that item.
+- Those four calls fail with a `Shortage` only if there's no such way, and the items that it names do outnumber the places open to them. It never names a departure. If a revision would leave too many pinned items in a slot, it names the pinned items of one such slot. Otherwise, if an arrival lists no slot that's open under the new capacities, it has 0 places, and names just the first such arrival and its slots. If a pinned item's new list lacks its slot, it names just that item.
 - An inserted item takes the first of its slots that has room, if any has.
 - After a change of list, the item is in a slot on its new list, and `accepted_of` returns that list. Every other list, and every pin and capacity, is as it was. The item stays if its slot is on the list, and otherwise takes the first that has room, if any has. The change fails with a `Mistake` just when the item or a slot is unknown.
 - A revision that succeeds has made all of its changes and no others. It fails with a `Mistake` just when it has one.

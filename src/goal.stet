@@ -109,6 +109,12 @@ fn Goal.plan(self) -> Plan<Item, Slot> fails Shortage<Item, Slot> {
     draft.lift_surplus(slot)
   }
 
+  prove every slot: Slot { @rack.new_open_places(@revision, slot) >= 0 } by {
+    quota_is_open_places(draft, slot)
+  }
+
+  @refuse_stranded()
+
   first = draft.items.size
   for at, arrival in @revision.arrivals {
     invariant draft.items.size == first + at

@@ -57,6 +57,29 @@ fn Draft.confined_to(self, nodes: [Int]) -> List<Int> {
   @all_pieces().filter(piece => @network.pieces[piece].choices.all(node => inside.has(node)))
 }
 
+// Refuses the first arrival that lists no open slot, if there is one.
+fn Goal.refuse_stranded(self) fails Shortage<Item, Slot> {
+  proved require every slot: Slot { @rack.new_open_places(@revision, slot) >= 0 }
+  claim fails == any arrival in @revision.arrivals { @rack.strands(@revision, arrival) }
+  claim if fails Shortage(shortage) {
+    @rack.explains_failed_revision(@revision, shortage)
+      and @rack.singles_out_stranded(@revision, shortage)
+  }
+
+  for at, arrival in @revision.arrivals {
+    invariant every done in @revision.arrivals[..at] { not @rack.strands(@revision, done) }
+
+    if arrival.accepted.all(slot => @capacity(slot) == 0) {
+      slots = Set.of(arrival.accepted).keys()
+      proof arrival_is_movable(self, at)
+      prove @rack.strands(@revision, arrival)
+      prove @revision.arrivals.find_where(each => @rack.strands(@revision, each)) == at
+      prove every slot in slots { @rack.new_open_places(@revision, slot) == 0 }
+      fail Shortage { items: [arrival.item], slots, places: 0 }
+    }
+  }
+}
+
 // Returns the pinned items that a slot keeps.
 fn Goal.pinned_in(self, slot: Slot) -> List<Item> {
   claim result == @rack.occupants(slot).filter(item => @rack.stays_pinned(@revision, item))
