@@ -15,6 +15,7 @@ None.
 9. A revision never leaves an arrival in a slot while one that it lists earlier has a free place. If no slot has a surplus, and the arrivals all fit by taking in turn the first of their slots that has room, that's the answer.
 10. After a change of list, the item sits in a slot on its new list, and every other item's list is as it was. If its slot is on the new list, nothing moves. Otherwise it takes the first slot on that list that has room, if any has.
 11. A program that imports the package can be released, whichever of its calls it uses.
+12. A closed slot keeps no memory for its former items.
 
 ## Other rules
 - A closed slot is one whose capacity is 0, so a slot may be declared closed, and closing it again moves nothing.
