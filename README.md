@@ -159,3 +159,4 @@ These don't use the claims' terms, so they would notice a claim that says the wr
 - tests/growth.tests checks that closings of up to 30,000 occupants, and revisions with up to 100,000 arrivals, stay quick, in racks of many shapes. It also checks that a change of list doesn't read a large slot that it has no need to.
 - tests/keys.tests checks that a rack does the same with Text, record, enum and optional keys as with numbers.
 - test/release.sh and slow/release.sh release this page's examples and the demo, each in a new project. slow/every_call.sh does so for each call, and for several kinds of key. Run the scripts in slow/ by hand, from this folder.
+- tests/memory.tests checks that a closed slot keeps no memory for its former items, and slow/daily_closings.stet does so at full size.

@@ -63,7 +63,11 @@ fn Rack.set_capacity(edit self, slot: Slot, capacity: Size) {
         == if each == slot { some(capacity) } else { (old self).capacity_of(each) }
   }
 
-  @bays.get_or_insert(slot, Bay { capacity, occupants: Set() }).capacity = capacity
+  edit bay = @bays.get_or_insert(slot, Bay { capacity, occupants: Set() })
+  bay.capacity = capacity
+
+  // An emptied Set keeps room for all that it once held.
+  if capacity == 0 { bay.occupants = Set() }
 }
 
 // Puts each arrival in the slot at the same position.
