@@ -136,16 +136,82 @@ fn deliver_into_full_slot(size: Size) {
 }
 
 // The slots lie in a row, and each has a little room. So the chains are of every length.
-fn deliver_along_row(slot_count: Int, size: Size) {
+fn row_of(slot_count: Int, size: Size) -> Rack<Int, Int> {
   var rack = rack_of(slot_count + 1, size)
   room = size / slot_count
   for slot in 0..slot_count {
     for place in room..size { _ = rack.insert(slot * size + place, [slot, slot + 1]) }
   }
 
+  rack
+}
+
+fn close_along_row(size: Size) {
+  var rack = row_of(size, size)
+  timed("close the first of {size} nearly full slots of {size}", () => {
+    insist(rack.close(0).size == size * (size - 1) / 2, "every room to be used")
+  })
+}
+
+fn deliver_along_row(slot_count: Int, size: Size) {
+  var rack = row_of(slot_count, size)
+  closed = -1
+  rack.declare(closed, 0)
   revision = delivery(size, () => [0])
+  var hopeless = copy revision
+  hopeless.arrivals[size - 1].accepted = [closed]
+  timed("refuse {size} arrivals whose last accepts only a closed slot", () => {
+    _ = rack.revise(hopeless) catch Shortage(shortage) {
+      insist(
+        shortage == Shortage { items: [-size], slots: [closed], places: 0 },
+        "just that arrival",
+      )
+      return
+    }
+
+    fail Unexpected { wanted: "a refusal" }
+  })
+
   timed("revise with {size} arrivals along {slot_count} nearly full slots of {size}", () => {
     insist(rack.revise(revision).moves.size == size * (slot_count - 1) / 2, "every room to be used")
+  })
+}
+
+// Adds lanes of every length below this count, and returns their first slots. A lane's slots are
+// full but for the last, and each of its items can only move one slot along.
+fn add_lanes(edit rack: Rack<Int, Int>, count: Int, width: Size) -> List<Int> {
+  starts = List.filled_by(count, length => 1 + count * length)
+  for length, start in starts {
+    for slot in start..=start + length { rack.declare(slot, width) }
+    for slot in start..start + length {
+      for place in 0..width { _ = rack.insert(slot * width + place, [slot, slot + 1]) }
+    }
+  }
+
+  starts
+}
+
+fn deliver_past_useless_slot(count: Int, size: Size) {
+  var rack = rack_of(1, size)
+  for item in 1..=size { _ = rack.insert(-count - item, [0]) }
+
+  var revision = delivery(count, () => [0])
+  for at, start in add_lanes(edit rack, count, 1) { revision.arrivals[at].accepted.push(start) }
+  timed("revise with {count} arrivals to as many lanes, past a full slot of {size}", () => {
+    insist(rack.revise(revision).moves.size == count * (count - 1) / 2, "every lane to move")
+  })
+}
+
+fn deliver_through_full_slot(lane_count: Int, size: Size) {
+  var rack = rack_of(1, size)
+  starts = add_lanes(edit rack, lane_count, size / lane_count + 1)
+  for item in 1..=size {
+    _ = rack.insert(-size - item, [0, starts[item % lane_count]])
+  }
+
+  revision = delivery(size, () => [0])
+  timed("revise with {size} arrivals through a full slot to {lane_count} wide lanes", () => {
+    insist(rack.revise(revision).moves.size == size * (lane_count + 1) / 2, "every lane to move")
   })
 }
 
@@ -167,6 +233,15 @@ fn revise_small_slots(count: Int) {
 }
 
 fn main() {
+  // These take gigabytes, so they only run when asked for.
+  if Env.args() is ["largest"] {
+    close_along_row(2_000)
+    deliver_along_row(200, 100_000)
+    deliver_past_useless_slot(2_000, 2_000_000)
+    deliver_through_full_slot(100, 100_000)
+    return
+  }
+
   fill_and_close(1_000_000, 1, 950_000, 10_000)
   fill_and_close(1_000, 1_000, 950_000, 40)
   shift_everything(1_000_000)
@@ -175,6 +250,9 @@ fn main() {
   close_into_full_slot(1_000_000)
   insert_into_full_slot(10_000)
   deliver_into_full_slot(100_000)
-  deliver_along_row(20, 100_000)
+  close_along_row(1_000)
+  deliver_along_row(50, 100_000)
+  deliver_past_useless_slot(1_000, 1_000_000)
+  deliver_through_full_slot(100, 10_000)
   revise_small_slots(100_000)
 }

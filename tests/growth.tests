@@ -166,6 +166,26 @@ test "so is one into a row of large slots that each have a little room" {
   expect rack.revise(delivery(size, _ => [0])).moves.size == room * rows * (rows - 1) / 2
 }
 
+test "so is a closing along 1,000 slots of 1,000 that each have one free place" {
+  var rack = row_with_room(1_000, 1_000, 1)
+  expect rack.close(0).size == 499_500
+  for slot in 1..1_000 { expect rack.items_in(slot)?.size == 1_000 }
+  expect rack.items_in(1_000) == []
+}
+
+test "so is a delivery to lanes of every length, whose arrivals first list a useless full slot" {
+  count = 1_000
+  var rack = Rack<Int, Int>.new()
+  rack.declare(0, 1_000_000)
+  for item in 1..=1_000_000 { _ = rack.insert(-count - item, [0]) }
+
+  starts = List.filled_by(count, length => 1 + count * length)
+  for length, start in starts { add_lane(edit rack, start, length, 1) }
+
+  plan = rack.revise(delivery(count, at => [0, starts[at]]))
+  expect plan.moves.size == 499_500 and plan.slots == starts
+}
+
 // Each arrival lists two slots at random, before the one that's known to let them all fit.
 test "so is one that takes every place in many small slots" {
   var rack = Rack<Int, Int>.new(), rng = random.new(1)
