@@ -186,6 +186,53 @@ test "so is a delivery to lanes of every length, whose arrivals first list a use
   expect plan.moves.size == 499_500 and plan.slots == starts
 }
 
+const tier_count = 600
+const tier_size = 1_200
+
+// Returns a rack whose slots are in tiers. Tier 0 is slot 0, which is full. Every other tier has 2
+// free places, and is one slot or two. An item accepts the place straight ahead of it, and a few
+// slots that are no use: nearby ones, a closed one, and a large one whose items can't leave.
+fn rack_in_tiers(edit rng: random.Rng) -> Rack<Int, Int> {
+  var rack = Rack<Int, Int>.new()
+  (closed, stuck) = (-1, -2)
+  rack.declare(closed, 0)
+  rack.declare(stuck, crowd)
+  for item in 0..crowd { _ = rack.insert(-crowd - item, [stuck]) }
+
+  widths = List.filled_by(tier_count + 1, tier => if tier == 0 { 1 } else { 1 + rng.below(2) })
+  for tier, width in widths {
+    for part in 0..width { rack.declare(2 * tier + part, tier_size / width) }
+  }
+
+  for tier in 0..tier_count {
+    for place in 2 * Int(tier > 0)..tier_size {
+      near = max(tier - rng.below(3), 0)
+      extras = [closed, stuck, 2 * near + rng.below(widths[near])].filter(_ => rng.below(3) == 0)
+      ahead = 2 * (tier + 1) + place % widths[tier + 1]
+      _ = rack.insert(
+        tier * tier_size + place,
+        [2 * tier + place % widths[tier]] + extras + [ahead],
+      )
+    }
+  }
+
+  rack
+}
+
+test "so is any push through large slots by chains of hundreds of lengths" {
+  seed = each(0..3)
+  var rng = random.new(seed), rack = rack_in_tiers(edit rng)
+
+  // Slot 0 closes, halves or stays as it is, and arrivals take all that's left of it.
+  capacity = tier_size * seed / 2
+  revision = Revision {
+    ..delivery(capacity, _ => [0]),
+    capacities: [Capacity { slot: 0, capacity }],
+  }
+
+  expect rack.revise(revision).moves.size == tier_count * (tier_count + 1)
+}
+
 // Each arrival lists two slots at random, before the one that's known to let them all fit.
 test "so is one that takes every place in many small slots" {
   var rack = Rack<Int, Int>.new(), rng = random.new(1)
