@@ -2,11 +2,12 @@
 
 pub module
 
-part src/chain, src/goal, src/draft, src/network, src/search, src/layers, src/shortage
-part src/changes, src/terms
+part src/chain, src/goal, src/draft, src/network, src/index, src/search, src/layers
+part src/shortage, src/changes, src/terms
 part proofs/chain
 part proofs/counting
 part proofs/network
+part proofs/index
 part proofs/search
 part proofs/draft
 part proofs/plan

@@ -129,6 +129,11 @@ spec fn Layers.depth_of(self, node: Int) -> Int? {
   if @by_node.get(node + 1) is some(some(layer)) { layer.depth } else { none }
 }
 
+// Whether there's an exit before a node's untried ones.
+spec fn Layers.has_tried(self, node: Int) -> Bool {
+  @by_node.get(node + 1) is some(some(layer)) and layer.start > 0
+}
+
 spec fn Layers.count_untried(self) -> Int {
   @by_node.sum(entry => if entry is some(layer) { max(layer.end - layer.start, 0) } else { 0 })
 }

@@ -310,17 +310,15 @@ fn Draft.find_room(edit self, waiting: [Int], edit search: Search) -> Int? {
 
     spec unread = @network
     spec uncovered = search.routes
-    @read_node(node)
+
+    // An index only pays if searches come back to its node.
+    if @network.is_read[node] { @network.index_if_large(node) } else { @read_node(node) }
     search.cover(@slots.size)
     proof reading_keeps_search(unread, @network, uncovered, search.routes, waiting, node)
 
     spec known = search.routes
     spec cost_so_far = cost_to(known, node)
-    @network.explore(node, @network.held[node], edit search)
-    prove every piece: Int {
-      if @network.is_at(piece, node) { @network.held[node].has(piece) }
-    }
-
+    @network.explore_node(node, edit search)
     proof exploring_keeps_search(@network, known, search.routes, waiting, node)
   }
 }

@@ -2,7 +2,7 @@ part of slotting
 
 // Finds more chains at the prices that a search has just set. Any chain will do whose steps each
 // take a piece to where it costs least. This is Dinic's method: a chain only goes from one layer of
-// nodes to the next, so no step has to be tried twice. A chain that's missed here is left for a
+// nodes to the next, so no dead end has to be tried twice. A chain that's missed here is left for a
 // later pass.
 
 // A step out of whichever node lists it.
@@ -63,6 +63,8 @@ fn Network.layers_from(self, waiting: [Int]) -> Layers {
     start = layers.exits.size
     if from == nowhere {
       @add_exits(waiting, depth + 1, edit layers)
+    } else if @indexes.has(from) {
+      @add_indexed_exits(from, depth + 1, edit layers)
     } else {
       @add_exits(@held[from], depth + 1, edit layers)
     }
@@ -74,8 +76,7 @@ fn Network.layers_from(self, waiting: [Int]) -> Layers {
   layers
 }
 
-// Lists each step that takes one of these pieces to where it costs least, if that has room or is at
-// this depth.
+// Lists each step that takes one of these pieces to where it costs least.
 fn Network.add_exits(self, pieces: [Int], depth: Size, edit layers: Layers) {
   spec start = old layers
 
@@ -90,17 +91,50 @@ fn Network.add_exits(self, pieces: [Int], depth: Size, edit layers: Layers) {
     layers.effort = layers.effort.saturating_add(choices.size)
     least = @least_cost(piece)
     for to in choices {
-      if to == @places[piece] or @cost(piece, to) != least { continue }
-      if layers.by_node[to + 1] is none {
-        layers.by_node[to + 1] = Layer { depth }
-        layers.reached.push(to)
-      }
+      invariant @favors_exits(layers) and layers.is_listed() and layers.extends(start)
 
-      if layers.by_node[to + 1]?.depth == depth or @has_room(to) {
-        layers.exits.push(Exit { piece, to })
+      if to != @places[piece] and @cost(piece, to) == least {
+        @add_exit(Exit { piece, to }, depth, edit layers)
       }
     }
   }
+}
+
+// The same for a node that has an index, where one piece stands for each way.
+fn Network.add_indexed_exits(self, from: Int, depth: Size, edit layers: Layers) {
+  spec start = old layers
+
+  proved require @is_cheapest(), @indexes.has(from)
+  proved require @favors_exits(start), start.is_listed(), depth <= start.reached.size
+  claim @favors_exits(layers) and layers.is_listed() and layers.extends(start)
+
+  index = @indexes[from]
+  layers.effort = layers.effort.saturating_add(index_effort + index.by_way.size)
+  for way, listed in index.by_way {
+    invariant @favors_exits(layers) and layers.is_listed() and layers.extends(start)
+
+    prove @is_node(from) and @is_node(way.to)
+    if way.moves == @prices[from] - @prices[way.to] and @last_in(from, listed) is some(piece) {
+      proof listed_piece_can_leave(self, from, way, piece)
+      @add_exit(Exit { piece, to: way.to }, depth, edit layers)
+    }
+  }
+}
+
+// Lists an exit, if its node has room or is at this depth.
+fn Network.add_exit(self, exit: Exit, depth: Size, edit layers: Layers) {
+  spec start = old layers
+
+  proved require @is_favored(exit.piece, exit.to)
+  proved require @favors_exits(start), start.is_listed(), depth <= start.reached.size
+  claim @favors_exits(layers) and layers.is_listed() and layers.extends(start)
+
+  if layers.by_node[exit.to + 1] is none {
+    layers.by_node[exit.to + 1] = Layer { depth }
+    layers.reached.push(exit.to)
+  }
+
+  if layers.by_node[exit.to + 1]?.depth == depth or @has_room(exit.to) { layers.exits.push(exit) }
 }
 
 // Returns none if the piece accepts no node.
@@ -117,7 +151,7 @@ fn Network.least_cost(self, piece: Int) -> Int? {
 // Returns a chain of untried steps that ends in a node with room, and backs out of dead ends on the
 // way.
 fn Network.next_chain(self, edit layers: Layers) -> List<Step>? {
-  proved require @favors_exits(layers)
+  proved require @is_cheapest(), @favors_exits(layers)
   claim terminates
   claim @favors_exits(layers)
   claim if result is some(chain) { @leads_to_room(chain) }
@@ -125,7 +159,10 @@ fn Network.next_chain(self, edit layers: Layers) -> List<Step>? {
   var chain = List<Step>()
   loop {
     invariant @favors_exits(layers) and @is_chain(chain)
-    invariant every at, step in chain { layers.depth_of(step.from) == at }
+    invariant every at, step in chain {
+      layers.depth_of(step.from) == at and layers.has_tried(step.from)
+    }
+
     decreases (layers.count_untried(), chain.size)
 
     from = chain.last()?.to else nowhere
@@ -134,11 +171,22 @@ fn Network.next_chain(self, edit layers: Layers) -> List<Step>? {
       continue
     }
 
-    // An earlier chain may have taken the piece elsewhere.
-    if @places[exit.piece] != from { continue }
-    chain.push(Step { piece: exit.piece, from, to: exit.to })
-    if @has_room(exit.to) { return chain }
+    piece = @piece_for(exit, from) else continue
+    chain.push(Step { piece, from, to: exit.to })
+    if @has_room(exit.to) {
+      // An index may have more pieces for these exits.
+      layers.put_back(chain)
+      return chain
+    }
   }
+}
+
+// Returns an exit's piece, or another that's as good if an earlier chain has taken it elsewhere.
+fn Network.piece_for(self, exit: Exit, from: Int) -> Int? {
+  proved require @is_cheapest(), @is_favored(exit.piece, exit.to)
+  claim if result is some(piece) { @is_at(piece, from) and @is_favored(piece, exit.to) }
+
+  if @places[exit.piece] == from { exit.piece } else { @favored_piece(from, exit.to) }
 }
 
 // Takes the next step out of a node, if the node is at this depth.
@@ -149,4 +197,20 @@ fn Layers.take_untried(edit self, from: Int, depth: Int) -> Exit? {
   if layer.depth != depth or layer.start == layer.end { return none }
   layer.start += 1
   @exits[layer.start - 1]
+}
+
+// Lets the exits that a chain has just taken be tried again.
+fn Layers.put_back(edit self, chain: [Step]) {
+  proved require @are_in_range(),
+    chain.all_distinct(step => step.from),
+    every step in chain { @has_tried(step.from) }
+  claim @are_in_range() and @by_node.size == (old @by_node).size
+
+  for at, step in chain {
+    invariant @are_in_range() and @by_node.size == (old @by_node).size
+    invariant every later in at..chain.size { @has_tried(chain[later].from) }
+
+    edit layer = @by_node[step.from + 1] else never
+    layer.start -= 1
+  }
 }

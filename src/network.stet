@@ -30,6 +30,8 @@ type Network {
   prices: List<Size> = [],
   // Whether all of its occupants that may move are pieces.
   is_read: List<Bool> = [],
+  // Only some large nodes have one.
+  indexes: Map<Int, Index> = Map(),
 }
   claim @places.size == @ranks.size == @pieces.size
   claim @capacities.size == @held.size == @prices.size == @is_read.size
@@ -46,6 +48,7 @@ type Network {
   claim every node, held in @held {
     every rank, piece in held { @places.get(piece) == node and @ranks[piece] == rank }
   }
+  claim every node, index in @indexes { index.describes(node, @pieces, @places, @held.size) }
 
 fn Network.add_node(edit self, capacity: Int) {
   spec start = old self
@@ -219,4 +222,9 @@ fn Network.send(edit self, step: Step) {
   @ranks[step.piece] = @held[step.to].size
   @held[step.to].push(step.piece)
   @places[step.piece] = step.to
+  if edit @indexes.get(step.from) is some(index) {
+    index.trim(@pieces[step.piece], step.from, @places)
+  }
+
+  if edit @indexes.get(step.to) is some(index) { index.add(step.piece, step.to, @pieces) }
 }

@@ -72,6 +72,9 @@ spec fn is_next_settled(known: Routes, routes: Routes, settled: Int?) -> Bool {
 // Queuing a route takes about as long as looking at this many steps.
 const queuing_effort = 4
 
+// And so does finding a node's index, and a piece in it.
+const index_effort = 12
+
 fn Search.restart(edit self) {
   claim @routes.size == (old @routes).size and every node: Int { route_at(@routes, node) is none }
 
@@ -102,7 +105,55 @@ fn Search.route_to(self, node: Int) -> Route {
   @routes[node] else never
 }
 
+fn Search.has_route_within(self, node: Int, cost: Int) -> Bool {
+  proved require 0 <= node < @routes.size
+
+  @routes[node] is some(route) and route.cost <= cost
+}
+
 fn Search.add_effort(edit self, more: Size) { @effort = @effort.saturating_add(more) }
+
+// Offers the steps out of a settled node. With an index, one piece stands for each way.
+fn Network.explore_node(self, from: Int, edit search: Search) {
+  spec known = old search.routes
+
+  proved require @is_cheapest(), @is_node(from), @are_ready(known, from)
+  claim @are_extended(known, search.routes, from)
+  claim every piece: Int {
+    if @is_at(piece, from) { @is_offered(search.routes, piece, from) }
+  }
+
+  index = @indexes.get(from) else {
+    @explore(from, @held[from], edit search)
+    prove every piece: Int {
+      if @is_at(piece, from) { @held[from].has(piece) }
+    }
+
+    return
+  }
+
+  search.add_effort(index_effort + index.by_way.size)
+  cost_of_leaving = search.route_to(from).cost - @prices[from]
+  for way, listed in index.by_way {
+    invariant @are_extended(known, search.routes, from)
+    invariant every done: Way {
+      _rest.has(done) or @is_way_offered(search.routes, from, done)
+    }
+
+    prove @is_node(way.to) and -1 <= way.moves <= 1
+    cost = cost_of_leaving + way.moves + @prices[way.to]
+    if not search.has_route_within(way.to, cost) and @last_in(from, listed) is some(piece) {
+      proof listed_piece_can_leave(self, from, way, piece)
+      @offer_step(Step { piece, from, to: way.to }, cost, edit search)
+    }
+  }
+
+  prove every piece: Int {
+    if @is_at(piece, from) { @is_offered(search.routes, piece, from) }
+  } by {
+    ways_stand_for_pieces(self, search.routes, from, piece)
+  }
+}
 
 // Offers every step that these pieces could take out of a settled node, or out of nowhere.
 fn Network.explore(self, from: Int, pieces: [Int], edit search: Search) {
@@ -138,7 +189,6 @@ fn Network.offer_routes(self, piece: Int, from: Int, edit search: Search) {
   choices = @pieces[piece].choices
   search.add_effort(choices.size)
   cost_so_far = if from == nowhere { 0 } else { search.route_to(from).cost }
-  length = if from == nowhere { 1 } else { search.route_to(from).length + 1 }
   cost_of_leaving = cost_so_far - @cost(piece, from)
   for at, to in choices {
     invariant @are_extended(known, search.routes, from)
@@ -149,13 +199,31 @@ fn Network.offer_routes(self, piece: Int, from: Int, edit search: Search) {
     }
 
     cost = cost_of_leaving + @cost(piece, to)
-    if search.routes[to] is some(last) and last.cost <= cost { continue }
-
-    spec earlier = search.routes
-    step = Step { piece, from, to }
-    search.offer(Route { cost, step, length }, not @has_room(to))
-    proof offer_extends_routes(self, earlier, search.routes, step)
+    if not search.has_route_within(to, cost) {
+      @offer_step(Step { piece, from, to }, cost, edit search)
+    }
   }
+}
+
+// Extends a route by a step that's cheaper than any other to its node so far.
+fn Network.offer_step(self, step: Step, cost: Int, edit search: Search) {
+  spec known = old search.routes
+
+  proved require @is_cheapest(), @are_ready(known, step.from)
+  proved require @is_at(step.piece, step.from), @accepts(step.piece, step.to)
+  proved require cost == @cost_by(known, step.piece, step.from, step.to)
+  proved require if route_at(known, step.to) is some(last) { cost < last.cost }
+  claim @are_extended(known, search.routes, step.from)
+  claim route_at(search.routes, step.to) is some(route)
+    and route.cost == cost
+    and route.step == step
+  claim every other: Int {
+    other == step.to or route_at(search.routes, other) == route_at(known, other)
+  }
+
+  length = if step.from == nowhere { 1 } else { search.route_to(step.from).length + 1 }
+  search.offer(Route { cost, step, length }, not @has_room(step.to))
+  proof offer_extends_routes(self, known, search.routes, step)
 }
 
 // Records the first route to a node, or one that's cheaper than the last.

@@ -477,3 +477,28 @@ test "large revisions agree with a least-cost flow" (seed: u32) {
     pair.model.expect_matches(pair.rack)
   }
 }
+
+// These slots are large enough to have indexes, and pieces pass through them in both directions.
+test "revisions through large, nearly full slots agree with a least-cost flow" (seed: u32) {
+  var rng = random.new(seed)
+  var pair = Pair(List.filled_by(10, _ => Size(20 + rng.below(20))))
+  pair.model.is_large = true
+  for slot in 0..8 {
+    for _ in rng.below(4)..pair.model.capacities[slot] {
+      pair.seat(slot, List.filled_by(1 + rng.below(3), _ => max(slot - 1, 0) + rng.below(4)))
+    }
+  }
+
+  pair.pin_some_outside(0, 10, edit rng)
+  for _ in 0..2 {
+    slot = rng.below(4)
+    capacity = pair.model.pinned_in(slot).size + 16 + rng.below(8)
+    arrivals = List.filled_by(rng.below(20), at => Arrival<Int, Int> {
+      item: pair.next_id + at,
+      accepted: [rng.below(3), rng.below(6)],
+    })
+
+    pair.revise(Revision { capacities: [Capacity { slot, capacity }], arrivals })
+    pair.model.expect_matches(pair.rack)
+  }
+}
