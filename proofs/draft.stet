@@ -114,6 +114,16 @@ proof fn extending_adds_up(first: Network, second: Network, third: Network) {
   claim third.extends(first)
 }
 
+proof fn slots_keep_their_nodes<Item: Key + Copy + Owned, Slot: Key + Copy + Owned>(
+  earlier: Draft<Item, Slot>,
+  later: Draft<Item, Slot>,
+  slot: Slot,
+) {
+  require later.grows_from(earlier)
+  claim later.node_of(slot) == earlier.node_of(slot)
+    or (earlier.node_of(slot) == nowhere and later.node_of(slot) >= earlier.slots.size)
+}
+
 proof fn only_declared_slots_are_nodes<Item: Key + Copy + Owned, Slot: Key + Copy + Owned>(
   draft: Draft<Item, Slot>,
 ) {

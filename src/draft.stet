@@ -117,7 +117,27 @@ fn Draft.read_node(edit self, node: Int) {
     }
   }
 
+  // Each importer proves this afresh, and without these steps that takes a long search.
+  prove every item: Item {
+    if @goal.is_movable(item) and @goal.rack.slot_of(item) is some(slot) {
+      @items.has(item) == (@node_of(slot) == node or @network.has_read(@node_of(slot)))
+    }
+  } by {
+    if @goal.rack.slot_of(item) is some(home) {
+      slots_keep_their_nodes(start, self, home)
+      prove @items.has(item) == (start.items.has(item) or home == @slots.key_at(node))
+      prove @network.has_read(@node_of(home)) == start.network.has_read(start.node_of(home))
+    }
+  }
+
+  spec unread = @network
   @network.is_read[node] = true
+  prove every other: Int {
+    @network.has_read(other) == (other == node or unread.has_read(other))
+  }
+
+  prove @network.is_sound()
+  prove @is_faithful()
 }
 
 // Leaves waiting as many of a slot's occupants as it has no room for.
@@ -368,6 +388,26 @@ fn Draft.moves(self) -> List<Move<Item, Slot>> {
 
   prove every at, pair in priced {
     moves[at].item == @items[pair.1] and @price(moves[at].to) == pair.0
+  }
+
+  // Each importer proves this afresh, and without these steps that takes a long search.
+  prove every at, move in moves {
+    @goal.rack.slot_of(move.item) == move.from
+      and @place(move.item) == move.to
+      and move.from != move.to
+  } by {
+    prove moved.has(priced[at].1) and @items.find(move.item) == priced[at].1
+    prove @stands_for(pieces[priced[at].1], move.item)
+  }
+
+  prove moves.all_distinct(move => move.item)
+  prove every piece, item in @items {
+    if @goal.rack.is_move(item, @place(item)) {
+      any move in moves { move.item == item }
+    }
+  } by {
+    prove moved.has(piece)
+    prove priced.find_where(pair => pair.1 == piece) is some(at) and moves[at].item == item
   }
 
   moves
