@@ -1,7 +1,7 @@
 # Notes
 
 ## Open questions about the spec
-None.
+- **Does the exception on speed cover large slots whose items nearly all accept different slots?** With chains of hundreds of lengths, those are as slow as very many small slots, and can take minutes. I take it that this is allowed, so long as README.md gives the shape, as it does.
 
 ## Rules that must always hold
 1. Every item sits in exactly one slot, and it's a slot that the item accepts.
@@ -32,5 +32,5 @@ None.
 - A revision with several mistakes fails with the first, going through its departures, then its capacities, and then its arrivals.
 - When several plans move equally few items, nothing else promises which one a call returns.
 - `slots()` is in the order they were declared, and resizing a slot doesn't change that. `items()` and `items_in` promise no order.
-- A revision with 100,000 arrivals or displaced items takes seconds at most, even when the slots in its way are large and full. The exception is one that nearly fills a long row of small slots, which may be slow.
+- A revision with 100,000 arrivals or displaced items takes seconds at most, even when the slots in its way are large and full. The exception is one that nearly fills very many small slots, of any shape, which may be slow. See the open question too.
 - A change of list takes about as long as an insertion.

@@ -113,7 +113,7 @@ No arrival is left in a slot while one that it lists earlier has a free place. I
 ## Speed
 An insertion looks through each item's slots at most once, or twice if it's refused, and stops at the first free place. But it may read all of each full slot on its way, so many insertions into a very large full slot are slow. Make those as one revision. A change of list makes the same search, and takes about as long.
 
-A closing or a revision reads only the slots that have a surplus, or that a search finds full. It makes a search for each item that needs a place, and houses many together when those searches keep reading the same slots. test/large.stet measures these, with Int keys:
+A closing or a revision reads only the slots that have a surplus, or that a search finds full. It makes a search for each item that needs a place, and houses many together when those searches keep reading the same slots. If they come back to a large slot, its items are indexed by where they can go, and from then on a search reads just that index. test/large.stet measures these, with Int keys. It runs the last five if it's given the argument `largest`, and they need 5 GB.
 
 | Job | Time |
 |-|-|
@@ -124,10 +124,19 @@ A closing or a revision reads only the slots that have a surplus, or that a sear
 | Change one list by a chain of a million moves | 0.4 s |
 | Close a slot of a million whose occupants can only go to another full one | 0.9 s |
 | Revise with 100,000 arrivals into a full slot of 100,000 | 0.1 s |
-| The same, where the room is spread along a row of 20 such slots | 2 s |
+| The same, where the room is spread along a row of 50 such slots | 2.5 s |
 | Revise with 100,000 arrivals and 10,000 closings, in 220,000 slots of one | 1 s |
+| Close the first of a row of 2,000 slots of 2,000, which each have one free place | 2 s |
+| Revise with 100,000 arrivals, where the room is spread along a row of 200 slots of 100,000 | 10 s |
+| Refuse that revision, because its last arrival accepts only a closed slot | 0.01 s |
+| Revise with 2,000 arrivals that each list a useless full slot, and then push a lane of up to 2,000 items | 4.5 s |
+| Revise with 100,000 arrivals that push a full slot's items into 100 lanes, of up to 100 slots of 1,001 | 5 s |
 
-A revision is slowest when it leaves almost no place free in very many small slots, since each different length of chain may take another pass over them. 100,000 arrivals that filled 99% of a million slots took 9 s. The worst that was found was a row of 200,000 slots of one, in which each item could only be in its own slot or a little further along. Filling 98% of it took 4 s, 99.5% took 15 s, and filling it by its one possible arrangement took 80 s.
+Each different length of chain may take another pass over the slots in the way, and over the different slots that each one's items accept. So two shapes are still slow:
+- **Leaving almost no place free in very many small slots,** however they're arranged. 100,000 arrivals that filled 99% of a million slots took 9 s, and filling the last of them took 43 s. Closing one edge of a grid of 40,000 slots of 100, which each had one free place, took 5 s. The worst that was found was a row of 200,000 slots of one, in which each item could only be in its own slot or a little further along. Filling 98% of it took 4 s, 99.5% took 15 s, and filling it by its one possible arrangement took 80 s.
+- **Chains of hundreds of lengths, through large slots whose items nearly all accept different slots.** The closing along that row of 2,000 took 23 s when each item also accepted an earlier slot at random. In a row of 1,000, it took 2 minutes when each of the million items also accepted a closed slot of its own.
+
+A closed slot keeps no memory for its former items. An open slot keeps room for the most items that it has held, and so does the rack as a whole.
 
 ## What's proved
 - Every item sits in one slot, which it accepts, and no slot is over capacity. `slot_of`, `items_in` and `items()` agree.

@@ -72,3 +72,6 @@ A grid is slow too. Take 200 by 200 slots of 100, each with 99 items that accept
 - **A displaced item doesn't take the first of its slots that has room,** though an insertion, an arrival and a change of list all do. Slots a, b and c hold 2 each, and x (a, b, c) and y (a, c, b) are in a. Closing a sends both to b, and leaves c empty. NOTES.md allows it, as a tie.
 - **Two arrivals can each get the other's first choice.** In empty slots of one, the arrivals p (a, c, a), q (a, b) and r (b, a) go to c, b and a. Swapping q and r would cost no move. Rule 9 allows it, since neither slot has a free place.
 - **An arrival with an empty list is counted in an unrelated shortage.** With x (a) in a slot of one, the arrivals y (a) and z () fail with "1 place for 3 items: y, z, x", in slot a. That reads as two places too few in a, but only y could use one. NOTES.md says that an item that lists none is refused with a shortage of 0 places, which here is so only if z comes first.
+
+## Since those reviews
+All five bugs have been fixed, along with the closed slot's memory and the arrival with an empty list. The owner has settled the other points as built.
