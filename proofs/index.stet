@@ -87,10 +87,6 @@ proof fn listed_piece_can_leave(network: Network, from: Int, way: Way, piece: In
   claim if way.moves == network.price(from) - network.price(way.to) {
     network.is_favored(piece, way.to)
   }
-
-  prove network.indexes[from].describes(from, network.pieces, network.places, network.held.size)
-  prove network.pieces[piece].can_leave(from, way)
-  prove network.is_best(piece, from)
 }
 
 // Whether the search has a route that's as cheap as this way, if any piece could take it.

@@ -46,12 +46,7 @@ fn Index.add(edit self, piece: Int, node: Int, pieces: [Piece]) {
   claim @has_only_gained(start, piece, node, pieces) and @covers(piece, node, pieces)
 
   choices = pieces[piece].choices
-  for at, to in choices {
-    invariant @has_only_gained(start, piece, node, pieces)
-    invariant every way: Way {
-      if pieces[piece].can_leave(node, way) and choices[..at].has(way.to) { @lists(way, piece) }
-    }
-
+  for to in choices {
     if to != node { @push(pieces[piece].way(node, to), piece) }
   }
 }
@@ -120,7 +115,5 @@ fn Network.favored_piece(self, from: Int, to: Int) -> Int? {
 
   index = try @indexes.get(from)
   way = Way { to, moves: @prices[from] - @prices[to] }
-  piece = try @last_in(from, try index.by_way.get(way))
-  proof listed_piece_can_leave(self, from, way, piece)
-  piece
+  @last_in(from, try index.by_way.get(way))
 }

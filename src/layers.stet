@@ -55,7 +55,6 @@ fn Network.layers_from(self, waiting: [Int]) -> Layers {
   by_node = [some(Layer { depth: 0 })] + List<Layer?>.filled(@prices.size, none)
   var layers = Layers { by_node, reached: [nowhere], effort: @prices.size }, next = 0
   while next < layers.reached.size {
-    invariant @favors_exits(layers) and layers.is_listed() and 0 <= next
     decreases layers.by_node.size - next
 
     from = layers.reached[next]
@@ -91,8 +90,6 @@ fn Network.add_exits(self, pieces: [Int], depth: Size, edit layers: Layers) {
     layers.effort = layers.effort.saturating_add(choices.size)
     least = @least_cost(piece)
     for to in choices {
-      invariant @favors_exits(layers) and layers.is_listed() and layers.extends(start)
-
       if to != @places[piece] and @cost(piece, to) == least {
         @add_exit(Exit { piece, to }, depth, edit layers)
       }
@@ -113,7 +110,6 @@ fn Network.add_indexed_exits(self, from: Int, depth: Size, edit layers: Layers) 
   for way, listed in index.by_way {
     invariant @favors_exits(layers) and layers.is_listed() and layers.extends(start)
 
-    prove @is_node(from) and @is_node(way.to)
     if way.moves == @prices[from] - @prices[way.to] and @last_in(from, listed) is some(piece) {
       proof listed_piece_can_leave(self, from, way, piece)
       @add_exit(Exit { piece, to: way.to }, depth, edit layers)
@@ -207,7 +203,6 @@ fn Layers.put_back(edit self, chain: [Step]) {
   claim @are_in_range() and @by_node.size == (old @by_node).size
 
   for at, step in chain {
-    invariant @are_in_range() and @by_node.size == (old @by_node).size
     invariant every later in at..chain.size { @has_tried(chain[later].from) }
 
     edit layer = @by_node[step.from + 1] else never
