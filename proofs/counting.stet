@@ -55,6 +55,13 @@ proof fn counts_agree<T: Exact>(xs: [T], first: fn(T) -> Bool, ys: [T], second: 
   count_fits_in(ys, second, xs.filter(first))
 }
 
+// In a list without repeats, the items at different positions are different.
+proof fn distinct_picks_differ<T: Exact>(xs: [T], positions: [Int], picks: [T]) {
+  require xs.all_distinct(x => x), positions.all_distinct(at => at), picks.size == positions.size
+  require every at, position in positions { 0 <= position < xs.size and picks[at] == xs[position] }
+  claim picks.all_distinct(x => x)
+}
+
 // If two lists pass their tests at the same positions, the counts are the same.
 proof fn counts_line_up<T: Exact, U: Exact>(
   xs: [T],

@@ -48,7 +48,6 @@ END
 }
 
 program Int 1 Int 2 "$calls" | expect_release numbers done
-program Int 1 Int 2 "$calls" 'claim never panics' | expect_release no_panics done
 echo "$calls" | while read -r call; do
   program Int 1 Int 2 "$call" | expect_release "only_${call%%(*}" done
 done
@@ -57,3 +56,7 @@ program u64 1 u8 2 "$calls" | expect_release unsigned done
 program Crate 'Crate { label: "tea", lot: 1 }' Place :dock "$calls" | expect_release records done
 program '(Int, Text)' '(1, "a")' 'Int?' none "$calls" | expect_release tuples done
 program 'List<u8>' '[1]' Bool true "$calls" | expect_release lists done
+
+# With a claim of its own, a program proves far more of the package for its own keys.
+program Int 1 Int 2 "$calls" 'claim never panics' | expect_release claim_numbers done
+program u32 1 u32 2 "$calls" 'claim never panics' | expect_release claim_unsigned done

@@ -31,7 +31,15 @@ fn Draft.shortage_in(self, nodes: [Int]) -> Shortage<Item, Slot> {
     slot => @goal.rack.new_open_places(@goal.revision, slot),
   )
   proof loads_add_up(@network, trapped, nodes)
-  prove places == trapped.count(piece => is_among(@network.places.get(piece), nodes))
+  prove places == trapped.count(piece => is_among(@network.places.get(piece), nodes)) by {
+    // A trapped piece that has a place can only be in one of the nodes.
+    count_same(
+      trapped,
+      piece => not @network.is_waiting(piece),
+      piece => is_among(@network.places.get(piece), nodes),
+    )
+  }
+
   prove places < trapped.size
   prove every at, item in items {
     @goal.is_movable(item) and every slot in @goal.accepted(item) { slots.has(slot) }
@@ -42,6 +50,10 @@ fn Draft.shortage_in(self, nodes: [Int]) -> Shortage<Item, Slot> {
     prove every slot in @goal.accepted(item) { nodes.has(@node_of(slot)) }
   }
 
+  // Each importer proves this afresh, and for some keys can't without these steps.
+  prove items.all_distinct(item => item) by { distinct_picks_differ(@items, trapped, items) }
+  prove slots.all_distinct(slot => slot) by { distinct_picks_differ(@slots.keys(), nodes, slots) }
+  prove places == slots.sum(slot => @goal.rack.new_open_places(@goal.revision, slot))
   Shortage { items, slots, places }
 }
 
