@@ -171,6 +171,11 @@ fn Goal.plan(self) -> Plan<Item, Slot> fails Shortage<Item, Slot> {
 fn Goal.kept_in(self, slot: Slot) -> Int {
   claim result == @kept(slot) and result >= 0 by { kept_counts_occupants(self, slot) }
 
+  // For some importers' keys, it takes this step to rule out an overflow.
+  prove (@vacated.get(slot) else 0) >= 0 by {
+    count_range(@revision.departures, item => @rack.slot_of(item) == slot)
+  }
+
   @rack.count_in(slot) - (@vacated.get(slot) else 0)
 }
 
