@@ -157,7 +157,9 @@ The terms that the claims use are in src/terms.stet, and the lemmas are in proof
 
 **Where the proofs stop.** Stet proves generic code for particular types. proved.stet has every call proved for Int items in Int slots, Text items in Char slots, Text items in Text slots, and record items in slots that are an enum's cases. Other keys run the same code. The proofs say nothing about how long a call takes, or about running out of memory.
 
-**In your own project.** Your first `stet release` proves part of the package again, which takes about a minute if you close or revise. To have a rule proved for your own keys, claim it on your own function that makes the call. That goes for `claim never panics` too. Stet can't yet use that claim for the line `must not panic`, so in a file that inserts, changes a list, closes or revises, write `must only panic explicitly` instead. The guards that `stet add` reports are the ones that the claims rule out.
+**In your own project.** A program that imports the package can be released, whichever calls it makes. The guards that `stet add` reports are the ones that the claims rule out. To have a rule proved for your own keys, even `claim never panics`, claim it on your own function that makes the call. Stet then proves much of the package again, which takes a minute or two the first time. Two things don't work yet:
+- A file of yours that says `must not panic` is refused if it inserts, changes a list, closes or revises. Write `must only panic explicitly`, and that claim.
+- If your slots are of an optional type, such as `Int?`, your own claim about a closing or a revision may not be proved.
 
 **Only tested.** Which `Mistake` a call fails with, the failures' messages, the order of `slots()`, that a closing which is blocked by pinned items names just those, and that a `Shortage` leaves out bystanders, which are the items and slots that have no part in it.
 
@@ -167,5 +169,5 @@ These don't use the claims' terms, so they would notice a claim that says the wr
 - test/fewest_moves.stet compares closings of a thousand occupants, in a rack of some 15,000 items, with that flow.
 - tests/growth.tests checks that closings of up to 30,000 occupants, and revisions with up to 100,000 arrivals, stay quick, in racks of many shapes. It also checks that a change of list doesn't read a large slot that it has no need to.
 - tests/keys.tests checks that a rack does the same with Text, record, enum and optional keys as with numbers.
-- test/release.sh and slow/release.sh release this page's examples and the demo, each in a new project. slow/every_call.sh does so for each call, and for several kinds of key. Run the scripts in slow/ by hand, from this folder.
+- test/release.sh releases this page's examples and the demo, each in a new project. slow/own_claim.sh does so for a program with a claim about a closing, and slow/every_call.sh for each call, and for several kinds of key. Run the scripts in slow/ by hand, from this folder.
 - tests/memory.tests checks that a closed slot keeps no memory for its former items, and slow/daily_closings.stet does so at full size.

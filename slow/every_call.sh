@@ -57,7 +57,7 @@ program Crate 'Crate { label: "tea", lot: 1 }' Place :dock "$calls" | expect_rel
 program '(Int, Text)' '(1, "a")' 'Int?' none "$calls" | expect_release tuples done
 program 'List<u8>' '[1]' Bool true "$calls" | expect_release lists done
 
-# With a claim of its own, a program proves far more of the package for its own keys.
+# With a claim of its own, a program proves much of the package again for its own keys.
 program Int 1 Int 2 "$calls" 'claim never panics' | expect_release claim_numbers done
 program u32 1 u32 2 "$calls" 'claim never panics' | expect_release claim_unsigned done
 program u8 1 u8 2 "$calls" 'claim never panics' | expect_release claim_bytes done

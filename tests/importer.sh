@@ -1,5 +1,5 @@
-# Helpers for the scripts that release a program which imports the package. Such a program proves
-# the package's claims again for its own keys, with no help from proofs/found/.
+# Helpers for the scripts that release a program which imports the package. If it has a claim, it
+# proves the package's claims again for its own keys, with no help from proofs/found/.
 set -eu
 
 package=$PWD
