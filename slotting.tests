@@ -1,21 +1,11 @@
-// Returns a rack in which each of these letters is a slot for one item.
-fn rack_of(letters: Str) -> Rack<Text, Char> {
-  var rack = Rack<Text, Char>.new()
-  for letter in letters.chars { rack.declare(letter, 1) }
-  rack
-}
+// Examples of insertions, closings, pins and the calls that read a rack.
+import ./tests/letters { move, rack_with, set }
 
-// Returns a rack like that, with these items inserted in order. Each accepts its own letters.
-fn rack_with(letters: Str, items: [Str]) -> Rack<Text, Char> {
-  var rack = rack_of(letters)
-  for item in items { _ = rack.insert(item, item.char_list()) }
-  rack
-}
-
-fn move(item: Str, from: Char, to: Char) -> Move<Text, Char> { Move { item, from, to } }
+// Returns items that each accept the letters of their own name.
+fn words(names: [Str]) -> List<(Str, Str)> { names.map(name => (name, name)) }
 
 test "an item takes the first of its slots that has room" {
-  var rack = rack_of("abc")
+  var rack = rack_with("abc")
   expect rack.insert("one", ['b', 'a']) == Placement { moves: [], slot: 'b' }
   expect rack.insert("two", ['b', 'c', 'a']) == Placement { moves: [], slot: 'c' }
   expect rack.slot_of("one") == 'b' and rack.slot_of("three") is none
@@ -33,12 +23,12 @@ test "a slot holds as many items as its capacity" {
 }
 
 test "a slot that was never declared isn't mistaken for an empty one" {
-  rack = rack_of("a")
+  rack = rack_with("a")
   expect rack.items_in('z') is none and rack.capacity_of('z') is none
 }
 
 test "an item's list reads back as it was given, for as long as it's in the rack" {
-  var rack = rack_with("abc", ["bab"])
+  var rack = rack_with("abc", words(["bab"]))
   _ = rack.revise(Revision { arrivals: [Arrival { item: "cca", accepted: ['c', 'c', 'a'] }] })
   _ = rack.close('b')
   expect rack.accepted_of("bab") == ['b', 'a', 'b'] and rack.accepted_of("cca") == ['c', 'c', 'a']
@@ -47,7 +37,7 @@ test "an item's list reads back as it was given, for as long as it's in the rack
 }
 
 test "removing an item frees its place" {
-  var rack = rack_of("a")
+  var rack = rack_with("a")
   _ = rack.insert("one", ['a'])
   expect rack.remove("one") == 'a'
   expect rack.remove("one") is none
@@ -56,7 +46,7 @@ test "removing an item frees its place" {
 }
 
 test "a mistake changes nothing" {
-  var rack = rack_of("ab")
+  var rack = rack_with("ab")
   _ = rack.insert("one", ['a'])
   before = rack
   expect rack.declare('a', 5) fails :duplicate_slot('a')
@@ -76,19 +66,19 @@ test "a mistake says what was wrong" {
 }
 
 test "a chain starts at its free end, so that each move finds room" {
-  var rack = rack_with("abc", ["ab", "bc"])
+  var rack = rack_with("abc", words(["ab", "bc"]))
   placement = rack.insert("a", ['a'])
   expect placement.moves == [move("bc", 'b', 'c'), move("ab", 'a', 'b')] and placement.slot == 'a'
   expect rack.items_in('a') == ["a"] and rack.items_in('b') == ["ab"] and rack.slot_of("bc") == 'c'
 }
 
 test "a shorter chain beats a slot that's listed earlier" {
-  var rack = rack_with("abcde", ["ab", "bc", "de"])
+  var rack = rack_with("abcde", words(["ab", "bc", "de"]))
   expect rack.insert("ad", ['a', 'd']) == Placement { moves: [move("de", 'd', 'e')], slot: 'd' }
 }
 
 test "a refusal names just the items that compete, and changes nothing" {
-  var rack = rack_with("abcd", ["ab", "ba", "ca"])
+  var rack = rack_with("abcd", words(["ab", "ba", "ca"]))
   before = rack
   shortage = Shortage<Text, Char> { items: ["a", "ab", "ba"], slots: ['a', 'b'], places: 2 }
   expect rack.insert("a", ['a']) fails Shortage(found) and found == shortage
@@ -97,12 +87,12 @@ test "a refusal names just the items that compete, and changes nothing" {
 }
 
 test "an item that accepts nothing has no place" {
-  var rack = rack_of("a")
+  var rack = rack_with("a")
   expect rack.insert("none", []) fails Shortage { items: ["none"], slots: [], places: 0 }
 }
 
 test "a slot that's listed twice counts once" {
-  var rack = rack_with("a", ["aaa"])
+  var rack = rack_with("a", words(["aaa"]))
   expect rack.insert("aa", ['a', 'a']) fails Shortage {
     items: ["aa", "aaa"],
     slots: ['a'],
@@ -120,14 +110,14 @@ test "a chain can run through the whole rack" {
 }
 
 test "a chain goes the long way round a pinned item" {
-  var rack = rack_with("abcde", ["ab", "bc", "de"])
+  var rack = rack_with("abcde", words(["ab", "bc", "de"]))
   rack.pin("de")
   expect rack.insert("da", ['d', 'a']).moves == [move("bc", 'b', 'c'), move("ab", 'a', 'b')]
   expect rack.slot_of("de") == 'd'
 }
 
 test "a pinned item's place isn't open until it's unpinned" {
-  var rack = rack_with("ab", ["ab"])
+  var rack = rack_with("ab", words(["ab"]))
   rack.pin("ab")
   expect rack.insert("a", ['a']) fails Shortage { items: ["a"], slots: ['a'], places: 0 }
   rack.unpin("ab")
@@ -135,7 +125,7 @@ test "a pinned item's place isn't open until it's unpinned" {
 }
 
 test "a pin goes when its item is removed" {
-  var rack = rack_with("a", ["a"])
+  var rack = rack_with("a", words(["a"]))
   rack.pin("a")
   expect rack.is_pinned("a")
   expect rack.remove("a") == 'a'
@@ -144,46 +134,38 @@ test "a pin goes when its item is removed" {
 }
 
 test "closing a slot rehouses its occupant along a chain" {
-  var rack = rack_with("abc", ["ab", "bc"])
+  var rack = rack_with("abc", words(["ab", "bc"]))
   expect rack.close('a') == [move("bc", 'b', 'c'), move("ab", 'a', 'b')]
   expect rack.items_in('a') == [] and rack.capacity_of('a') == 0
   expect rack.close('a') == []
 }
 
-// Returns a rack whose slot x holds all of these items, and whose other slots are empty.
-fn crowded_rack(letters: Str, items: [Str]) -> Rack<Text, Char> {
-  var rack = rack_of(letters)
-  rack.declare('x', items.size)
-  for item in items { _ = rack.insert(item, item.char_list()) }
-  rack
-}
-
 test "an occupant leaves a place for a later one that needs it, and isn't moved twice" {
-  var rack = crowded_rack("ab", ["xab", "xa"])
+  var rack = rack_with("abx", words(["xab", "xa"]), [set('x', 2)])
   expect rack.close('x') == [move("xab", 'x', 'b'), move("xa", 'x', 'a')]
 }
 
 test "a closing that fails on its last occupant moves none of them" {
-  var rack = crowded_rack("ab", ["xb", "xa", "xaa"])
+  var rack = rack_with("abx", words(["xb", "xa", "xaa"]), [set('x', 3)])
   before = rack
   expect rack.close('x') fails Shortage { items: ["xa", "xaa"], slots: ['x', 'a'], places: 1 }
   expect rack == before
 }
 
 test "a pinned occupant keeps its slot open" {
-  var rack = crowded_rack("ab", ["xa", "xb"])
+  var rack = rack_with("abx", words(["xa", "xb"]), [set('x', 2)])
   rack.pin("xb")
   expect rack.close('x') fails Shortage { items: ["xb"], slots: ['x'], places: 0 }
 }
 
 test "a closing goes the long way round a pinned item" {
-  var rack = crowded_rack("abcde", ["ab", "cd", "de", "xac"])
+  var rack = rack_with("abcdex", words(["ab", "cd", "de", "xac"]), [set('x', 4)])
   rack.pin("ab")
   expect rack.close('x') == [move("de", 'd', 'e'), move("cd", 'c', 'd'), move("xac", 'x', 'c')]
 }
 
 test "a refused closing doesn't count a pinned item, or its place" {
-  var rack = crowded_rack("abc", ["ac", "xab", "xba"])
+  var rack = rack_with("abcx", words(["ac", "xab", "xba"]), [set('x', 3)])
   rack.pin("ac")
   expect rack.close('x') fails Shortage(shortage)
     and shortage.items == ["xab", "xba"]
@@ -192,7 +174,7 @@ test "a refused closing doesn't count a pinned item, or its place" {
 }
 
 test "items still accept a closed slot, and can use it once it's declared again" {
-  var rack = rack_of("ab")
+  var rack = rack_with("ab")
   _ = rack.close('a')
   expect rack.insert("ab", ['a', 'b']).slot == 'b'
   expect rack.insert("b", ['b']) fails Shortage { places: 1, .. }

@@ -1,23 +1,10 @@
 // Examples of revisions. tests/model.tests tries random ones.
-import slotting { Arrival, Capacity, Mistake, Move, Plan, Rack, Revision, Shortage }
-
-type Bays = Rack<Text, Char>
-
-// Returns a rack with these slots, in which each item has taken the first of its slots with room.
-fn rack_with(slots: [(Char, Size)], items: [(Str, Str)]) -> Bays {
-  var rack = Bays.new()
-  for (slot, capacity) in slots { rack.declare(slot, capacity) }
-  for (item, accepted) in items { expect rack.insert(item, accepted.char_list()).moves == [] }
-  rack
-}
-
-fn set(slot: Char, capacity: Size) -> Capacity<Char> { Capacity { slot, capacity } }
+import slotting { Arrival, Capacity, Mistake, Plan, Revision, Shortage }
+import ./letters { Bays, move, rack_with, set }
 
 fn arrival(item: Str, accepted: Str) -> Arrival<Text, Char> {
   Arrival { item, accepted: accepted.char_list() }
 }
-
-fn move(item: Str, from: Char, to: Char) -> Move<Text, Char> { Move { item, from, to } }
 
 // Makes a revision, and expects its preview to have given the same answer.
 fn revise(edit rack: Bays, revision: Revision<Text, Char>) -> Plan<Text, Char> {
@@ -46,23 +33,20 @@ fn expect_mistake(rack: Bays, revision: Revision<Text, Char>, message: Str) {
 }
 
 test "an item moves once, though two slots close" {
-  var rack = rack_with([('a', 1), ('b', 1), ('c', 1)], [("x", "abc")])
+  var rack = rack_with("abc", [("x", "abc")])
   expect revise(edit rack, Revision { capacities: [set('a', 0), set('b', 0)] }).moves
     == [move("x", 'a', 'c')]
   expect rack.slot_of("x") == 'c' and rack.capacity_of('a') == 0 and rack.capacity_of('b') == 0
 }
 
 test "an empty revision changes nothing" {
-  before = rack_with([('a', 1), ('b', 1), ('c', 1)], [("x", "abc")])
+  before = rack_with("abc", [("x", "abc")])
   var rack = copy before
   expect revise(edit rack, Revision {}) == Plan { moves: [], slots: [] } and rack == before
 }
 
 fn shrinking_rack() -> Bays {
-  rack_with(
-    [('a', 3), ('b', 1), ('c', 1), ('d', 1)],
-    [("x", "a"), ("y", "ab"), ("z", "ac"), ("w", "bd")],
-  )
+  rack_with("abcd", [("x", "a"), ("y", "ab"), ("z", "ac"), ("w", "bd")], [set('a', 3)])
 }
 
 test "a slot that shrinks gives up the item that's cheapest to rehouse" {
@@ -83,13 +67,13 @@ test "a refusal doesn't name the items that could leave" {
 }
 
 test "a slot that grows or reopens makes room for another's surplus" {
-  var rack = rack_with([('a', 2), ('b', 1), ('c', 0)], [("x", "ab"), ("y", "ac"), ("z", "b")])
+  var rack = rack_with("abc", [("x", "ab"), ("y", "ac"), ("z", "b")], [set('a', 2), set('c', 0)])
   plan = revise(edit rack, Revision { capacities: [set('a', 0), set('b', 2), set('c', 1)] })
   expect plan.moves.sorted_by(each => each.to) == [move("x", 'a', 'b'), move("y", 'a', 'c')]
 }
 
 test "new slots are declared in the order listed, and the others keep theirs" {
-  var rack = rack_with([('a', 1), ('b', 0)], [("x", "a")])
+  var rack = rack_with("ab", [("x", "a")], [set('b', 0)])
   _ = revise(edit rack, Revision {
     capacities: [set('z', 0), set('b', 1), set('c', 2), set('a', 1)],
   })
@@ -99,7 +83,7 @@ test "new slots are declared in the order listed, and the others keep theirs" {
 }
 
 test "too many pinned items are named, whatever other shortage there is" {
-  var rack = rack_with([('a', 1), ('b', 3)], [("w", "a"), ("x", "b"), ("y", "b"), ("z", "b")])
+  var rack = rack_with("ab", [("w", "a"), ("x", "b"), ("y", "b"), ("z", "b")], [set('b', 3)])
   rack.pin("x")
   rack.pin("z")
   expect shortage_of(rack, Revision { capacities: [set('a', 0), set('b', 1)] })
@@ -107,7 +91,7 @@ test "too many pinned items are named, whatever other shortage there is" {
 }
 
 test "a departure makes room for a surplus, even if it's pinned" {
-  var rack = rack_with([('a', 1), ('b', 1)], [("x", "ab"), ("y", "b")])
+  var rack = rack_with("ab", [("x", "ab"), ("y", "b")])
   rack.pin("y")
   expect revise(edit rack, Revision { departures: ["y"], capacities: [set('a', 0)] }).moves
     == [move("x", 'a', 'b')]
@@ -115,7 +99,7 @@ test "a departure makes room for a surplus, even if it's pinned" {
 }
 
 test "a refusal doesn't name a departure, or count its pin" {
-  var rack = rack_with([('a', 4)], [("w", "a"), ("x", "a"), ("y", "a"), ("z", "a")])
+  var rack = rack_with("a", [("w", "a"), ("x", "a"), ("y", "a"), ("z", "a")], [set('a', 4)])
   rack.pin("w")
   expect shortage_of(rack, Revision { departures: ["w", "x"], capacities: [set('a', 1)] })
     == Shortage { items: ["y", "z"], slots: ['a'], places: 1 }
@@ -126,21 +110,21 @@ test "a refusal doesn't name a departure, or count its pin" {
 }
 
 test "a departure has to be in the rack, and listed once" {
-  rack = rack_with([('a', 1)], [("x", "a")])
+  rack = rack_with("a", [("x", "a")])
   expect_mistake(rack, Revision { departures: ["ghost"] }, "item ghost isn't in the rack")
   expect_mistake(rack, Revision { departures: ["x", "ghost"] }, "item ghost isn't in the rack")
   expect_mistake(rack, Revision { departures: ["x", "x"] }, "item x is listed twice as a departure")
 }
 
 test "a slot can't be given two capacities" {
-  rack = rack_with([('a', 1)], [("x", "a")])
+  rack = rack_with("a", [("x", "a")])
   message = "slot a is given a capacity twice"
   expect_mistake(rack, Revision { capacities: [set('a', 2), set('a', 3)] }, message)
   expect_mistake(rack, Revision { capacities: [set('a', 0), set('a', 0)] }, message)
 }
 
 test "arrivals take the first of their slots with room, unless a later one needs it" {
-  empty = rack_with([('a', 1), ('b', 1), ('c', 1)], [])
+  empty = rack_with("abc")
   var rack = copy empty
   expect revise(edit rack, Revision { arrivals: [arrival("x", "ab"), arrival("y", "ab")] })
     == Plan { moves: [], slots: ['a', 'b'] }
@@ -153,21 +137,20 @@ test "arrivals take the first of their slots with room, unless a later one needs
 
 // The search finds c before b, by way of an item that would have to move.
 test "an arrival that's pushed out goes to the first of its other slots with room" {
-  var rack = rack_with([('a', 2), ('b', 1), ('c', 1)], [("w", "ac")])
+  var rack = rack_with("abc", [("w", "ac")], [set('a', 2)])
   expect revise(edit rack, Revision { arrivals: [arrival("x", "abc"), arrival("y", "a")] })
     == Plan { moves: [], slots: ['b', 'a'] }
 }
 
 test "nothing moves into a shrinking slot until it's below its new capacity" {
-  var rack =
-    rack_with([('a', 2), ('b', 1), ('c', 1), ('d', 1)], [("x", "ac"), ("y", "ad"), ("z", "ba")])
+  var rack = rack_with("abcd", [("x", "ac"), ("y", "ad"), ("z", "ba")], [set('a', 2)])
   plan = revise(edit rack, Revision { capacities: [set('a', 1)], arrivals: [arrival("n", "b")] })
   expect plan.moves.size == 3 and plan.moves[2] == move("z", 'b', 'a') and plan.slots == ['b']
   expect plan.moves.has(move("x", 'a', 'c')) and plan.moves.has(move("y", 'a', 'd'))
 }
 
 test "a slot can grow and shrink around its pinned items" {
-  var rack = rack_with([('a', 1), ('b', 1)], [("x", "ab")])
+  var rack = rack_with("ab", [("x", "ab")])
   rack.pin("x")
   expect revise(edit rack, Revision { capacities: [set('a', 2)], arrivals: [arrival("y", "a")] })
     == Plan { moves: [], slots: ['a'] }
@@ -181,7 +164,7 @@ test "a slot can grow and shrink around its pinned items" {
 }
 
 test "a delivery that doesn't fit leaves no part of its revision behind" {
-  var rack = rack_with([('a', 2)], [("x", "a"), ("old", "a")])
+  var rack = rack_with("a", [("x", "a"), ("old", "a")], [set('a', 2)])
   var revision = Revision {
     departures: ["old"],
     capacities: [set('n', 1)],
@@ -196,26 +179,26 @@ test "a delivery that doesn't fit leaves no part of its revision behind" {
 }
 
 test "a refusal counts a slot that its revision would declare" {
-  rack = rack_with([('a', 1)], [("x", "a")])
+  rack = rack_with("a", [("x", "a")])
   arrivals: List<Arrival<Text, Char>> = [arrival("p", "na"), arrival("q", "nn")]
   expect shortage_of(rack, Revision { capacities: [set('n', 1)], arrivals })
     == Shortage { items: ["p", "q", "x"], slots: ['n', 'a'], places: 2 }
 }
 
 test "capacities can be as large as a size" {
-  var rack = rack_with([('a', 1)], [("x", "a")])
+  var rack = rack_with("a", [("x", "a")])
   capacities: List<Capacity<Char>> = [set('a', Size.largest()), set('b', Size.largest())]
   expect revise(edit rack, Revision { capacities, arrivals: [arrival("y", "ba")] }).slots == ['b']
   expect revise(edit rack, Revision { capacities: [set('b', 0)] }).moves == [move("y", 'b', 'a')]
 }
 
 test "an arrival that accepts nothing has no place" {
-  expect shortage_of(rack_with([('a', 1)], []), Revision { arrivals: [arrival("x", "")] })
+  expect shortage_of(rack_with("a"), Revision { arrivals: [arrival("x", "")] })
     == Shortage { items: ["x"], slots: [], places: 0 }
 }
 
 test "the first arrival that lists no open slot is named alone" {
-  var rack = rack_with([('a', 1), ('c', 0)], [("x", "a")])
+  var rack = rack_with("ac", [("x", "a")], [set('c', 0)])
   expect shortage_of(rack, Revision { arrivals: [arrival("y", "a"), arrival("z", "")] })
     == Shortage { items: ["z"], slots: [], places: 0 }
   expect shortage_of(rack, Revision {
@@ -229,7 +212,7 @@ test "the first arrival that lists no open slot is named alone" {
 }
 
 test "a mistake, and then too many pinned items, come before such an arrival" {
-  var rack = rack_with([('a', 1)], [("x", "a")])
+  var rack = rack_with("a", [("x", "a")])
   rack.pin("x")
   expect shortage_of(rack, Revision { capacities: [set('a', 0)], arrivals: [arrival("z", "")] })
     == Shortage { items: ["x"], slots: ['a'], places: 0 }
@@ -241,7 +224,7 @@ test "a mistake, and then too many pinned items, come before such an arrival" {
 }
 
 test "an arrival has to be new, listed once, and accept only declared slots" {
-  rack = rack_with([('a', 1)], [("x", "a")])
+  rack = rack_with("a", [("x", "a")])
   expect_mistake(
     rack,
     Revision { departures: ["x"], arrivals: [arrival("x", "a")] },
@@ -260,7 +243,7 @@ test "an arrival has to be new, listed once, and accept only declared slots" {
 }
 
 test "a mistake comes before a shortage of places for pinned items" {
-  var rack = rack_with([('a', 1)], [("x", "a")])
+  var rack = rack_with("a", [("x", "a")])
   rack.pin("x")
   revision = Revision { capacities: [set('a', 0)], arrivals: [arrival("y", "z")] }
   expect_mistake(rack, revision, "slot z hasn't been declared")

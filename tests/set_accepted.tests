@@ -1,17 +1,6 @@
 // Examples of changing an item's list. tests/model.tests tries random changes.
-import slotting { Capacity, Move, Placement, Rack, Revision, Shortage }
-
-type Bays = Rack<Text, Char>
-
-// Returns a rack whose slots each hold one, where each item has taken the first with room.
-fn rack_with(slots: Str, items: [(Str, Str)]) -> Bays {
-  var rack = Bays.new()
-  for slot in slots.chars { rack.declare(slot, 1) }
-  for (item, accepted) in items { expect rack.insert(item, accepted.char_list()).moves == [] }
-  rack
-}
-
-fn move(item: Str, from: Char, to: Char) -> Move<Text, Char> { Move { item, from, to } }
+import slotting { Placement, Revision, Shortage }
+import ./letters { move, rack_with, set }
 
 test "an item stays in a slot that's on its new list, and later insertions go by that list" {
   var rack = rack_with("ab", [("x", "a")])
@@ -60,10 +49,7 @@ test "a new list may have a closed slot, and later revisions go by it" {
   expect rack.set_accepted("x", ['b']) fails Shortage { items: ["x"], slots: ['b'], places: 0 }
   expect rack.set_accepted("x", ['b', 'a', 'b']) == Placement { moves: [], slot: 'a' }
   expect rack.accepted_of("x") == ['b', 'a', 'b']
-  plan = rack.revise(Revision {
-    capacities: [Capacity { slot: 'a', capacity: 0 }, Capacity { slot: 'b', capacity: 1 }],
-  })
-
+  plan = rack.revise(Revision { capacities: [set('a', 0), set('b', 1)] })
   expect plan.moves == [move("x", 'a', 'b')]
 }
 
