@@ -181,19 +181,3 @@ test "items still accept a closed slot, and can use it once it's declared again"
   rack.declare('a', 1)
   expect rack.insert("b", ['b']).moves == [move("ab", 'b', 'a')]
 }
-
-// A closing that read the full slot again for each occupant would run out of the test's steps.
-test "a large slot can be closed into one that's as large, and full" {
-  size = 40_000
-  var rack = Rack<Int, Int>.new()
-  for slot in 0..3 { rack.declare(slot, size) }
-  for item in 0..size {
-    _ = rack.insert(item, [0, 1])
-    _ = rack.insert(size + item, [1, 2])
-  }
-
-  expect rack.close(0).size == 2 * size
-  for item in 0..size {
-    expect rack.slot_of(item) == 1 and rack.slot_of(size + item) == 2
-  }
-}

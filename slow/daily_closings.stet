@@ -2,8 +2,7 @@
 // `stet build`, since `stet run` doesn't optimize.
 import slotting { Rack }
 import tasks
-
-data Unexpected { wanted: Text }
+import /tests/insist { insist }
 
 const size = 100_000
 const spare = -1
@@ -18,11 +17,9 @@ fn close_daily() {
   for day in 0..365 {
     rack.declare(day, size)
     for item in 0..size { _ = rack.insert(item, [day, spare]) }
-    if rack.close(day).size != size { fail Unexpected { wanted: "one move for each occupant" } }
+    insist(rack.close(day).size == size, "one move for each occupant")
     for item in 0..size { _ = rack.remove(item) }
   }
 
-  if rack.slots().size != 366 or not rack.items().is_empty() {
-    fail Unexpected { wanted: "366 empty slots" }
-  }
+  insist(rack.slots().size == 366 and rack.items().is_empty(), "366 empty slots")
 }

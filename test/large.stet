@@ -1,12 +1,8 @@
 // Runs the package on large racks, and prints how long each job takes.
 import random
-import slotting { Arrival, Capacity, Rack, Revision, Shortage }
-
-data Unexpected { wanted: Text }
-
-fn insist(fact: Bool, wanted: Str) {
-  if not fact { fail Unexpected { wanted } }
-}
+import slotting { Capacity, Shortage }
+import /tests/insist { Unexpected, insist }
+import /tests/shapes { add_lanes, delivery, empty_slots, row_with_room, two_full_slots }
 
 fn timed<E>(job: Str, work: fn() fails E) fails E {
   start = Clock.monotonic()
@@ -14,15 +10,9 @@ fn timed<E>(job: Str, work: fn() fails E) fails E {
   Console.print("{job}: {(Clock.monotonic() - start).ms()} ms")
 }
 
-fn rack_of(slot_count: Int, capacity: Size) -> Rack<Int, Int> {
-  var rack = Rack<Int, Int>.new()
-  for slot in 0..slot_count { rack.declare(slot, capacity) }
-  rack
-}
-
 // Each item accepts five slots at random. With this seed, they all fit.
 fn fill_and_close(slot_count: Int, capacity: Size, item_count: Int, closings: Int) {
-  var rack = rack_of(slot_count, capacity), rng = random.new(1)
+  var rack = empty_slots(slot_count, capacity), rng = random.new(1)
   timed("insert {item_count} items in {slot_count} slots of {capacity}", () => {
     for item in 0..item_count {
       _ = rack.insert(item, List.filled_by(5, _ => rng.below(slot_count)))
@@ -37,7 +27,7 @@ fn fill_and_close(slot_count: Int, capacity: Size, item_count: Int, closings: In
 }
 
 fn shift_everything(length: Int) {
-  var rack = rack_of(length + 1, 1)
+  var rack = empty_slots(length + 1, 1)
   for item in 0..length { _ = rack.insert(item, [item, item + 1]) }
   timed("insert by a chain of {length} moves", () => {
     insist(rack.insert(-1, [0]).moves.size == length, "every item to move")
@@ -61,7 +51,7 @@ fn shift_everything(length: Int) {
 
 // The rack is full, so the chain has to end in the place that the item leaves.
 fn change_round_a_ring(length: Int) {
-  var rack = rack_of(length + 1, 1)
+  var rack = empty_slots(length + 1, 1)
   for item in 0..=length { _ = rack.insert(item, [item, (item + 1) % (length + 1)]) }
   timed("change a list by a chain of {length} moves", () => {
     insist(rack.set_accepted(0, [1]).moves.size == length, "every other item to move")
@@ -71,7 +61,7 @@ fn change_round_a_ring(length: Int) {
 // Gives some items five new slots at random, and then does that to others by inserting them again.
 // With this seed, they all fit.
 fn change_lists(slot_count: Int, item_count: Int, changes: Int) {
-  var rack = rack_of(slot_count, 1), rng = random.new(1)
+  var rack = empty_slots(slot_count, 1), rng = random.new(1)
   for item in 0..item_count {
     _ = rack.insert(item, List.filled_by(5, _ => rng.below(slot_count)))
   }
@@ -92,27 +82,15 @@ fn change_lists(slot_count: Int, item_count: Int, changes: Int) {
   insist(rack.items().size == item_count, "no item to be lost")
 }
 
-// Returns a rack in which slots 0 and 1 are full. An item that goes to slot 1 has to push one of
-// that slot's items on to slot 2.
-fn crowded_rack(size: Size) -> Rack<Int, Int> {
-  var rack = rack_of(3, size)
-  for item in 0..size {
-    _ = rack.insert(item, [0, 1])
-    _ = rack.insert(size + item, [1, 2])
-  }
-
-  rack
-}
-
 fn close_into_full_slot(size: Size) {
-  var rack = crowded_rack(size)
+  var rack = two_full_slots(size)
   timed("close a slot of {size} into a full one", () => {
     insist(rack.close(0).size == 2 * size, "two moves for each occupant")
   })
 }
 
 fn insert_into_full_slot(size: Size) {
-  var rack = crowded_rack(size)
+  var rack = two_full_slots(size)
   timed("insert {size} items into a full slot of {size}", () => {
     for item in 0..size {
       insist(rack.insert(2 * size + item, [1]).moves.size == 1, "one move")
@@ -120,44 +98,26 @@ fn insert_into_full_slot(size: Size) {
   })
 }
 
-// Returns a revision with this many arrivals, whose numbers are negative.
-fn delivery(count: Int, accepted: fn() -> List<Int>) -> Revision<Int, Int> {
-  Revision {
-    arrivals: List.filled_by(count, at => Arrival { item: -1 - at, accepted: accepted() }),
-  }
-}
-
 fn deliver_into_full_slot(size: Size) {
-  var rack = crowded_rack(size)
-  revision = delivery(size, () => [1])
+  var rack = two_full_slots(size)
+  revision = delivery(size, _ => [1])
   timed("revise with {size} arrivals into a full slot of {size}", () => {
     insist(rack.revise(revision).moves.size == size, "one move for each arrival")
   })
 }
 
-// The slots lie in a row, and each has a little room. So the chains are of every length.
-fn row_of(slot_count: Int, size: Size) -> Rack<Int, Int> {
-  var rack = rack_of(slot_count + 1, size)
-  room = size / slot_count
-  for slot in 0..slot_count {
-    for place in room..size { _ = rack.insert(slot * size + place, [slot, slot + 1]) }
-  }
-
-  rack
-}
-
 fn close_along_row(size: Size) {
-  var rack = row_of(size, size)
+  var rack = row_with_room(size, size, 1)
   timed("close the first of {size} nearly full slots of {size}", () => {
     insist(rack.close(0).size == size * (size - 1) / 2, "every room to be used")
   })
 }
 
 fn deliver_along_row(slot_count: Int, size: Size) {
-  var rack = row_of(slot_count, size)
+  var rack = row_with_room(slot_count, size, size / slot_count)
   closed = -1
   rack.declare(closed, 0)
-  revision = delivery(size, () => [0])
+  revision = delivery(size, _ => [0])
   var hopeless = copy revision
   hopeless.arrivals[size - 1].accepted = [closed]
   timed("refuse {size} arrivals whose last accepts only a closed slot", () => {
@@ -177,39 +137,25 @@ fn deliver_along_row(slot_count: Int, size: Size) {
   })
 }
 
-// Adds lanes of every length below this count, and returns their first slots. A lane's slots are
-// full but for the last, and each of its items can only move one slot along.
-fn add_lanes(edit rack: Rack<Int, Int>, count: Int, width: Size) -> List<Int> {
-  starts = List.filled_by(count, length => 1 + count * length)
-  for length, start in starts {
-    for slot in start..=start + length { rack.declare(slot, width) }
-    for slot in start..start + length {
-      for place in 0..width { _ = rack.insert(slot * width + place, [slot, slot + 1]) }
-    }
-  }
-
-  starts
-}
-
 fn deliver_past_useless_slot(count: Int, size: Size) {
-  var rack = rack_of(1, size)
+  var rack = empty_slots(1, size)
   for item in 1..=size { _ = rack.insert(-count - item, [0]) }
 
-  var revision = delivery(count, () => [0])
-  for at, start in add_lanes(edit rack, count, 1) { revision.arrivals[at].accepted.push(start) }
+  starts = add_lanes(edit rack, count, 1)
+  revision = delivery(count, at => [0, starts[at]])
   timed("revise with {count} arrivals to as many lanes, past a full slot of {size}", () => {
     insist(rack.revise(revision).moves.size == count * (count - 1) / 2, "every lane to move")
   })
 }
 
 fn deliver_through_full_slot(lane_count: Int, size: Size) {
-  var rack = rack_of(1, size)
+  var rack = empty_slots(1, size)
   starts = add_lanes(edit rack, lane_count, size / lane_count + 1)
   for item in 1..=size {
     _ = rack.insert(-size - item, [0, starts[item % lane_count]])
   }
 
-  revision = delivery(size, () => [0])
+  revision = delivery(size, _ => [0])
   timed("revise with {size} arrivals through a full slot to {lane_count} wide lanes", () => {
     insist(rack.revise(revision).moves.size == size * (lane_count + 1) / 2, "every lane to move")
   })
@@ -218,12 +164,12 @@ fn deliver_through_full_slot(lane_count: Int, size: Size) {
 // Each item accepts five slots at random. With this seed, they all fit.
 fn revise_small_slots(count: Int) {
   slot_count = 2 * count + count / 5
-  var rack = rack_of(slot_count, 1), rng = random.new(1)
+  var rack = empty_slots(slot_count, 1), rng = random.new(1)
   for item in 0..count {
     _ = rack.insert(item, List.filled_by(5, _ => rng.below(slot_count)))
   }
 
-  var revision = delivery(count, () => List.filled_by(5, _ => rng.below(slot_count)))
+  var revision = delivery(count, _ => List.filled_by(5, _ => rng.below(slot_count)))
   for slot in 0..count / 10 { revision.capacities.push(Capacity { slot, capacity: 0 }) }
   timed("revise with {count} arrivals and {count / 10} closings in {slot_count} slots of 1", () => {
     _ = rack.revise(revision)

@@ -2,6 +2,7 @@
 // on any machine, and these racks are too large for work in proportion to them for each item.
 import random
 import slotting { Arrival, Capacity, Rack, Revision, Shortage }
+import ./shapes { add_lane, add_lanes, delivery, empty_slots, row_with_room, two_full_slots }
 
 const crowd = 30_000
 
@@ -38,6 +39,16 @@ fn slot_at(capacities: [Size], row: Int, place: Int) -> Int {
   row * crowd + place - place % capacities[row]
 }
 
+// A closing that read the full slot again for each occupant would run out of the test's steps.
+test "a large slot can be closed into one that's as large, and full" {
+  size = 40_000
+  var rack = two_full_slots(size)
+  expect rack.close(0).size == 2 * size
+  for item in 0..size {
+    expect rack.slot_of(item) == 1 and rack.slot_of(size + item) == 2
+  }
+}
+
 test "a large closing is quick, whatever the sizes of the slots in its way" {
   var rng = random.new(each(0..8))
   full_rows = 2 + rng.below(3)
@@ -71,15 +82,6 @@ test "so is a closing whose occupants all accept the same small, full slots" {
   expect rack.close(0).size == 2 * count
 }
 
-// Adds a lane of full slots that ends in an empty one. It starts at this slot, and each of its
-// items can only move one slot along.
-fn add_lane(edit rack: Rack<Int, Int>, start: Int, length: Int, width: Size) {
-  for slot in start..=start + length { rack.declare(slot, width) }
-  for slot in start..start + length {
-    for place in 0..width { _ = rack.insert(slot * width + place, [slot, slot + 1]) }
-  }
-}
-
 // Two occupants share each lane, so that the second finds the pinned slot as cheap as its lane.
 test "so is a closing whose occupants all accept a large slot that's full of pinned items" {
   var rack = Rack<Int, Int>.new()
@@ -104,26 +106,13 @@ test "so is a closing whose occupants have separate chains of every length" {
   count = 800
   var rack = Rack<Int, Int>.new()
   rack.declare(0, count)
-  for length in 0..count {
-    lane = 1 + count * length
-    add_lane(edit rack, lane, length, 1)
-    _ = rack.insert(-length, [0, lane])
-  }
-
+  for length, start in add_lanes(edit rack, count, 1) { _ = rack.insert(-length, [0, start]) }
   expect rack.close(0).size == count * (count + 1) / 2
-}
-
-// Returns a revision with this many arrivals, whose numbers are negative.
-fn delivery(count: Int, accepted: fn(Int) -> List<Int>) -> Revision<Int, Int> {
-  Revision {
-    arrivals: List.filled_by(count, at => Arrival { item: -1 - at, accepted: accepted(at) }),
-  }
 }
 
 test "100,000 arrivals push as many out of a large full slot, and one more is refused" {
   size = 100_000
-  var rack = Rack<Int, Int>.new()
-  for slot in 0..2 { rack.declare(slot, size) }
+  var rack = empty_slots(2, size)
   for item in 0..size { _ = rack.insert(item, [0, 1]) }
 
   before = copy rack
@@ -144,18 +133,6 @@ test "a large delivery is quick, whatever the sizes of the slots in its way" {
   full_rows = 2 + rng.below(3)
   var rack = rack_in_rows(full_rows, edit rng)
   expect rack.revise(delivery(crowd, _ => [0])).moves.size == full_rows * crowd
-}
-
-// Returns a row of slots that ends in an empty one. Each of the others has this much room, and its
-// items can only move one slot along.
-fn row_with_room(length: Int, size: Size, room: Int) -> Rack<Int, Int> {
-  var rack = Rack<Int, Int>.new()
-  for slot in 0..=length { rack.declare(slot, size) }
-  for slot in 0..length {
-    for place in room..size { _ = rack.insert(slot * size + place, [slot, slot + 1]) }
-  }
-
-  rack
 }
 
 test "so is one into a row of large slots that each have a little room" {
@@ -179,9 +156,7 @@ test "so is a delivery to lanes of every length, whose arrivals first list a use
   rack.declare(0, 1_000_000)
   for item in 1..=1_000_000 { _ = rack.insert(-count - item, [0]) }
 
-  starts = List.filled_by(count, length => 1 + count * length)
-  for length, start in starts { add_lane(edit rack, start, length, 1) }
-
+  starts = add_lanes(edit rack, count, 1)
   plan = rack.revise(delivery(count, at => [0, starts[at]]))
   expect plan.moves.size == 499_500 and plan.slots == starts
 }
@@ -235,8 +210,7 @@ test "so is any push through large slots by chains of hundreds of lengths" {
 
 // Each arrival lists two slots at random, before the one that's known to let them all fit.
 test "so is one that takes every place in many small slots" {
-  var rack = Rack<Int, Int>.new(), rng = random.new(1)
-  for slot in 0..crowd { rack.declare(slot, 1) }
+  var rack = empty_slots(crowd, 1), rng = random.new(1)
   plan = rack.revise(delivery(crowd, at => [rng.below(crowd), rng.below(crowd), at]))
   expect Set.of(plan.slots).size == crowd
 }
