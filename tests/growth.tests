@@ -56,7 +56,7 @@ test "a large closing is quick, whatever the sizes of the slots in its way" {
   expect rack.close(0).size == full_rows * crowd
 }
 
-test "so is a refusal that only the last occupant brings about" {
+test "a large closing is quickly refused, even if only its last occupant has no place" {
   var rng = random.new(each(8..12))
   full_rows = 2 + rng.below(3)
   var rack = rack_in_rows(full_rows, edit rng)
@@ -64,7 +64,7 @@ test "so is a refusal that only the last occupant brings about" {
   expect rack.close(0) fails Shortage(shortage) and shortage.items.size == shortage.places + 1
 }
 
-test "so is a closing whose occupants all accept the same small, full slots" {
+test "a closing is quick when its occupants all accept the same small, full slots" {
   count = 1_500
   overflow = count + 1
   var rack = Rack<Int, Int>.new()
@@ -83,7 +83,7 @@ test "so is a closing whose occupants all accept the same small, full slots" {
 }
 
 // Two occupants share each lane, so that the second finds the pinned slot as cheap as its lane.
-test "so is a closing whose occupants all accept a large slot that's full of pinned items" {
+test "a closing is quick when its occupants all accept a large slot that's full of pinned items" {
   var rack = Rack<Int, Int>.new()
   rack.declare(0, crowd)
   rack.declare(1, 10 * crowd)
@@ -102,7 +102,7 @@ test "so is a closing whose occupants all accept a large slot that's full of pin
 }
 
 // Here it's searching for all of the occupants together that would repeat work.
-test "so is a closing whose occupants have separate chains of every length" {
+test "a closing is quick when its occupants have separate chains of every length" {
   count = 800
   var rack = Rack<Int, Int>.new()
   rack.declare(0, count)
@@ -135,7 +135,7 @@ test "a large delivery is quick, whatever the sizes of the slots in its way" {
   expect rack.revise(delivery(crowd, _ => [0])).moves.size == full_rows * crowd
 }
 
-test "so is one into a row of large slots that each have a little room" {
+test "a delivery is quick along a row of large slots that each have a little room" {
   rows = 30
   size = 6_000
   room = size / rows
@@ -143,14 +143,14 @@ test "so is one into a row of large slots that each have a little room" {
   expect rack.revise(delivery(size, _ => [0])).moves.size == room * rows * (rows - 1) / 2
 }
 
-test "so is a closing along 1,000 slots of 1,000 that each have one free place" {
+test "a closing is quick along 1,000 slots of 1,000 that each have one free place" {
   var rack = row_with_room(1_000, 1_000, 1)
   expect rack.close(0).size == 499_500
   for slot in 1..1_000 { expect rack.items_in(slot)?.size == 1_000 }
   expect rack.items_in(1_000) == []
 }
 
-test "so is a delivery to lanes of every length, whose arrivals first list a useless full slot" {
+test "a delivery to lanes of every length is quick when its arrivals list a useless full slot" {
   count = 1_000
   var rack = Rack<Int, Int>.new()
   rack.declare(0, 1_000_000)
@@ -194,7 +194,7 @@ fn rack_in_tiers(edit rng: random.Rng) -> Rack<Int, Int> {
   rack
 }
 
-test "so is any push through large slots by chains of hundreds of lengths" {
+test "a revision is quick when chains of hundreds of lengths pass through large slots" {
   seed = each(0..3)
   var rng = random.new(seed), rack = rack_in_tiers(edit rng)
 
@@ -209,13 +209,13 @@ test "so is any push through large slots by chains of hundreds of lengths" {
 }
 
 // Each arrival lists two slots at random, before the one that's known to let them all fit.
-test "so is one that takes every place in many small slots" {
+test "a delivery is quick when it takes every place in many small slots" {
   var rack = empty_slots(crowd, 1), rng = random.new(1)
   plan = rack.revise(delivery(crowd, at => [rng.below(crowd), rng.below(crowd), at]))
   expect Set.of(plan.slots).size == crowd
 }
 
-test "so is halving a large slot, whichever of its occupants can leave" {
+test "halving a large slot is quick, whichever of its occupants can leave" {
   leaving = each(0, 1)
   var rack = Rack<Int, Int>.new()
   rack.declare(-1, 2 * crowd)
@@ -242,7 +242,7 @@ test "a small revision doesn't read a large slot that it has no need to" {
   }
 }
 
-test "nor does a change of list, whether its item stays, swaps or is refused" {
+test "a change of list reads no needless large slot, whether its item stays, swaps or is refused" {
   var rack = Rack<Int, Int>.new()
   rack.declare(-1, crowd)
   rack.declare(-2, 0)
@@ -259,7 +259,7 @@ test "nor does a change of list, whether its item stays, swaps or is refused" {
   }
 }
 
-test "nor does refusing an arrival that can go nowhere, wherever it's listed" {
+test "an arrival that can go nowhere is refused without a search, wherever it's listed" {
   size = 2_000
   var rack = row_with_room(100, size, size / 100)
   rack.declare(-1, 0)
