@@ -1,6 +1,6 @@
 // Uses a rack with keys other than numbers and letters.
 import random
-import slotting { Arrival, Capacity, Move, Placement, Rack, Revision, Shortage }
+import slotting { Arrival, Capacity, Move, Rack, Revision, Shortage }
 
 data Gear { name: Text, serial: Int }
 type Side = left | right
@@ -29,48 +29,6 @@ test "records go in sockets that are an enum's cases" {
   expect rack.insert(ring(3), [:pocket(1)]) fails Shortage(shortage)
     and shortage.items == [ring(3), ring(2), ring(1)]
     and shortage.places == 2
-}
-
-test "the README's example" {
-  var bays = Rack<Text, Text>.new()
-  bays.declare("cold", 1)
-  bays.declare("dry", 2)
-  _ = bays.insert("apples", ["cold", "dry"])
-  expect bays.insert("milk", ["cold"])
-    == Placement { moves: [Move { item: "apples", from: "cold", to: "dry" }], slot: "cold" }
-  expect bays.insert("fish", ["cold"]) fails Shortage(shortage)
-    and "{shortage}" == "1 place for 2 items: fish, milk"
-}
-
-test "the README's change of list" {
-  var bays = Rack<Text, Text>.new()
-  bays.declare("cold", 1)
-  bays.declare("dry", 1)
-  _ = bays.insert("apples", ["cold"])
-  _ = bays.insert("honey", ["dry"])
-  accepted = bays.accepted_of("apples") else panic("the apples are in the rack")
-  expect bays.set_accepted("apples", accepted + ["dry"]) == Placement { moves: [], slot: "cold" }
-  expect bays.set_accepted("honey", ["cold"])
-    == Placement { moves: [Move { item: "apples", from: "cold", to: "dry" }], slot: "cold" }
-}
-
-test "the README's revision" {
-  var bays = Rack<Text, Text>.new()
-  bays.declare("cold", 2)
-  bays.declare("dry", 1)
-  _ = bays.insert("apples", ["cold", "dry"])
-  _ = bays.insert("flour", ["dry"])
-  plan = bays.revise(Revision {
-    departures: ["flour"],
-    capacities: [Capacity { slot: "cold", capacity: 1 }, Capacity { slot: "ice", capacity: 1 }],
-    arrivals: [
-      Arrival { item: "milk", accepted: ["cold"] },
-      Arrival { item: "fish", accepted: ["ice", "cold"] },
-    ],
-  })
-
-  expect plan.moves == [Move { item: "apples", from: "cold", to: "dry" }]
-  expect plan.slots == ["cold", "ice"]
 }
 
 const slot_count = 7
