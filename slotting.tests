@@ -181,3 +181,38 @@ test "items still accept a closed slot, and can use it once it's declared again"
   rack.declare('a', 1)
   expect rack.insert("b", ['b']).moves == [move("ab", 'b', 'a')]
 }
+
+test "a rack can be rebuilt with each item where it was, though it lists another slot first" {
+  var rack = rack_with("abc")
+  expect rack.insert("x", ['b']) == Placement { moves: [], slot: 'b' }
+  expect rack.set_accepted("x", ['a', 'b']) == Placement { moves: [], slot: 'b' }
+  rack.pin("x")
+  expect rack.insert("y", ['c']) == Placement { moves: [], slot: 'c' }
+  expect rack.set_accepted("y", ['a', 'c']) == Placement { moves: [], slot: 'c' }
+
+  expect rack.items_in('a') == [] and rack.slot_of("x") == 'b' and rack.slot_of("y") == 'c'
+  expect rack.is_pinned("x")
+  expect rack.accepted_of("x") == ['a', 'b'] and rack.accepted_of("y") == ['a', 'c']
+  expect rack.insert("z", ['c']).moves == [move("y", 'c', 'a')]
+}
+
+test "pinning or unpinning twice is the same as doing so once" {
+  var rack = rack_with("ab", [("x", "ab")])
+  rack.pin("x")
+  rack.pin("x")
+  expect rack.close('a') fails Shortage(shortage) and "{shortage}" == "0 places for 1 item: x"
+  rack.unpin("x")
+  expect not rack.is_pinned("x")
+  rack.unpin("x")
+  expect rack.close('a') == [move("x", 'a', 'b')]
+}
+
+test "a closed slot can be declared again, which keeps its position and moves nothing back" {
+  var rack = rack_with("abc", [("x", "ac")], [set('b', 0)])
+  expect rack.close('a') == [move("x", 'a', 'c')]
+  rack.declare('b', 0)
+  rack.declare('b', 1)
+  rack.declare('a', 2)
+  expect rack.slots() == ['a', 'b', 'c'] and rack.slot_of("x") == 'c'
+  expect rack.slots().map(slot => rack.capacity_of(slot)) == [2, 1, 1]
+}

@@ -248,3 +248,31 @@ test "a mistake comes before a shortage of places for pinned items" {
   revision = Revision { capacities: [set('a', 0)], arrivals: [arrival("y", "z")] }
   expect_mistake(rack, revision, "slot z hasn't been declared")
 }
+
+test "the first mistake is named, going through departures, capacities and then arrivals" {
+  rack = rack_with("a", [("x", "a")])
+  var revision = Revision {
+    departures: ["ghost"],
+    capacities: [set('a', 2), set('a', 3)],
+    arrivals: [arrival("y", "n")],
+  }
+
+  expect_mistake(rack, revision, "item ghost isn't in the rack")
+  revision.departures = []
+  expect_mistake(rack, revision, "slot a is given a capacity twice")
+  revision.capacities = [set('a', 2)]
+  revision.arrivals = [arrival("y", "n"), arrival("x", "a")]
+  expect_mistake(rack, revision, "slot n hasn't been declared")
+  revision.arrivals = [arrival("x", "n")]
+  expect_mistake(rack, revision, "item x is already in the rack")
+}
+
+test "of two separate shortages, a refusal names one, and the other once that's gone" {
+  var rack = rack_with("ab", [("x", "a"), ("y", "b")])
+  capacities: List<Capacity<Char>> = [set('a', 0), set('b', 0)]
+  expect shortage_of(rack, Revision { capacities })
+    == Shortage { items: ["x"], slots: ['a'], places: 0 }
+  expect shortage_of(rack, Revision { departures: ["x"], capacities })
+    == Shortage { items: ["y"], slots: ['b'], places: 0 }
+  expect revise(edit rack, Revision { departures: ["x", "y"], capacities }).moves == []
+}

@@ -102,3 +102,12 @@ test "a change doesn't shift a pinned item" {
   rack.pin("y")
   expect rack.set_accepted("x", ['b']) fails Shortage { items: ["x"], slots: ['b'], places: 0 }
 }
+
+test "a refusal names a rival's closed slot, and reopening that makes room" {
+  var rack = rack_with("abc", [("x", "a"), ("y", "bc")], [set('c', 0)])
+  expect rack.set_accepted("x", ['b']) fails Shortage(shortage)
+    and shortage == Shortage { items: ["x", "y"], slots: ['b', 'c'], places: 1 }
+  rack.declare('c', 1)
+  expect rack.set_accepted("x", ['b']) == Placement { moves: [move("y", 'b', 'c')], slot: 'b' }
+  expect rack.items_in('a') == []
+}
