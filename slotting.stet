@@ -2,8 +2,18 @@
 
 pub module
 
-part src/chain, src/goal, src/draft, src/network, src/index, src/search, src/layers
-part src/shortage, src/changes, src/terms
+// An insertion or a change of list finds one chain.
+part src/chain
+
+// A closing or a revision makes a plan. Start with src/plan.stet, which calls on the others.
+part src/plan, src/goal, src/shortage, src/draft, src/housing
+part src/network, src/index, src/search, src/layers
+
+// All four then edit the rack.
+part src/changes
+
+// None of the rest is compiled.
+part src/terms
 part proofs/chain
 part proofs/counting
 part proofs/network

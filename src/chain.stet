@@ -3,6 +3,11 @@ part of slotting
 // Finds the shortest chain of moves that makes room for an item, by a breadth-first search over
 // slots. It only reads the rack. The item is either new, or is leaving a slot that it no longer
 // accepts, and then the place that it vacates counts as free.
+//
+// This isn't the search in search.stet, which places many items together. That one has to undo
+// earlier moves, so it needs prices, and it first copies all of each full slot into a network. With
+// one item, every move costs the same, so this one can read the rack in place and stop at the first
+// occupant that can leave. In a large slot, that can be a thousand times as fast.
 
 // How a search reached a slot: the number of moves in the chain, and its move into this slot.
 // There's none if the item can go there itself.
@@ -65,7 +70,7 @@ fn Rack.shortest_chain(self, item: Item, accepted: [Slot]) -> Placement<Item, Sl
 
     proof pigeonhole(reached.keys(), slot => slot, @bays.keys())
     from = copy reached.key_at(next)
-    if @explore(from, vacated, edit reached) is some(free) {
+    if @reach_from(from, vacated, edit reached) is some(free) {
       prove @is_tree(reached, accepted)
 
       // The slots that are nearer than this one were all explored before it.
@@ -83,7 +88,7 @@ fn Rack.shortest_chain(self, item: Item, accepted: [Slot]) -> Placement<Item, Sl
         one_move_per_wall(self, reached, arrangement, item, reached[free].distance)
       }
 
-      return @chain_to(free, proof_only(vacated), reached)
+      return @trace_back(free, proof_only(vacated), reached)
     }
 
     next += 1
@@ -117,7 +122,7 @@ fn Rack.shortest_chain(self, item: Item, accepted: [Slot]) -> Placement<Item, Sl
 
 // Reaches the slots that this one's occupants could move to. It stops at the first that has room
 // or is being vacated, and returns it.
-fn Rack.explore(self, from: Slot, vacated: Slot?, edit reached: Reached<Item, Slot>) -> Slot? {
+fn Rack.reach_from(self, from: Slot, vacated: Slot?, edit reached: Reached<Item, Slot>) -> Slot? {
   spec known = old reached
 
   proved require @bays.has(from), known.has(from), known[from].distance < known.size
@@ -162,7 +167,7 @@ fn Rack.explore(self, from: Slot, vacated: Slot?, edit reached: Reached<Item, Sl
 
 // Follows the moves back from a slot that has room. That's also the order to make them in, since
 // each one frees the place that the next one needs.
-fn Rack.chain_to(
+fn Rack.trace_back(
   self,
   free: Slot,
   vacated: ProofOnly<Slot?>,

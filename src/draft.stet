@@ -1,11 +1,8 @@
 part of slotting
 
-// Works out the fewest moves that reach a goal. It only reads the rack, and only as far as it has
-// to: a slot's occupants join the network when the slot has a surplus, or a search finds it full.
-//
-// Each waiting piece has a search of its own, but those may pass through the same nodes again and
-// again. So now and then there's a round, in which one search sets prices for all of the pieces
-// that are still waiting, and layers.stet finds many chains at those prices.
+// Turns a rack and a goal into a network, in which the surpluses and the arrivals wait for places.
+// It only reads the rack, and only as far as it has to: a slot's occupants join the network when
+// the slot has a surplus, or a search finds it full.
 
 type Draft<Item: Key + Copy + Owned, Slot: Key + Copy + Owned> {
   goal: read Goal<Item, Slot>,
@@ -14,12 +11,6 @@ type Draft<Item: Key + Copy + Owned, Slot: Key + Copy + Owned> {
   slots: Set<Slot> = Set(),
   network: Network = Network {},
 }
-
-// Every node that a search could reach, none of which has room.
-type NoRoom { nodes: List<Int> }
-
-// Single searches get at least this much effort for each waiting piece before there's a round.
-const effort_per_piece = 8
 
 // Returns a slot's node, which it adds if the slot is new to the draft.
 fn Draft.node_for(edit self, slot: Slot) -> Int {
@@ -224,210 +215,9 @@ fn Draft.seat(edit self, arrival: Arrival<Item, Slot>) {
   prove every item in start.items { @place(item) == added.place(item) }
 }
 
-// Finds a place for every piece that's waiting.
-fn Draft.house_all(edit self) fails NoRoom {
-  spec start = old self
-
-  proved require start.is_sound(), start.has_no_surplus()
-  claim terminates
-  claim @is_sound() and @has_no_surplus() and @follows_from(start)
-  claim if succeeds { @network.has_none_waiting() }
-  claim if start.network.has_none_waiting() { succeeds and identical(self, start) }
-  claim if fails NoRoom(stuck) { @network.is_overcrowded(stuck.nodes) }
-
-  waiting = @all_pieces().filter(piece => @network.is_waiting(piece))
-  var search = Search {}, round_effort = 0
-  for at, piece in waiting {
-    invariant @is_sound() and @has_no_surplus() and @follows_from(start)
-    invariant every done in waiting[..at] { not @network.is_at(done, nowhere) }
-
-    // A round may have housed it already.
-    if not @network.is_waiting(piece) { continue }
-    @house(piece, edit search)
-
-    // A round can house thousands of pieces, or read the whole network to house one. So single
-    // searches get as much effort as the last round took, and neither way can waste much more time
-    // than the other takes.
-    if search.effort > max(round_effort, effort_per_piece * waiting.size) {
-      search.effort = 0
-      @house_many(waiting.filter(other => @network.is_waiting(other)), edit search)
-      round_effort = replace(edit search.effort, 0)
-    }
-  }
-}
-
-// Follows the cheapest chain for one waiting piece.
-fn Draft.house(edit self, piece: Int, edit search: Search) fails NoRoom {
-  spec start = old self
-
-  proved require start.is_sound(), start.has_no_surplus(), search.routes.size <= start.slots.size
-  proved require start.network.is_at(piece, nowhere)
-  claim terminates
-  claim @is_sound() and @has_no_surplus() and @follows_from(start)
-  claim search.routes.size <= @slots.size
-  claim if succeeds { not @network.is_at(piece, nowhere) }
-  claim if fails NoRoom(stuck) { @network.is_overcrowded(stuck.nodes) }
-
-  free = @find_room([piece], edit search) else fail NoRoom { nodes: search.reached }
-  spec found = @network
-  @network.raise_prices(search, free)
-  proof prices_favor_routes(found, @network, search.routes, [piece], free)
-  @network.follow(@network.cut_short(@network.chain_to(free, search)))
-}
-
-// Makes one search for all of these waiting pieces, and follows the chains that its prices favor.
-// If it finds no room, the refusal is left to the next piece's own search.
-fn Draft.house_many(edit self, take waiting: List<Int>, edit search: Search) {
-  spec start = old self
-
-  proved require start.is_sound(), start.has_no_surplus(), search.routes.size <= start.slots.size
-  proved require every piece in waiting { start.network.is_at(piece, nowhere) }
-  claim terminates
-  claim @is_sound() and @has_no_surplus() and @follows_from(start)
-  claim search.routes.size <= @slots.size
-
-  free = @find_room(waiting, edit search) else return
-  spec found = @network
-  @network.raise_prices(search, free)
-  proof prices_favor_routes(found, @network, search.routes, waiting, free)
-  search.effort = search.effort.saturating_add(@network.house_in_layers(waiting))
-}
-
-// Settles these waiting pieces' routes from the cheapest up, and returns the first of their nodes
-// that has room.
-fn Draft.find_room(edit self, waiting: [Int], edit search: Search) -> Int? {
-  spec start = old self
-
-  proved require start.is_sound(), start.has_no_surplus(), search.routes.size <= start.slots.size
-  proved require every piece in waiting { start.network.is_at(piece, nowhere) }
-  claim terminates
-  claim @is_sound() and @has_no_surplus() and @follows_from(start)
-  claim if result is some(free) {
-    @network.has_found(search.routes, waiting, free)
-  } else {
-    @network.has_searched(search.routes, waiting, none)
-      and every node in search.reached { is_settled_at(search.routes, node) }
-  }
-
-  search.restart()
-  search.cover(@slots.size)
-  @network.explore(nowhere, waiting, edit search)
-  spec var cost_so_far = 0
-  loop {
-    invariant @is_sound() and @has_no_surplus() and @follows_from(start)
-
-    // Every settled node has been explored, and no route that's left is cheaper than theirs.
-    invariant @network.has_searched(search.routes, waiting, none)
-      and are_split_at(search.routes, cost_so_far)
-    decreases @goal.rack.bays.size + @goal.capacities.size - count_settled(search.routes)
-
-    proof only_declared_slots_are_nodes(self)
-    spec unsettled = search.routes
-    settled = search.settle_cheapest()
-    proof settling_keeps_search(@network, unsettled, search.routes, waiting, settled, cost_so_far)
-    node = try settled
-    if @network.has_room(node) { return node }
-
-    spec unread = @network
-    spec uncovered = search.routes
-
-    // An index only pays if searches come back to its node.
-    if @network.is_read[node] { @network.index_if_large(node) } else { @read_node(node) }
-    search.cover(@slots.size)
-    proof reading_keeps_search(unread, @network, uncovered, search.routes, waiting, node)
-
-    spec known = search.routes
-    spec cost_so_far = cost_to(known, node)
-    @network.explore_node(node, edit search)
-    proof exploring_keeps_search(@network, known, search.routes, waiting, node)
-  }
-}
-
 fn Draft.all_pieces(self) -> List<Int> {
   claim result.size == @items.size and every at, piece in result { piece == at }
   claim every piece: Int { result.has(piece) == (0 <= piece < @items.size) }
 
   List.filled_by(@items.size, piece => piece)
-}
-
-// Returns the draft's moves in a workable order. A piece only leaves its home for a cheaper node,
-// so going by the price of the destination puts every move out of a slot before any move into it.
-fn Draft.moves(self) -> List<Move<Item, Slot>> {
-  proved require @is_finished()
-  claim @is_listed_by(result) and @is_in_price_order(result)
-
-  Network { pieces, places, prices, .. } = @network
-  moved = @all_pieces()
-    .filter(piece => pieces[piece].home != nowhere and pieces[piece].home != places[piece])
-  prove moved.all_distinct(piece => piece)
-  prove every piece in 0..@items.size {
-    moved.has(piece) == @goal.rack.is_move(@items[piece], @place(@items[piece]))
-  } by {
-    prove @stands_for(pieces[piece], @items[piece])
-  }
-
-  var priced = moved.map(piece => (prices[places[piece]], piece))
-  prove priced.all_distinct(pair => pair.1)
-  prove every at, piece in moved { priced[at].1 == piece }
-  prove every piece in moved {
-    any pair in priced { pair.1 == piece }
-  }
-
-  priced.sort_by(pair => pair.0)
-  prove priced.all_distinct(pair => pair.1)
-  prove every pair in priced { moved.has(pair.1) and pair.0 == prices[places[pair.1]] }
-  prove every piece in moved {
-    any pair in priced { pair.1 == piece }
-  }
-
-  moves = priced.map(((_, piece)) => Move<Item, Slot> {
-    item: @items[piece],
-    from: @slots.key_at(pieces[piece].home),
-    to: @slots.key_at(places[piece]),
-  })
-
-  prove every at, pair in priced {
-    moves[at].item == @items[pair.1] and @price(moves[at].to) == pair.0
-  }
-
-  // Each importer proves this afresh, and without these steps that takes a long search.
-  prove every at, move in moves {
-    @goal.rack.slot_of(move.item) == move.from
-      and @place(move.item) == move.to
-      and move.from != move.to
-  } by {
-    prove moved.has(priced[at].1) and @items.find(move.item) == priced[at].1
-    prove @stands_for(pieces[priced[at].1], move.item)
-  }
-
-  prove moves.all_distinct(move => move.item)
-  prove every piece, item in @items {
-    if @goal.rack.is_move(item, @place(item)) {
-      any move in moves { move.item == item }
-    }
-  } by {
-    prove moved.has(piece)
-    prove priced.find_where(pair => pair.1 == piece) is some(at) and moves[at].item == item
-  }
-
-  moves
-}
-
-// Returns the arrivals' slots, given the piece that the first of them is.
-fn Draft.arrival_slots(self, first: Int) -> List<Slot> {
-  spec arrivals = @goal.revision.arrivals
-
-  proved require @is_finished(), 0 <= first <= @items.size - arrivals.size
-  proved require every at, arrival in arrivals { @items[first + at] == arrival.item }
-  claim result.size == arrivals.size
-    and every at, arrival in arrivals { @place(arrival.item) == result[at] }
-
-  var slots = List<Slot>()
-  for at in 0..@goal.revision.arrivals.size {
-    invariant slots.size == at and every done, slot in slots { @place(arrivals[done].item) == slot }
-
-    slots.push(@slots.key_at(@network.places[first + at]))
-  }
-
-  slots
 }

@@ -1,6 +1,6 @@
 part of slotting
 
-// Checks a revision for mistakes, and plans it. It only reads the rack.
+// Checks a revision for mistakes, and looks up what it asks of each slot. It only reads the rack.
 
 // A revision that has no mistakes, with what's needed to look things up in it quickly.
 type Goal<Item: Key + Copy + Owned, Slot: Key + Copy + Owned> {
@@ -76,95 +76,6 @@ fn Rack.goal_of(self, revision: Revision<Item, Slot>) -> Goal<Item, Slot>
   }
 
   Goal { rack: self, revision, departures, vacated, capacities }
-}
-
-fn Goal.plan(self) -> Plan<Item, Slot> fails Shortage<Item, Slot> {
-  claim if succeeds {
-    @rack.can_follow(@revision, result) and @rack.keeps_preferences(@revision, result)
-  }
-
-  claim if fails Shortage(shortage) { @rack.explains_failed_revision(@revision, shortage) }
-  claim if fails Shortage(shortage) { @rack.singles_out_stranded(@revision, shortage) }
-  claim every arrangement: Map<Item, Slot> {
-    if succeeds and @rack.could_become(@revision, arrangement) {
-      result.moves.size <= @rack.count_rehoused(@revision, arrangement)
-    }
-  }
-
-  claim every slots: List<Slot> {
-    if @rack.is_first_fit(@revision, slots) {
-      succeeds and result.moves.is_empty() and result.slots == slots
-    }
-  }
-
-  var draft = Draft { goal: self }
-  for slot, _ in @capacities {
-    invariant draft.is_sound() and identical(draft.goal, self)
-    invariant every item in draft.items { @rack.entries.has(item) }
-    invariant every other: Slot { _rest.has(other) or draft.quota(other) >= 0 }
-    invariant draft.items.is_empty()
-      or any other: Slot { @rack.room_after(@revision, [], other) < 0 }
-
-    prove @rack.room_after(@revision, [], slot) == @capacity(slot) - @kept(slot)
-    draft.lift_surplus(slot)
-  }
-
-  prove every slot: Slot { @rack.new_open_places(@revision, slot) >= 0 } by {
-    quota_is_open_places(draft, slot)
-  }
-
-  @refuse_stranded()
-
-  first = draft.items.size
-  for at, arrival in @revision.arrivals {
-    invariant draft.items.size == first + at
-      and every done in 0..at { draft.items[first + done] == @revision.arrivals[done].item }
-    invariant draft.is_sound() and draft.has_no_surplus() and identical(draft.goal, self)
-    invariant every other, each in @revision.arrivals { draft.items.has(each.item) == (other < at) }
-
-    invariant every slots: List<Slot> {
-      if @rack.is_first_fit(@revision, slots) { draft.has_seated(slots[..at]) }
-    }
-
-    spec earlier = draft
-    proof arrival_is_movable(self, at)
-    draft.seat(arrival)
-    prove every slots: List<Slot> {
-      if @rack.is_first_fit(@revision, slots) { draft.has_seated(slots[..at + 1]) }
-    } by {
-      seating_keeps_first_fit(earlier, draft, slots, at)
-    }
-  }
-
-  prove every slots: List<Slot> {
-    if @rack.is_first_fit(@revision, slots) {
-      draft.has_seated(slots) and draft.network.has_none_waiting()
-    }
-  } by {
-    seated_draft_is_finished(draft, slots)
-  }
-
-  draft.house_all() catch NoRoom(stuck) { fail draft.shortage_in(stuck.nodes) }
-  prove draft.is_finished()
-  plan = Plan { moves: draft.moves(), slots: draft.arrival_slots(first) }
-
-  proof plan_can_be_followed(draft, plan)
-  proof plan_keeps_preferences(draft, plan)
-  prove every slots: List<Slot> {
-    if @rack.is_first_fit(@revision, slots) { plan.moves.is_empty() and plan.slots == slots }
-  } by {
-    seated_draft_moves_nothing(draft, plan, slots)
-  }
-
-  prove every arrangement: Map<Item, Slot> {
-    if @rack.could_become(@revision, arrangement) {
-      plan.moves.size <= @rack.count_rehoused(@revision, arrangement)
-    }
-  } by {
-    plan_is_shortest(draft, plan.moves, arrangement)
-  }
-
-  plan
 }
 
 // How many items a slot holds once the departures have gone.

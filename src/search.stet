@@ -1,6 +1,8 @@
 part of slotting
 
-// The routes that a draft's search has found, and the queue that says which to extend next.
+// Searches a draft for the cheapest chain from a waiting piece to a node that has room. This is
+// Dijkstra's search, and `find_room` is its loop. Closings and revisions use it, and chain.stet
+// says why a single item has a search of its own.
 
 // The cheapest known chain to a node, and that chain's step into it. It's settled once it has been
 // the cheapest of those that were waiting.
@@ -74,6 +76,56 @@ const queuing_effort = 4
 
 // And so does finding a node's index, and a piece in it.
 const index_effort = 12
+
+// Settles these waiting pieces' routes from the cheapest up, and returns the first of their nodes
+// that has room.
+fn Draft.find_room(edit self, waiting: [Int], edit search: Search) -> Int? {
+  spec start = old self
+
+  proved require start.is_sound(), start.has_no_surplus(), search.routes.size <= start.slots.size
+  proved require every piece in waiting { start.network.is_at(piece, nowhere) }
+  claim terminates
+  claim @is_sound() and @has_no_surplus() and @follows_from(start)
+  claim if result is some(free) {
+    @network.has_found(search.routes, waiting, free)
+  } else {
+    @network.has_searched(search.routes, waiting, none)
+      and every node in search.reached { is_settled_at(search.routes, node) }
+  }
+
+  search.restart()
+  search.cover(@slots.size)
+  @network.explore(nowhere, waiting, edit search)
+  spec var cost_so_far = 0
+  loop {
+    invariant @is_sound() and @has_no_surplus() and @follows_from(start)
+
+    // Every settled node has been explored, and no route that's left is cheaper than theirs.
+    invariant @network.has_searched(search.routes, waiting, none)
+      and are_split_at(search.routes, cost_so_far)
+    decreases @goal.rack.bays.size + @goal.capacities.size - count_settled(search.routes)
+
+    proof only_declared_slots_are_nodes(self)
+    spec unsettled = search.routes
+    settled = search.settle_cheapest()
+    proof settling_keeps_search(@network, unsettled, search.routes, waiting, settled, cost_so_far)
+    node = try settled
+    if @network.has_room(node) { return node }
+
+    spec unread = @network
+    spec uncovered = search.routes
+
+    // An index only pays if searches come back to its node.
+    if @network.is_read[node] { @network.index_if_large(node) } else { @read_node(node) }
+    search.cover(@slots.size)
+    proof reading_keeps_search(unread, @network, uncovered, search.routes, waiting, node)
+
+    spec known = search.routes
+    spec cost_so_far = cost_to(known, node)
+    @network.explore_node(node, edit search)
+    proof exploring_keeps_search(@network, known, search.routes, waiting, node)
+  }
+}
 
 fn Search.restart(edit self) {
   claim @routes.size == (old @routes).size and every node: Int { route_at(@routes, node) is none }
