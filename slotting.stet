@@ -6,7 +6,7 @@ pub module
 part src/chain
 
 // A closing or a revision makes a plan. Start with src/plan.stet, which calls on the others.
-part src/plan, src/goal, src/shortage, src/draft, src/housing
+part src/plan, src/goal, src/refusals, src/draft, src/housing
 part src/network, src/index, src/search, src/layers
 
 // All four then edit the rack.
@@ -23,7 +23,7 @@ part proofs/draft
 part proofs/plan
 part proofs/fewest
 part proofs/first_fit
-part proofs/shortage
+part proofs/refusals
 part proofs/changes
 
 // Items and slots are both keys of the caller's own types.

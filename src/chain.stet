@@ -1,8 +1,9 @@
 part of slotting
 
 // Finds the shortest chain of moves that makes room for an item, by a breadth-first search over
-// slots. It only reads the rack. The item is either new, or is leaving a slot that it no longer
-// accepts, and then the place that it vacates counts as free.
+// slots, or else names the items that compete with it. It only reads the rack. The item is either
+// new, or is leaving a slot that it no longer accepts, and then the place that it vacates counts as
+// free.
 //
 // This isn't the search in search.stet, which places many items together. That one has to undo
 // earlier moves, so it needs prices, and it first copies all of each full slot into a network. With
@@ -113,7 +114,7 @@ fn Rack.shortest_chain(self, item: Item, accepted: [Slot]) -> Placement<Item, Sl
     }
   }
 
-  rivals = @confined_to(slots)
+  rivals = @items_confined_to(slots)
   prove not is_among(vacated, slots)
   prove not @is_confined(item, slots)
   prove not rivals.has(item)
@@ -196,4 +197,66 @@ fn Rack.trace_back(
   }
 
   Placement { moves, slot }
+}
+
+// Returns the unpinned items that accept only these slots.
+fn Rack.items_confined_to(self, slots: [Slot]) -> List<Item> {
+  spec is_trap = (every slot in slots { @is_full(slot) }) and every other, entry in @entries {
+    if slots.has(entry.slot) and not entry.is_pinned { @is_confined(other, slots) }
+  }
+
+  proved require slots.all_distinct(slot => slot), every slot in slots { @bays.has(slot) }
+  claim result.all_distinct(item => item) and every item in result { @is_confined(item, slots) }
+  claim every item: Item { result.has(item) or not @is_confined(item, slots) }
+  claim if is_trap { result.size == slots.sum(slot => @open_places(slot)) }
+
+  inside = Set.of(slots)
+  var items = List<Item>()
+  for at, slot in slots {
+    invariant items.all_distinct(item => item)
+    invariant every item in items {
+      @is_confined(item, slots) and is_among(@slot_of(item), slots[..at])
+    }
+
+    invariant every item: Item {
+      if @is_confined(item, slots) and is_among(@slot_of(item), slots[..at]) { items.has(item) }
+    }
+
+    invariant if is_trap { items.size == slots[..at].sum(each => @open_places(each)) }
+
+    occupants = @bays[slot].occupants.keys()
+    confined = occupants.filter(item => @is_confined_in(item, inside))
+    prove if is_trap { confined.size == @open_places(slot) } by {
+      prove every item in occupants { @is_pinned(item) != @is_confined(item, slots) }
+      filter_leaves_the_rest(
+        occupants,
+        item => @is_confined_in(item, inside),
+        item => @is_pinned(item),
+      )
+    }
+
+    prove confined.all_distinct(item => item)
+    prove every item: Item {
+      if @is_confined(item, slots) and @slot_of(item) == slot { confined.has(item) }
+    } by {
+      prove if @slot_of(item) == slot { occupants.has(item) }
+      prove if @is_confined(item, slots) { @is_confined_in(item, inside) }
+    }
+
+    spec earlier = items
+    spec added = confined
+    items.append(confined)
+    prove every item: Item { items.has(item) == (earlier.has(item) or added.has(item)) }
+    prove every each: Slot {
+      slots[..at + 1].has(each) == (each == slot or slots[..at].has(each))
+    }
+  }
+
+  items
+}
+
+fn Rack.is_confined_in(self, item: Item, slots: Set<Slot>) -> Bool {
+  @entries.get(item) is some(entry)
+    and not entry.is_pinned
+    and entry.accepted.all(slot => slots.has(slot))
 }

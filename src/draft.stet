@@ -131,33 +131,87 @@ fn Draft.read_node(edit self, node: Int) {
   prove @is_faithful()
 }
 
+// Leaves waiting all of the occupants that the new capacities have no room for.
+fn Draft.lift_surpluses(edit self) {
+  spec start = old self
+  spec rack = start.goal.rack
+  spec revision = start.goal.revision
+
+  proved require start.is_sound(), start.items.is_empty()
+  proved require every slot: Slot { rack.new_open_places(revision, slot) >= 0 }
+  claim @is_sound() and @has_no_surplus() and identical(@goal, start.goal)
+  claim every item in @items { rack.entries.has(item) }
+  claim @items.is_empty() or any slot: Slot { rack.room_after(revision, [], slot) < 0 }
+
+  goal = @goal
+  for slot, capacity in goal.capacities {
+    invariant @is_sound() and identical(@goal, start.goal)
+    invariant every item in @items { rack.entries.has(item) }
+    invariant every other: Slot { _rest.has(other) or @quota(other) >= 0 }
+    invariant @items.is_empty() or any other: Slot { rack.room_after(revision, [], other) < 0 }
+
+    prove rack.room_after(revision, [], slot) == capacity - goal.kept(slot)
+    if goal.kept_in(slot) > capacity { @lift_surplus(slot) }
+  }
+}
+
 // Leaves waiting as many of a slot's occupants as it has no room for.
-fn Draft.lift_surplus(edit self, slot: Slot) fails Shortage<Item, Slot> {
+fn Draft.lift_surplus(edit self, slot: Slot) {
   spec start = old self
 
   proved require start.is_sound(), start.goal.is_declared(slot)
-  claim @is_sound() and @grows_from(start)
+  proved require start.goal.rack.new_open_places(start.goal.revision, slot) >= 0
+  claim @is_sound() and @grows_from(start) and @quota(slot) >= 0
   claim every item in @items { start.items.has(item) or @goal.rack.entries.has(item) }
-  claim if succeeds { @quota(slot) >= 0 }
-  claim if start.goal.kept(slot) <= start.goal.capacity(slot) {
-    succeeds and identical(self, start)
-  }
-
-  claim if fails Shortage(shortage) {
-    start.goal.rack.explains_failed_revision(start.goal.revision, shortage)
-  }
-
-  if @goal.kept_in(slot) <= @goal.capacity(slot) { return }
-
-  pinned = @goal.pinned_in(slot)
-  if pinned.size > @goal.capacity(slot) {
-    fail Shortage { items: pinned, slots: [slot], places: @goal.capacity(slot) }
-  }
 
   node = @node_for(slot)
   @read_node(node)
   prove @node_of(slot) == node
   proof quota_is_open_places(self, slot)
+}
+
+// Adds the arrivals in turn, as the draft's last pieces.
+fn Draft.seat_arrivals(edit self) {
+  spec start = old self
+  spec rack = start.goal.rack
+  spec revision = start.goal.revision
+
+  proved require start.is_sound(), start.has_no_surplus()
+  proved require every item in start.items { rack.entries.has(item) }
+  proved require start.items.is_empty()
+    or any slot: Slot { rack.room_after(revision, [], slot) < 0 }
+  claim @is_sound() and @has_no_surplus() and identical(@goal, start.goal)
+  claim @items.size == start.items.size + revision.arrivals.size
+  claim every at, arrival in revision.arrivals {
+    @items[start.items.size + at] == arrival.item and @items.has(arrival.item)
+  }
+
+  claim every slots: List<Slot> {
+    if rack.is_first_fit(revision, slots) { @has_seated(slots) }
+  }
+
+  goal = @goal
+  for at, arrival in goal.revision.arrivals {
+    invariant @items.size == start.items.size + at and every done in 0..at {
+      @items[start.items.size + done] == revision.arrivals[done].item
+    }
+
+    invariant @is_sound() and @has_no_surplus() and identical(@goal, start.goal)
+    invariant every other, each in revision.arrivals { @items.has(each.item) == (other < at) }
+
+    invariant every slots: List<Slot> {
+      if rack.is_first_fit(revision, slots) { @has_seated(slots[..at]) }
+    }
+
+    spec earlier = self
+    proof arrival_is_movable(goal, at)
+    @seat(arrival)
+    prove every slots: List<Slot> {
+      if rack.is_first_fit(revision, slots) { @has_seated(slots[..at + 1]) }
+    } by {
+      seating_keeps_first_fit(earlier, self, slots, at)
+    }
+  }
 }
 
 // Puts an arrival in the first of its slots that has room, or else leaves it waiting.

@@ -3,6 +3,8 @@ part of slotting
 // Plans a revision: it drafts the fewest moves that reach the goal, and writes them out in order.
 // It only reads the rack.
 
+// The order of the refusals is a rule. `goal_of` has dealt with any mistake, so next come too many
+// pinned items in a slot, then an arrival that lists no open slot, and last any other lack of room.
 fn Goal.plan(self) -> Plan<Item, Slot> fails Shortage<Item, Slot> {
   claim if succeeds {
     @rack.can_follow(@revision, result) and @rack.keeps_preferences(@revision, result)
@@ -22,45 +24,13 @@ fn Goal.plan(self) -> Plan<Item, Slot> fails Shortage<Item, Slot> {
     }
   }
 
-  var draft = Draft { goal: self }
-  for slot, _ in @capacities {
-    invariant draft.is_sound() and identical(draft.goal, self)
-    invariant every item in draft.items { @rack.entries.has(item) }
-    invariant every other: Slot { _rest.has(other) or draft.quota(other) >= 0 }
-    invariant draft.items.is_empty()
-      or any other: Slot { @rack.room_after(@revision, [], other) < 0 }
-
-    prove @rack.room_after(@revision, [], slot) == @capacity(slot) - @kept(slot)
-    draft.lift_surplus(slot)
-  }
-
-  prove every slot: Slot { @rack.new_open_places(@revision, slot) >= 0 } by {
-    quota_is_open_places(draft, slot)
-  }
-
+  @refuse_pinned_surplus()
   @refuse_stranded()
 
-  first = draft.items.size
-  for at, arrival in @revision.arrivals {
-    invariant draft.items.size == first + at
-      and every done in 0..at { draft.items[first + done] == @revision.arrivals[done].item }
-    invariant draft.is_sound() and draft.has_no_surplus() and identical(draft.goal, self)
-    invariant every other, each in @revision.arrivals { draft.items.has(each.item) == (other < at) }
-
-    invariant every slots: List<Slot> {
-      if @rack.is_first_fit(@revision, slots) { draft.has_seated(slots[..at]) }
-    }
-
-    spec earlier = draft
-    proof arrival_is_movable(self, at)
-    draft.seat(arrival)
-    prove every slots: List<Slot> {
-      if @rack.is_first_fit(@revision, slots) { draft.has_seated(slots[..at + 1]) }
-    } by {
-      seating_keeps_first_fit(earlier, draft, slots, at)
-    }
-  }
-
+  var draft = Draft { goal: self }
+  draft.lift_surpluses()
+  first_arrival = draft.items.size
+  draft.seat_arrivals()
   prove every slots: List<Slot> {
     if @rack.is_first_fit(@revision, slots) {
       draft.has_seated(slots) and draft.network.has_none_waiting()
@@ -71,7 +41,7 @@ fn Goal.plan(self) -> Plan<Item, Slot> fails Shortage<Item, Slot> {
 
   draft.house_all() catch NoRoom(stuck) { fail draft.shortage_in(stuck.nodes) }
   prove draft.is_finished()
-  plan = Plan { moves: draft.moves(), slots: draft.arrival_slots(first) }
+  plan = Plan { moves: draft.moves(), slots: draft.arrival_slots(first_arrival) }
 
   proof plan_can_be_followed(draft, plan)
   proof plan_keeps_preferences(draft, plan)

@@ -2,6 +2,21 @@ part of slotting
 
 // Why a shortage is true, and why it settles the matter.
 
+// A slot keeps its pinned items, so they can only be too many if it has a surplus.
+proof fn pinned_items_are_kept<Item: Key + Copy + Owned, Slot: Key + Copy + Owned>(
+  goal: Goal<Item, Slot>,
+  slot: Slot,
+) {
+  claim goal.rack.new_open_places(goal.revision, slot) >= goal.capacity(slot) - goal.kept(slot)
+
+  kept_counts_occupants(goal, slot)
+  count_at_most(
+    goal.rack.occupants(slot),
+    item => goal.rack.stays_pinned(goal.revision, item),
+    item => not goal.departures.has(item),
+  )
+}
+
 // A slot's quota leaves out its pinned items' places, and once it has been read, no others.
 proof fn quota_is_open_places<Item: Key + Copy + Owned, Slot: Key + Copy + Owned>(
   draft: Draft<Item, Slot>,
