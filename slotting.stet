@@ -7,7 +7,7 @@ part src/chain
 
 // A closing or a revision makes a plan. Start with src/plan.stet, which calls on the others.
 part src/plan, src/goal, src/refusals, src/draft, src/housing
-part src/network, src/index, src/search, src/layers
+part src/network, src/index, src/search, src/layers, src/effort
 
 // All four then edit the rack.
 part src/changes

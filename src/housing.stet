@@ -9,9 +9,6 @@ part of slotting
 // Every node that a search could reach, none of which has room.
 type NoRoom { nodes: List<Int> }
 
-// Single searches get at least this much effort for each waiting piece before there's a round.
-const effort_per_piece = 8
-
 // Finds a place for every piece that's waiting.
 fn Draft.house_all(edit self) fails NoRoom {
   spec start = old self
@@ -24,28 +21,23 @@ fn Draft.house_all(edit self) fails NoRoom {
   claim if fails NoRoom(stuck) { @network.is_overcrowded(stuck.nodes) }
 
   waiting = @all_pieces().filter(piece => @network.is_waiting(piece))
-  var search = Search {}, round_effort = 0
+  var search = Search {}, since_round = Effort {}, last_round = Effort {}
   for at, piece in waiting {
     invariant @is_sound() and @has_no_surplus() and @follows_from(start)
     invariant every done in waiting[..at] { not @network.is_at(done, nowhere) }
 
     // A round may have housed it already.
     if not @network.is_waiting(piece) { continue }
-    @house(piece, edit search)
-
-    // A round can house thousands of pieces, or read the whole network to house one. So single
-    // searches get as much effort as the last round took, and neither way can waste much more time
-    // than the other takes.
-    if search.effort > max(round_effort, effort_per_piece * waiting.size) {
-      search.effort = 0
-      @house_many(waiting.filter(other => @network.is_waiting(other)), edit search)
-      round_effort = replace(edit search.effort, 0)
+    @house(piece, edit search, edit since_round)
+    if is_round_due(since_round, last_round, waiting.size) {
+      last_round = @house_many(waiting.filter(other => @network.is_waiting(other)), edit search)
+      since_round = Effort {}
     }
   }
 }
 
 // Follows the cheapest chain for one waiting piece.
-fn Draft.house(edit self, piece: Int, edit search: Search) fails NoRoom {
+fn Draft.house(edit self, piece: Int, edit search: Search, edit effort: Effort) fails NoRoom {
   spec start = old self
 
   proved require start.is_sound(), start.has_no_surplus(), search.routes.size <= start.slots.size
@@ -56,16 +48,17 @@ fn Draft.house(edit self, piece: Int, edit search: Search) fails NoRoom {
   claim if succeeds { not @network.is_at(piece, nowhere) }
   claim if fails NoRoom(stuck) { @network.is_overcrowded(stuck.nodes) }
 
-  free = @find_room([piece], edit search) else fail NoRoom { nodes: search.reached }
+  free = @find_room([piece], edit search, edit effort) else fail NoRoom { nodes: search.reached }
   spec found = @network
   @network.raise_prices(search, free)
   proof prices_favor_routes(found, @network, search.routes, [piece], free)
   @network.follow(@network.cut_short(@network.chain_to(free, search)))
 }
 
-// Makes one search for all of these waiting pieces, and follows the chains that its prices favor.
-// If it finds no room, the refusal is left to the next piece's own search.
-fn Draft.house_many(edit self, take waiting: List<Int>, edit search: Search) {
+// Has a round, and returns the effort that it took. It makes one search for all of these waiting
+// pieces, and follows the chains that its prices favor. If it finds no room, the refusal is left to
+// the next piece's own search.
+fn Draft.house_many(edit self, take waiting: List<Int>, edit search: Search) -> Effort {
   spec start = old self
 
   proved require start.is_sound(), start.has_no_surplus(), search.routes.size <= start.slots.size
@@ -74,9 +67,11 @@ fn Draft.house_many(edit self, take waiting: List<Int>, edit search: Search) {
   claim @is_sound() and @has_no_surplus() and @follows_from(start)
   claim search.routes.size <= @slots.size
 
-  free = @find_room(waiting, edit search) else return
+  var effort = Effort {}
+  free = @find_room(waiting, edit search, edit effort) else return effort
   spec found = @network
   @network.raise_prices(search, free)
   proof prices_favor_routes(found, @network, search.routes, waiting, free)
-  search.effort = search.effort.saturating_add(@network.house_in_layers(waiting))
+  @network.house_in_layers(waiting, edit effort)
+  effort
 }

@@ -17,23 +17,20 @@ type Layers {
   // The nodes that have layers, nearest first.
   reached: List<Int>,
   exits: List<Exit> = [],
-  effort: Int,
 }
 
-// Houses all of these pieces that it can at today's prices, and returns the effort that it took.
-fn Network.house_in_layers(edit self, take waiting: List<Int>) -> Int {
+// Houses all of these pieces that it can at today's prices.
+fn Network.house_in_layers(edit self, take waiting: List<Int>, edit effort: Effort) {
   spec start = old self
 
   proved require start.is_sound(), every piece in waiting { start.is_piece(piece) }
   claim terminates
   claim @is_sound() and @follows_from(start)
 
-  var effort = 0
   loop {
     decreases waiting.size
 
-    var layers = @layers_from(waiting)
-    effort = effort.saturating_add(layers.effort)
+    var layers = @layers_from(waiting, edit effort)
     while @next_chain(edit layers) is some(chain) {
       decreases @count_waiting()
 
@@ -42,18 +39,19 @@ fn Network.house_in_layers(edit self, take waiting: List<Int>) -> Int {
 
     count = waiting.size
     waiting.retain(piece => @is_waiting(piece))
-    if waiting.size == count { return effort }
+    if waiting.size == count { return }
   }
 }
 
 // Sorts the nodes that these pieces' chains could pass through into layers.
-fn Network.layers_from(self, waiting: [Int]) -> Layers {
+fn Network.layers_from(self, waiting: [Int], edit effort: Effort) -> Layers {
   proved require @is_cheapest(), every piece in waiting { @is_piece(piece) }
   claim terminates
   claim @favors_exits(result)
 
+  effort.add(@prices.size)
   by_node = [some(Layer { depth: 0 })] + List<Layer?>.filled(@prices.size, none)
-  var layers = Layers { by_node, reached: [nowhere], effort: @prices.size }, next = 0
+  var layers = Layers { by_node, reached: [nowhere] }, next = 0
   while next < layers.reached.size {
     decreases layers.by_node.size - next
 
@@ -61,11 +59,11 @@ fn Network.layers_from(self, waiting: [Int]) -> Layers {
     depth = (layers.by_node[from + 1] else never).depth
     start = layers.exits.size
     if from == nowhere {
-      @add_exits(waiting, depth + 1, edit layers)
+      @add_exits(waiting, depth + 1, edit layers, edit effort)
     } else if @indexes.has(from) {
-      @add_indexed_exits(from, depth + 1, edit layers)
+      @add_indexed_exits(from, depth + 1, edit layers, edit effort)
     } else {
-      @add_exits(@held[from], depth + 1, edit layers)
+      @add_exits(@held[from], depth + 1, edit layers, edit effort)
     }
 
     layers.by_node[from + 1] = Layer { depth, start, end: layers.exits.size }
@@ -76,7 +74,7 @@ fn Network.layers_from(self, waiting: [Int]) -> Layers {
 }
 
 // Lists each step that takes one of these pieces to where it costs least.
-fn Network.add_exits(self, pieces: [Int], depth: Size, edit layers: Layers) {
+fn Network.add_exits(self, pieces: [Int], depth: Size, edit layers: Layers, edit effort: Effort) {
   spec start = old layers
 
   proved require @is_cheapest(), every piece in pieces { @is_piece(piece) }
@@ -87,7 +85,7 @@ fn Network.add_exits(self, pieces: [Int], depth: Size, edit layers: Layers) {
     invariant @favors_exits(layers) and layers.is_listed() and layers.extends(start)
 
     choices = @pieces[piece].choices
-    layers.effort = layers.effort.saturating_add(choices.size)
+    effort.add(choices.size)
     least = @least_cost(piece)
     for to in choices {
       if to != @places[piece] and @cost(piece, to) == least {
@@ -98,7 +96,13 @@ fn Network.add_exits(self, pieces: [Int], depth: Size, edit layers: Layers) {
 }
 
 // The same for a node that has an index, where one piece stands for each way.
-fn Network.add_indexed_exits(self, from: Int, depth: Size, edit layers: Layers) {
+fn Network.add_indexed_exits(
+  self,
+  from: Int,
+  depth: Size,
+  edit layers: Layers,
+  edit effort: Effort,
+) {
   spec start = old layers
 
   proved require @is_cheapest(), @indexes.has(from)
@@ -106,7 +110,7 @@ fn Network.add_indexed_exits(self, from: Int, depth: Size, edit layers: Layers) 
   claim @favors_exits(layers) and layers.is_listed() and layers.extends(start)
 
   index = @indexes[from]
-  layers.effort = layers.effort.saturating_add(index_effort + index.by_way.size)
+  effort.add_index(index)
   for way, listed in index.by_way {
     invariant @favors_exits(layers) and layers.is_listed() and layers.extends(start)
 

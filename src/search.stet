@@ -28,8 +28,6 @@ type Search {
   // The nodes that have routes.
   reached: List<Int> = [],
   queue: Heap<Candidate> = Heap(),
-  // Roughly how many steps the searches have looked at.
-  effort: Int = 0,
 }
   claim @reached.all_distinct(node => node)
   claim every node: Int { @reached.has(node) == (route_at(@routes, node) is not none) }
@@ -71,15 +69,9 @@ spec fn is_next_settled(known: Routes, routes: Routes, settled: Int?) -> Bool {
     }
 }
 
-// Queuing a route takes about as long as looking at this many steps.
-const queuing_effort = 4
-
-// And so does finding a node's index, and a piece in it.
-const index_effort = 12
-
 // Settles these waiting pieces' routes from the cheapest up, and returns the first of their nodes
 // that has room.
-fn Draft.find_room(edit self, waiting: [Int], edit search: Search) -> Int? {
+fn Draft.find_room(edit self, waiting: [Int], edit search: Search, edit effort: Effort) -> Int? {
   spec start = old self
 
   proved require start.is_sound(), start.has_no_surplus(), search.routes.size <= start.slots.size
@@ -95,7 +87,7 @@ fn Draft.find_room(edit self, waiting: [Int], edit search: Search) -> Int? {
 
   search.restart()
   search.cover(@slots.size)
-  @network.explore(nowhere, waiting, edit search)
+  @network.explore(nowhere, waiting, edit search, edit effort)
   spec var cost_so_far = 0
   loop {
     invariant @is_sound() and @has_no_surplus() and @follows_from(start)
@@ -122,7 +114,7 @@ fn Draft.find_room(edit self, waiting: [Int], edit search: Search) -> Int? {
 
     spec known = search.routes
     spec cost_so_far = cost_to(known, node)
-    @network.explore_node(node, edit search)
+    @network.explore_node(node, edit search, edit effort)
     proof exploring_keeps_search(@network, known, search.routes, waiting, node)
   }
 }
@@ -163,10 +155,8 @@ fn Search.has_route_within(self, node: Int, cost: Int) -> Bool {
   @routes[node] is some(route) and route.cost <= cost
 }
 
-fn Search.add_effort(edit self, more: Size) { @effort = @effort.saturating_add(more) }
-
 // Offers the steps out of a settled node. With an index, one piece stands for each way.
-fn Network.explore_node(self, from: Int, edit search: Search) {
+fn Network.explore_node(self, from: Int, edit search: Search, edit effort: Effort) {
   spec known = old search.routes
 
   proved require @is_cheapest(), @is_node(from), @are_ready(known, from)
@@ -176,7 +166,7 @@ fn Network.explore_node(self, from: Int, edit search: Search) {
   }
 
   index = @indexes.get(from) else {
-    @explore(from, @held[from], edit search)
+    @explore(from, @held[from], edit search, edit effort)
     prove every piece: Int {
       if @is_at(piece, from) { @held[from].has(piece) }
     }
@@ -184,7 +174,7 @@ fn Network.explore_node(self, from: Int, edit search: Search) {
     return
   }
 
-  search.add_effort(index_effort + index.by_way.size)
+  effort.add_index(index)
   cost_of_leaving = search.route_to(from).cost - @prices[from]
   for way, listed in index.by_way {
     invariant @are_extended(known, search.routes, from)
@@ -196,7 +186,7 @@ fn Network.explore_node(self, from: Int, edit search: Search) {
     cost = cost_of_leaving + way.moves + @prices[way.to]
     if not search.has_route_within(way.to, cost) and @last_in(from, listed) is some(piece) {
       proof listed_piece_can_leave(self, from, way, piece)
-      @offer_step(Step { piece, from, to: way.to }, cost, edit search)
+      @offer_step(Step { piece, from, to: way.to }, cost, edit search, edit effort)
     }
   }
 
@@ -208,7 +198,7 @@ fn Network.explore_node(self, from: Int, edit search: Search) {
 }
 
 // Offers every step that these pieces could take out of a settled node, or out of nowhere.
-fn Network.explore(self, from: Int, pieces: [Int], edit search: Search) {
+fn Network.explore(self, from: Int, pieces: [Int], edit search: Search, edit effort: Effort) {
   spec known = old search.routes
 
   proved require @is_cheapest(),
@@ -222,12 +212,12 @@ fn Network.explore(self, from: Int, pieces: [Int], edit search: Search) {
     }
   }
 
-  for piece in pieces { @offer_routes(piece, from, edit search) }
+  for piece in pieces { @offer_routes(piece, from, edit search, edit effort) }
 }
 
 // Extends the route to a piece's place by each step that the piece could take, and keeps those that
 // are the best so far.
-fn Network.offer_routes(self, piece: Int, from: Int, edit search: Search) {
+fn Network.offer_routes(self, piece: Int, from: Int, edit search: Search, edit effort: Effort) {
   spec known = old search.routes
 
   proved require @is_cheapest(), @is_at(piece, from), @are_ready(known, from)
@@ -239,7 +229,7 @@ fn Network.offer_routes(self, piece: Int, from: Int, edit search: Search) {
   }
 
   choices = @pieces[piece].choices
-  search.add_effort(choices.size)
+  effort.add(choices.size)
   cost_so_far = if from == nowhere { 0 } else { search.route_to(from).cost }
   cost_of_leaving = cost_so_far - @cost(piece, from)
   for at, to in choices {
@@ -252,13 +242,13 @@ fn Network.offer_routes(self, piece: Int, from: Int, edit search: Search) {
 
     cost = cost_of_leaving + @cost(piece, to)
     if not search.has_route_within(to, cost) {
-      @offer_step(Step { piece, from, to }, cost, edit search)
+      @offer_step(Step { piece, from, to }, cost, edit search, edit effort)
     }
   }
 }
 
 // Extends a route by a step that's cheaper than any other to its node so far.
-fn Network.offer_step(self, step: Step, cost: Int, edit search: Search) {
+fn Network.offer_step(self, step: Step, cost: Int, edit search: Search, edit effort: Effort) {
   spec known = old search.routes
 
   proved require @is_cheapest(), @are_ready(known, step.from)
@@ -274,6 +264,7 @@ fn Network.offer_step(self, step: Step, cost: Int, edit search: Search) {
   }
 
   length = if step.from == nowhere { 1 } else { search.route_to(step.from).length + 1 }
+  effort.add_queuing()
   search.offer(Route { cost, step, length }, not @has_room(step.to))
   proof offer_extends_routes(self, known, search.routes, step)
 }
@@ -295,7 +286,6 @@ fn Search.offer(edit self, route: Route, is_full: Bool) {
   if @routes[node] is none { @reached.push(node) }
   @routes[node] = route
   @queue.push(Candidate { cost: route.cost, is_full, length: route.length, node }, (a, b) => a < b)
-  @add_effort(queuing_effort)
 }
 
 // Settles the cheapest route that's waiting, and returns its node.
