@@ -12,11 +12,24 @@ type Exit { piece: Int, to: Int }
 type Layer { depth: Size, start: Size = 0, end: Size = 0 }
 
 type Layers {
-  // A node's layer is at its number plus one, so that the waiting pieces' own comes first.
+  // The waiting pieces' own layer comes before node 0's, so go through `layer` and `set_layer`.
   by_node: List<Layer?>,
   // The nodes that have layers, nearest first.
   reached: List<Int>,
   exits: List<Exit> = [],
+}
+
+// Returns a node's layer, if it has been reached. Ask for nowhere to get the waiting pieces' own.
+fn Layers.layer(self, node: Int) -> Layer? {
+  proved require nowhere <= node < @by_node.size - 1
+
+  @by_node[node + 1]
+}
+
+fn Layers.set_layer(edit self, node: Int, layer: Layer) {
+  proved require nowhere <= node < @by_node.size - 1
+
+  @by_node[node + 1] = layer
 }
 
 // Houses all of these pieces that it can at today's prices.
@@ -56,7 +69,7 @@ fn Network.layers_from(self, waiting: [Int], edit effort: Effort) -> Layers {
     decreases layers.by_node.size - next
 
     from = layers.reached[next]
-    depth = (layers.by_node[from + 1] else never).depth
+    depth = (layers.layer(from) else never).depth
     start = layers.exits.size
     if from == nowhere {
       @add_exits(waiting, depth + 1, edit layers, edit effort)
@@ -66,7 +79,7 @@ fn Network.layers_from(self, waiting: [Int], edit effort: Effort) -> Layers {
       @add_exits(@held[from], depth + 1, edit layers, edit effort)
     }
 
-    layers.by_node[from + 1] = Layer { depth, start, end: layers.exits.size }
+    layers.set_layer(from, Layer { depth, start, end: layers.exits.size })
     next += 1
   }
 
@@ -129,12 +142,12 @@ fn Network.add_exit(self, exit: Exit, depth: Size, edit layers: Layers) {
   proved require @favors_exits(start), start.is_listed(), depth <= start.reached.size
   claim @favors_exits(layers) and layers.is_listed() and layers.extends(start)
 
-  if layers.by_node[exit.to + 1] is none {
-    layers.by_node[exit.to + 1] = Layer { depth }
+  if layers.layer(exit.to) is none {
+    layers.set_layer(exit.to, Layer { depth })
     layers.reached.push(exit.to)
   }
 
-  if layers.by_node[exit.to + 1]?.depth == depth or @has_room(exit.to) { layers.exits.push(exit) }
+  if layers.layer(exit.to)?.depth == depth or @has_room(exit.to) { layers.exits.push(exit) }
 }
 
 // Returns none if the piece accepts no node.
@@ -193,10 +206,10 @@ fn Network.piece_for(self, exit: Exit, from: Int) -> Int? {
 fn Layers.take_untried(edit self, from: Int, depth: Int) -> Exit? {
   proved require nowhere <= from < @by_node.size - 1, @are_in_range()
 
-  edit layer = @by_node[from + 1] else return none
+  layer = try @layer(from)
   if layer.depth != depth or layer.start == layer.end { return none }
-  layer.start += 1
-  @exits[layer.start - 1]
+  @set_layer(from, Layer { ..layer, start: layer.start + 1 })
+  @exits[layer.start]
 }
 
 // Lets the exits that a chain has just taken be tried again.
@@ -209,7 +222,7 @@ fn Layers.put_back(edit self, chain: [Step]) {
   for at, step in chain {
     invariant every later in at..chain.size { @has_tried(chain[later].from) }
 
-    edit layer = @by_node[step.from + 1] else never
-    layer.start -= 1
+    layer = @layer(step.from) else never
+    @set_layer(step.from, Layer { ..layer, start: layer.start - 1 })
   }
 }
