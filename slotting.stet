@@ -14,8 +14,9 @@ part src/changes
 
 // None of the rest is compiled.
 part src/terms
-part proofs/chain
+part proofs/lists
 part proofs/counting
+part proofs/chain
 part proofs/network
 part proofs/index
 part proofs/search

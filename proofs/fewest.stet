@@ -9,21 +9,6 @@ spec fn Draft.price_among(self, slot: Slot?, slots: [Slot]) -> Int {
   if slot is some(it_is) and slots.has(it_is) { @price(it_is) } else { 0 }
 }
 
-// If the items that pass a test each add the same amount, the sum grows by that times their count.
-proof fn sum_with_charge<T: Exact>(
-  xs: [T],
-  is_charged: fn(T) -> Bool,
-  charge: Int,
-  before: fn(T) -> Int,
-  after: fn(T) -> Int,
-) {
-  require every x in xs {
-    after(x) == before(x) + if is_charged(x) { charge } else { 0 }
-  }
-
-  claim xs.sum(after) == xs.sum(before) + charge * xs.count(is_charged)
-}
-
 // An arrangement that has no more items in some slots than the draft does pays no more for them.
 proof fn filled_slots_earn_most<Item: Key + Copy + Owned, Slot: Key + Copy + Owned>(
   draft: Draft<Item, Slot>,

@@ -19,17 +19,6 @@ spec fn Draft.has_added(self, earlier: Draft<Item, Slot>, arrival: Arrival<Item,
       == arrival.accepted.first_where(slot => earlier.load(slot) < earlier.quota(slot))
 }
 
-// Lists that pass their tests at the same positions first do so at the same one.
-proof fn firsts_line_up<T: Exact, U: Exact>(
-  xs: [T],
-  first: fn(T) -> Bool,
-  ys: [U],
-  second: fn(U) -> Bool,
-) {
-  require xs.size == ys.size, every at, x in xs { first(x) == second(ys[at]) }
-  claim xs.find_where(first) == ys.find_where(second)
-}
-
 proof fn seating_keeps_first_fit<Item: Key + Copy + Owned, Slot: Key + Copy + Owned>(
   earlier: Draft<Item, Slot>,
   later: Draft<Item, Slot>,

@@ -83,24 +83,6 @@ proof fn loads_add_up(network: Network, pieces: [Int], nodes: [Int]) {
   }
 }
 
-// If each slot takes no more of the items than it has room for, the slots together take no more
-// than all of their room.
-proof fn slots_take_at_most<Item: Key, Slot: Key>(
-  items: [Item],
-  place: fn(Item) -> Slot?,
-  slots: [Slot],
-  room: fn(Slot) -> Int,
-) {
-  require every slot in slots { items.count(item => place(item) == slot) <= room(slot) }
-  decreases slots.size
-  claim items.count(item => is_among(place(item), slots)) <= slots.sum(room)
-
-  if slots.last() is some(slot) {
-    rest = slots[..slots.size - 1]
-    slots_take_at_most(items, place, rest, room)
-  }
-}
-
 // No arrangement puts more unpinned items in a slot than it has open places.
 proof fn open_places_suffice<Item: Key + Copy + Owned, Slot: Key + Copy + Owned>(
   rack: Rack<Item, Slot>,
