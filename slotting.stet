@@ -14,6 +14,7 @@ part src/changes
 
 // None of the rest is compiled.
 part src/terms
+part proofs/terms
 part proofs/lists
 part proofs/counting
 part proofs/chain

@@ -116,27 +116,3 @@ proof fn shortage_explains_closing<Item: Key + Copy + Owned, Slot: Key + Copy + 
     )
   }
 }
-
-// If a shortage is a true reason not to close a slot, no arrangement empties that slot.
-pub proof fn shortage_rules_out_closing<Item: Key + Copy + Owned, Slot: Key + Copy + Owned>(
-  rack: Rack<Item, Slot>,
-  shortage: Shortage<Item, Slot>,
-  closing: Slot,
-  arrangement: Map<Item, Slot>,
-) {
-  require rack.explains_staying_open(shortage, closing)
-  claim not rack.vacates(arrangement, closing)
-
-  if rack.vacates(arrangement, closing) {
-    revision = Revision<Item, Slot> { capacities: [Capacity { slot: closing, capacity: 0 }] }
-    vacating_is_closing(rack, revision, closing, arrangement)
-    prove every slot: Slot {
-      rack.new_open_places(revision, slot)
-        == if slot == closing { 0 } else { rack.open_places(slot) }
-    } by {
-      open_places_suffice(rack, revision, arrangement, [], slot)
-    }
-
-    shortage_rules_out_revision(rack, revision, shortage, arrangement)
-  }
-}

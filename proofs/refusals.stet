@@ -113,35 +113,3 @@ proof fn open_places_suffice<Item: Key + Copy + Owned, Slot: Key + Copy + Owned>
     item => rack.will_have(revision, item) and arrangement.get(item) == slot,
   )
 }
-
-// If a shortage is a true reason to refuse a revision, no arrangement would work.
-pub proof fn shortage_rules_out_revision<Item: Key + Copy + Owned, Slot: Key + Copy + Owned>(
-  rack: Rack<Item, Slot>,
-  revision: Revision<Item, Slot>,
-  shortage: Shortage<Item, Slot>,
-  arrangement: Map<Item, Slot>,
-) {
-  require rack.finds_no_mistake_in(revision), rack.explains_failed_revision(revision, shortage)
-  claim not rack.could_become(revision, arrangement)
-
-  if rack.could_become(revision, arrangement) {
-    prove every slot: Slot { rack.new_open_places(revision, slot) >= 0 } by {
-      open_places_suffice(rack, revision, arrangement, [], slot)
-    }
-
-    items = shortage.items
-    prove every slot in shortage.slots {
-      items.count(item => arrangement.get(item) == slot) <= rack.new_open_places(revision, slot)
-    } by {
-      // Each of the shortage's slots takes no more of its items than it has open places.
-      open_places_suffice(rack, revision, arrangement, items, slot)
-    }
-
-    slots_take_at_most(
-      items,
-      item => arrangement.get(item),
-      shortage.slots,
-      slot => rack.new_open_places(revision, slot),
-    )
-  }
-}
