@@ -21,6 +21,7 @@ part proofs/chain
 part proofs/network
 part proofs/index
 part proofs/search
+part proofs/layers
 part proofs/draft
 part proofs/plan
 part proofs/fewest

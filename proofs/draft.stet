@@ -109,11 +109,6 @@ spec fn Network.is_overcrowded(self, nodes: [Int]) -> Bool {
     and any piece in 0..@pieces.size { @is_at(piece, nowhere) and @is_confined(piece, nodes) }
 }
 
-proof fn extending_adds_up(first: Network, second: Network, third: Network) {
-  require second.extends(first), third.extends(second)
-  claim third.extends(first)
-}
-
 proof fn slots_keep_their_nodes<Item: Key + Copy + Owned, Slot: Key + Copy + Owned>(
   earlier: Draft<Item, Slot>,
   later: Draft<Item, Slot>,

@@ -2,6 +2,14 @@ part of slotting
 
 // What's known of the search for a network's cheapest chain, which is Dijkstra's.
 
+spec fn route_at(routes: Routes, node: Int) -> Route? {
+  if 0 <= node < routes.size { routes[node] } else { none }
+}
+
+spec fn count_settled(routes: Routes) -> Int {
+  routes.count(entry => entry is some(route) and route.is_settled)
+}
+
 // What it costs to reach a node. Every chain starts from nowhere, which has no route.
 spec fn cost_to(routes: Routes, node: Int) -> Int { route_at(routes, node)?.cost else 0 }
 
@@ -9,6 +17,25 @@ spec fn length_to(routes: Routes, node: Int) -> Int { route_at(routes, node)?.le
 
 spec fn is_settled_at(routes: Routes, node: Int) -> Bool {
   route_at(routes, node) is some(route) and route.is_settled
+}
+
+// Whether the routes differ only in that this node's is settled, and it was the cheapest of those
+// that weren't. With no node, they were all settled already.
+spec fn is_next_settled(known: Routes, routes: Routes, settled: Int?) -> Bool {
+  routes.size == known.size
+    and (every other: Int {
+      settled == other or route_at(routes, other) == route_at(known, other)
+    })
+    and count_settled(routes) == count_settled(known) + Int(settled is not none)
+    and match settled {
+      none => every other: Int { route_at(known, other)?.is_settled else true }
+      some(node) => route_at(known, node) is some(route)
+        and not route.is_settled
+        and route_at(routes, node) == Route { ..route, is_settled: true }
+        and every other: Int {
+          if route_at(known, other) is some(rival) { rival.is_settled or route.cost <= rival.cost }
+        }
+    }
 }
 
 // Whether each route's step leads to its node, and extends a settled route or is a waiting piece's.
