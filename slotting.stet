@@ -10,7 +10,7 @@ part src/plan, src/goal, src/refusals, src/draft, src/housing
 part src/network, src/index, src/search, src/layers, src/effort
 
 // All four then edit the rack.
-part src/changes
+part src/edits
 
 // None of the rest is compiled.
 part src/terms
@@ -27,7 +27,8 @@ part proofs/plan
 part proofs/fewest
 part proofs/first_fit
 part proofs/refusals
-part proofs/changes
+part proofs/edits
+part proofs/closing
 
 // Items and slots are both keys of the caller's own types.
 pub type Rack<Item: Key + Copy + Owned, Slot: Key + Copy + Owned> {

@@ -54,7 +54,7 @@ proof fn seating_keeps_first_fit<Item: Key + Copy + Owned, Slot: Key + Copy + Ow
   prove later.place(revision.arrivals[at].item) == slots[at]
 }
 
-proof fn seated_draft_is_finished<Item: Key + Copy + Owned, Slot: Key + Copy + Owned>(
+proof fn seated_draft_has_none_waiting<Item: Key + Copy + Owned, Slot: Key + Copy + Owned>(
   draft: Draft<Item, Slot>,
   slots: [Slot],
 ) {

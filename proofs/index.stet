@@ -5,7 +5,7 @@ part of slotting
 spec fn Piece.added_moves(self, from: Int, to: Int) -> Int { Int(to != @home) - Int(from != @home) }
 
 spec fn Piece.can_leave(self, node: Int, way: Way) -> Bool {
-  way.to != node and @choices.has(way.to) and way.moves == @added_moves(node, way.to)
+  way.to != node and @choices.has(way.to) and way.added_moves == @added_moves(node, way.to)
 }
 
 spec fn Index.lists(self, way: Way, piece: Int) -> Bool {
@@ -15,7 +15,7 @@ spec fn Index.lists(self, way: Way, piece: Int) -> Bool {
 // Whether each way leads to a node, and lists only pieces that could leave this one by it.
 spec fn Index.is_accurate(self, node: Int, pieces: [Piece], node_count: Int) -> Bool {
   (every way: Way {
-    if @by_way.has(way) { 0 <= way.to < node_count and -1 <= way.moves <= 1 }
+    if @by_way.has(way) { 0 <= way.to < node_count and -1 <= way.added_moves <= 1 }
   })
     and every way: Way {
       every piece: Int {
@@ -83,8 +83,8 @@ proof fn listed_piece_can_leave(network: Network, from: Int, way: Way, piece: In
   require network.is_cheapest(), network.is_at(piece, from)
   claim network.accepts(piece, way.to)
   claim network.cost_for(piece, way.to) - network.cost_for(piece, from)
-    == way.moves + network.price(way.to) - network.price(from)
-  claim if way.moves == network.price(from) - network.price(way.to) {
+    == way.added_moves + network.price(way.to) - network.price(from)
+  claim if way.added_moves == network.price(from) - network.price(way.to) {
     network.is_favored(piece, way.to)
   }
 }
@@ -94,7 +94,7 @@ spec fn Network.is_way_offered(self, routes: Routes, from: Int, way: Way) -> Boo
   every piece: Int {
     if @indexes.get(from) is some(index) and index.lists(way, piece) and @is_at(piece, from) {
       route_at(routes, way.to) is some(route)
-        and route.cost <= cost_to(routes, from) + way.moves + @price(way.to) - @price(from)
+        and route.cost <= cost_to(routes, from) + way.added_moves + @price(way.to) - @price(from)
     }
   }
 }
@@ -112,7 +112,7 @@ proof fn ways_stand_for_pieces(network: Network, routes: Routes, from: Int, piec
       route_at(routes, to) is some(route) and route.cost <= network.cost_by(routes, piece, from, to)
     }
   } by {
-    spec way = Way { to, moves: network.pieces[piece].added_moves(from, to) }
+    spec way = Way { to, added_moves: network.pieces[piece].added_moves(from, to) }
     prove to == from or index.lists(way, piece)
     prove network.is_way_offered(routes, from, way)
   }

@@ -7,14 +7,15 @@ type Goal<Item: Key + Copy + Owned, Slot: Key + Copy + Owned> {
   rack: read Rack<Item, Slot>,
   revision: read Revision<Item, Slot>,
   departures: Set<Item>,
-  // How many of the departures each slot has.
-  vacated: Map<Slot, Int>,
+  // How many of the departures leave each slot.
+  departure_counts: Map<Slot, Int>,
   capacities: Map<Slot, Size>,
 }
   claim @rack.finds_no_mistake_in(@revision)
   claim every item: Item { @departures.has(item) == @revision.departures.has(item) }
   claim every slot: Slot {
-    (@vacated.get(slot) else 0) == @revision.departures.count(item => @rack.slot_of(item) == slot)
+    (@departure_counts.get(slot) else 0)
+      == @revision.departures.count(item => @rack.slot_of(item) == slot)
   }
   claim every slot: Slot {
     (@capacities.get(slot) else @rack.capacity_of(slot)) == @rack.new_capacity(@revision, slot)
@@ -27,18 +28,19 @@ fn Rack.goal_of(self, revision: Revision<Item, Slot>) -> Goal<Item, Slot>
     identical(result.rack, self) and identical(result.revision, revision)
   }
 
-  var departures = Set<Item>(), vacated = Map<Slot, Int>()
+  var departures = Set<Item>(), departure_counts = Map<Slot, Int>()
   for at, item in revision.departures {
     invariant revision.departures[..at].all_distinct(each => each)
       and every each in revision.departures[..at] { @entries.has(each) }
     invariant every each: Item { departures.has(each) == revision.departures[..at].has(each) }
     invariant every slot: Slot {
-      (vacated.get(slot) else 0) == revision.departures[..at].count(each => @slot_of(each) == slot)
+      (departure_counts.get(slot) else 0)
+        == revision.departures[..at].count(each => @slot_of(each) == slot)
     }
 
     entry = @entries.get(item) else fail :unknown_item(item)
     if not departures.add(item) { fail :repeated_departure(item) }
-    vacated.increment(entry.slot)
+    departure_counts.increment(entry.slot)
   }
 
   var capacities = Map<Slot, Size>()
@@ -75,7 +77,7 @@ fn Rack.goal_of(self, revision: Revision<Item, Slot>) -> Goal<Item, Slot>
     if unknown is some(slot) { fail :unknown_slot(slot) }
   }
 
-  Goal { rack: self, revision, departures, vacated, capacities }
+  Goal { rack: self, revision, departures, departure_counts, capacities }
 }
 
 // How many items a slot holds once the departures have gone.
@@ -83,11 +85,11 @@ fn Goal.kept_in(self, slot: Slot) -> Int {
   claim result == @kept(slot) and result >= 0 by { kept_counts_occupants(self, slot) }
 
   // For some importers' keys, it takes this step to rule out an overflow.
-  prove (@vacated.get(slot) else 0) >= 0 by {
+  prove (@departure_counts.get(slot) else 0) >= 0 by {
     count_range(@revision.departures, item => @rack.slot_of(item) == slot)
   }
 
-  @rack.count_in(slot) - (@vacated.get(slot) else 0)
+  @rack.count_in(slot) - (@departure_counts.get(slot) else 0)
 }
 
 fn Goal.capacity(self, slot: Slot) -> Size {

@@ -3,9 +3,9 @@ part of slotting
 // A large node may hold thousands of pieces that can only leave it in a few ways, and a search
 // needs just one piece for each way. An index finds those without reading the rest.
 
-// A step to a node, and what it adds to the number of moves: 1 if it takes its piece from home, -1
-// if it takes it back there, and otherwise 0.
-type Way { to: Int, moves: Int }
+// A step to a node, and what it adds to the number of added_moves: 1 if it takes its piece from
+// home, -1 if it takes it back there, and otherwise 0.
+type Way { to: Int, added_moves: Int }
 
 // The pieces that can leave a node in each way. One that has left stays listed until all those
 // after it have too, so that leaving never has to search a list.
@@ -15,9 +15,9 @@ type Index { by_way: Map<Way, List<Int>> = Map() }
 const fewest_indexed = 16
 
 fn Piece.way(self, from: Int, to: Int) -> Way {
-  claim result.to == to and result.moves == @added_moves(from, to)
+  claim result.to == to and result.added_moves == @added_moves(from, to)
 
-  Way { to, moves: Int(to != @home) - Int(from != @home) }
+  Way { to, added_moves: Int(to != @home) - Int(from != @home) }
 }
 
 // Gives a node an index, if it's large and has none.
@@ -114,6 +114,6 @@ fn Network.favored_piece(self, from: Int, to: Int) -> Int? {
   claim if result is some(piece) { @is_at(piece, from) and @is_favored(piece, to) }
 
   index = try @indexes.get(from)
-  way = Way { to, moves: @prices[from] - @prices[to] }
+  way = Way { to, added_moves: @prices[from] - @prices[to] }
   @last_in(from, try index.by_way.get(way))
 }

@@ -127,7 +127,8 @@ fn Network.add_indexed_exits(
   for way, listed in index.by_way {
     invariant @favors_exits(layers) and layers.is_listed() and layers.extends(start)
 
-    if way.moves == @prices[from] - @prices[way.to] and @last_in(from, listed) is some(piece) {
+    if way.added_moves == @prices[from] - @prices[way.to]
+        and @last_in(from, listed) is some(piece) {
       proof listed_piece_can_leave(self, from, way, piece)
       @add_exit(Exit { piece, to: way.to }, depth, edit layers)
     }

@@ -36,7 +36,7 @@ fn Goal.plan(self) -> Plan<Item, Slot> fails Shortage<Item, Slot> {
       draft.has_seated(slots) and draft.network.has_none_waiting()
     }
   } by {
-    seated_draft_is_finished(draft, slots)
+    seated_draft_has_none_waiting(draft, slots)
   }
 
   draft.house_all() catch NoRoom(stuck) { fail draft.shortage_in(stuck.nodes) }

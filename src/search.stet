@@ -155,8 +155,8 @@ fn Network.explore_node(self, from: Int, edit search: Search, edit effort: Effor
       _rest.has(done) or @is_way_offered(search.routes, from, done)
     }
 
-    prove @is_node(way.to) and -1 <= way.moves <= 1
-    cost = cost_of_leaving + way.moves + @prices[way.to]
+    prove @is_node(way.to) and -1 <= way.added_moves <= 1
+    cost = cost_of_leaving + way.added_moves + @prices[way.to]
     if not search.has_route_within(way.to, cost) and @last_in(from, listed) is some(piece) {
       proof listed_piece_can_leave(self, from, way, piece)
       @offer_step(Step { piece, from, to: way.to }, cost, edit search, edit effort)

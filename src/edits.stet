@@ -1,6 +1,6 @@
 part of slotting
 
-// The changes that an insertion or a revision is made of.
+// The edits to a rack that carry out an insertion, a change of list, a closing or a revision.
 
 fn Rack.take_out(edit self, items: [Item]) {
   spec start = old self
