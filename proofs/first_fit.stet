@@ -19,6 +19,27 @@ spec fn Draft.has_added(self, earlier: Draft<Item, Slot>, arrival: Arrival<Item,
       == arrival.accepted.first_where(slot => earlier.load(slot) < earlier.quota(slot))
 }
 
+// If the arrivals all fit that way, neither of the refusals that come before a draft applies.
+proof fn first_fit_is_not_refused<Item: Key + Copy + Owned, Slot: Key + Copy + Owned>(
+  goal: Goal<Item, Slot>,
+  slots: [Slot],
+) {
+  spec rack = goal.rack
+  spec revision = goal.revision
+
+  require rack.is_first_fit(revision, slots)
+
+  claim every slot: Slot { rack.new_open_places(revision, slot) >= 0 } by {
+    pinned_items_are_kept(goal, slot)
+    prove rack.room_after(revision, [], slot) == goal.capacity(slot) - goal.kept(slot)
+  }
+
+  claim every at, arrival in revision.arrivals { not rack.strands(revision, arrival) } by {
+    kept_counts_occupants(goal, slots[at])
+    prove arrival.accepted.has(slots[at]) and rack.room_after(revision, [], slots[at]) > 0
+  }
+}
+
 proof fn seating_keeps_first_fit<Item: Key + Copy + Owned, Slot: Key + Copy + Owned>(
   earlier: Draft<Item, Slot>,
   later: Draft<Item, Slot>,

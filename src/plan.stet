@@ -22,6 +22,9 @@ fn Goal.plan(self) -> Plan<Item, Slot> fails Shortage<Item, Slot> {
     if @rack.is_first_fit(@revision, slots) {
       succeeds and result.moves.is_empty() and result.slots == slots
     }
+  } by {
+    // Each importer proves this afresh, and without this step that takes a long search.
+    if @rack.is_first_fit(@revision, slots) { first_fit_is_not_refused(self, slots) }
   }
 
   @refuse_pinned_surplus()
