@@ -10,6 +10,11 @@ spec fn Goal.is_declared(self, slot: Slot) -> Bool { @rack.bays.has(slot) or @ca
 
 spec fn Goal.kept(self, slot: Slot) -> Int { @rack.kept_load(@revision, slot) }
 
+// Whether these are just the slots that have a surplus.
+spec fn Goal.are_overfull(self, slots: [Slot]) -> Bool {
+  every slot: Slot { slots.has(slot) == (@kept(slot) > @capacity(slot)) }
+}
+
 spec fn Draft.slot_at(self, node: Int) -> Slot? {
   if 0 <= node < @slots.size { some(@slots.key_at(node)) } else { none }
 }

@@ -132,26 +132,25 @@ fn Draft.read_node(edit self, node: Int) {
 }
 
 // Leaves waiting all of the occupants that the new capacities have no room for.
-fn Draft.lift_surpluses(edit self) {
+fn Draft.lift_surpluses(edit self, overfull: [Slot]) {
   spec start = old self
   spec rack = start.goal.rack
   spec revision = start.goal.revision
 
-  proved require start.is_sound(), start.items.is_empty()
+  proved require start.is_sound(), start.items.is_empty(), start.goal.are_overfull(overfull)
   proved require every slot: Slot { rack.new_open_places(revision, slot) >= 0 }
   claim @is_sound() and @has_no_surplus() and identical(@goal, start.goal)
   claim every item in @items { rack.entries.has(item) }
   claim @items.is_empty() or any slot: Slot { rack.room_after(revision, [], slot) < 0 }
 
-  goal = @goal
-  for slot, capacity in goal.capacities {
+  for at, slot in overfull {
     invariant @is_sound() and identical(@goal, start.goal)
     invariant every item in @items { rack.entries.has(item) }
-    invariant every other: Slot { _rest.has(other) or @quota(other) >= 0 }
+    invariant every other: Slot { overfull[at..].has(other) or @quota(other) >= 0 }
     invariant @items.is_empty() or any other: Slot { rack.room_after(revision, [], other) < 0 }
 
-    prove rack.room_after(revision, [], slot) == capacity - goal.kept(slot)
-    if goal.kept_in(slot) > capacity { @lift_surplus(slot) }
+    prove rack.room_after(revision, [], slot) < 0
+    @lift_surplus(slot)
   }
 }
 

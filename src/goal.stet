@@ -80,6 +80,22 @@ fn Rack.goal_of(self, revision: Revision<Item, Slot>) -> Goal<Item, Slot>
   Goal { rack: self, revision, departures, departure_counts, capacities }
 }
 
+// Returns the slots that keep more items than their new capacities, in the revision's order.
+fn Goal.overfull_slots(self) -> List<Slot> {
+  claim @are_overfull(result)
+
+  var slots = List<Slot>()
+  for slot, capacity in @capacities {
+    invariant every each: Slot {
+      slots.has(each) == (@kept(each) > @capacity(each) and not _rest.has(each))
+    }
+
+    if @kept_in(slot) > capacity { slots.push(slot) }
+  }
+
+  slots
+}
+
 // How many items a slot holds once the departures have gone.
 fn Goal.kept_in(self, slot: Slot) -> Int {
   claim result == @kept(slot) and result >= 0 by { kept_counts_occupants(self, slot) }

@@ -27,11 +27,12 @@ fn Goal.plan(self) -> Plan<Item, Slot> fails Shortage<Item, Slot> {
     if @rack.is_first_fit(@revision, slots) { first_fit_is_not_refused(self, slots) }
   }
 
-  @refuse_pinned_surplus()
+  overfull = @overfull_slots()
+  @refuse_pinned_surplus(overfull)
   @refuse_stranded()
 
   var draft = Draft { goal: self }
-  draft.lift_surpluses()
+  draft.lift_surpluses(overfull)
   first_arrival = draft.items.size
   draft.seat_arrivals()
   prove every slots: List<Slot> {

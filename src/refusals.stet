@@ -4,7 +4,8 @@ part of slotting
 // them.
 
 // Refuses the first slot that would keep more pinned items than its new capacity, if there is one.
-fn Goal.refuse_pinned_surplus(self) fails Shortage<Item, Slot> {
+fn Goal.refuse_pinned_surplus(self, overfull: [Slot]) fails Shortage<Item, Slot> {
+  proved require @are_overfull(overfull)
   claim succeeds == every slot: Slot { @rack.new_open_places(@revision, slot) >= 0 }
   claim if fails Shortage(shortage) { @rack.explains_failed_revision(@revision, shortage) }
 
@@ -14,13 +15,10 @@ fn Goal.refuse_pinned_surplus(self) fails Shortage<Item, Slot> {
     pinned_items_are_kept(self, slot)
   }
 
-  for slot, capacity in @capacities {
-    invariant every other: Slot {
-      _rest.has(other) or @rack.new_open_places(@revision, other) >= 0
-    }
+  for at, slot in overfull {
+    invariant every done in overfull[..at] { @rack.new_open_places(@revision, done) >= 0 }
 
-    // Counting the pins reads the whole slot, so it's only done where there's a surplus.
-    if @kept_in(slot) <= capacity { continue }
+    capacity = @capacity(slot)
     pinned = @pinned_in(slot)
     if pinned.size > capacity {
       fail Shortage { items: pinned, slots: [slot], places: capacity }
