@@ -143,12 +143,14 @@ fn Network.add_exit(self, exit: Exit, depth: Size, edit layers: Layers) {
   proved require @favors_exits(start), start.is_listed(), depth <= start.reached.size
   claim @favors_exits(layers) and layers.is_listed() and layers.extends(start)
 
-  if layers.layer(exit.to) is none {
+  if layers.layer(exit.to) is some(layer) {
+    if layer.depth != depth and not @has_room(exit.to) { return }
+  } else {
     layers.set_layer(exit.to, Layer { depth })
     layers.reached.push(exit.to)
   }
 
-  if layers.layer(exit.to)?.depth == depth or @has_room(exit.to) { layers.exits.push(exit) }
+  layers.exits.push(exit)
 }
 
 // Returns none if the piece accepts no node.
