@@ -12,6 +12,9 @@ put honey in cold"
 readme_example 3 | expect_release revision "move apples from cold to dry
 the arrivals go in [cold, ice]"
 
+readme_example 4 | expect_release rebuilding "apples are in dry
+pears are in shed"
+
 sed 's|^import slotting|import local/slotting|' demo/main.stet | expect_release demo "add save
   save gets s
 add all
