@@ -29,14 +29,10 @@ proof fn first_fit_is_not_refused<Item: Key + Copy + Owned, Slot: Key + Copy + O
 
   require rack.is_first_fit(revision, slots)
 
-  claim every slot: Slot { rack.new_open_places(revision, slot) >= 0 } by {
-    pinned_items_are_kept(goal, slot)
-    prove rack.room_after(revision, [], slot) == goal.capacity(slot) - goal.kept(slot)
-  }
+  claim every slot: Slot { rack.new_open_places(revision, slot) >= 0 }
 
   claim every at, arrival in revision.arrivals { not rack.strands(revision, arrival) } by {
     kept_counts_occupants(goal, slots[at])
-    prove arrival.accepted.has(slots[at]) and rack.room_after(revision, [], slots[at]) > 0
   }
 }
 

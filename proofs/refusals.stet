@@ -10,11 +10,6 @@ proof fn pinned_items_are_kept<Item: Key + Copy + Owned, Slot: Key + Copy + Owne
   claim goal.rack.new_open_places(goal.revision, slot) >= goal.capacity(slot) - goal.kept(slot)
 
   kept_counts_occupants(goal, slot)
-  count_at_most(
-    goal.rack.occupants(slot),
-    item => goal.rack.stays_pinned(goal.revision, item),
-    item => not goal.departures.has(item),
-  )
 }
 
 // A slot's quota leaves out its pinned items' places, and once it has been read, no others.

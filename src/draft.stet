@@ -144,10 +144,7 @@ fn Draft.lift_surpluses(edit self, overfull: [Slot]) {
   claim @items.is_empty() or any slot: Slot { rack.room_after(revision, [], slot) < 0 }
 
   for at, slot in overfull {
-    invariant @is_sound() and identical(@goal, start.goal)
-    invariant every item in @items { rack.entries.has(item) }
     invariant every other: Slot { overfull[at..].has(other) or @quota(other) >= 0 }
-    invariant @items.is_empty() or any other: Slot { rack.room_after(revision, [], other) < 0 }
 
     prove rack.room_after(revision, [], slot) < 0
     @lift_surplus(slot)
@@ -194,9 +191,6 @@ fn Draft.seat_arrivals(edit self) {
     invariant @items.size == start.items.size + at and every done in 0..at {
       @items[start.items.size + done] == revision.arrivals[done].item
     }
-
-    invariant @is_sound() and @has_no_surplus() and identical(@goal, start.goal)
-    invariant every other, each in revision.arrivals { @items.has(each.item) == (other < at) }
 
     invariant every slots: List<Slot> {
       if rack.is_first_fit(revision, slots) { @has_seated(slots[..at]) }

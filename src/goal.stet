@@ -102,6 +102,7 @@ fn Goal.kept_in(self, slot: Slot) -> Int {
 
   // For some importers' keys, it takes this step to rule out an overflow.
   prove (@departure_counts.get(slot) else 0) >= 0 by {
+    // Pruning can't see that an importer with u8 keys needs this.
     count_range(@revision.departures, item => @rack.slot_of(item) == slot)
   }
 

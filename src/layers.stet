@@ -125,8 +125,6 @@ fn Network.add_indexed_exits(
   index = @indexes[from]
   effort.add_index(index)
   for way, listed in index.by_way {
-    invariant @favors_exits(layers) and layers.is_listed() and layers.extends(start)
-
     if way.added_moves == @prices[from] - @prices[way.to]
         and @last_in(from, listed) is some(piece) {
       proof listed_piece_can_leave(self, from, way, piece)

@@ -44,7 +44,6 @@ fn Goal.plan(self) -> Plan<Item, Slot> fails Shortage<Item, Slot> {
   }
 
   draft.house_all() catch NoRoom(stuck) { fail draft.shortage_in(stuck.nodes) }
-  prove draft.is_finished()
   plan = Plan { moves: draft.moves(), slots: draft.arrival_slots(first_arrival) }
 
   proof plan_can_be_followed(draft, plan)
